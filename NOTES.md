@@ -1,0 +1,21 @@
+# Notes
+
+## Open questions about the spec
+- **Does a hidden bed's coarse time come before a visible bed's refinement?** We say no. All the
+  work for visible beds comes first, and coarse times come first within each of the two groups.
+- **May a hidden bed share a visible bed's render?** We say yes, if it needs that same minute,
+  because it would otherwise cost a second render of the same sun position.
+- **What about the minutes between two samples that agree?** The spec only refines where a bed
+  changed, so we count those minutes as the same light. A spell of sun or shade that's shorter than
+  the coarse step can therefore be missed. A step of 1 samples every minute.
+- **What is a bed that's half in the sun?** A sample is sun or shade, and the design program decides
+  which. It can report the parts of a large bed as beds of their own.
+
+## Rules that must always hold
+1. I never see sunlight from before my edit: a sample isn't counted after an edit whose reach
+   touches that bed at that time, even if it was still being rendered.
+2. An edit doesn't throw away samples that it couldn't have affected.
+3. Each bed's sunny, shaded and unresolved minutes add up to the day's length.
+4. The beds that I can see are refined before the hidden ones.
+5. While I leave the garden alone, a bed's sunny and shaded minutes never go down, and in the end
+   none is unresolved.

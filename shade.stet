@@ -1,0 +1,1 @@
+// Chooses which sun positions to render next while a designer edits a garden.
