@@ -1,1 +1,138 @@
 // Chooses which sun positions to render next while a designer edits a garden.
+//
+// The design program tells a Director what has happened, and then calls `update` to learn what to
+// do about it.
+
+import ./timeline { Day, DayLength, Light, Minute, Need, Positive, RequestId, Timeline, Totals }
+
+// The design program's own number for a planting bed.
+pub type BedId = Int
+
+pub data Settings {
+  // Minutes from sunrise to sunset, from 0 to 1440.
+  day_length: Int,
+  // Minutes between coarse samples. A spell of sun or shade that's shorter than this may be missed.
+  coarse_step: Int,
+  // How many requests may be in progress at once, which is usually the number of rendering threads.
+  max_renders: Int,
+}
+
+// Why a call was refused. A refused call changes nothing.
+pub type Problem =
+  | bad_day_length
+  | bad_coarse_step
+  | bad_max_renders
+  | duplicate_bed
+  | unknown_bed
+  | wrong_light_count
+
+// One sun position to render, and the beds to measure in it.
+pub data Request { id: RequestId, minute: Minute, beds: List<BedId> }
+
+pub data BedTotals { bed: BedId, totals: Totals }
+
+// What the design program should do next.
+pub data Update {
+  // The renders to start, most urgent first.
+  requests: List<Request>,
+  // The beds that are new since the last update, or whose totals have changed.
+  totals: List<BedTotals>,
+}
+
+type Bed { timeline: Timeline, reported: Totals? = none }
+
+// The study of one day in one garden.
+pub type Director {
+  day: Day,
+  max_renders: Positive,
+  beds: Map<BedId, Bed> = Map(),
+  in_progress: List<Request> = [],
+  next_request: RequestId = 1,
+}
+
+export fn Director.new(settings: Settings) -> Director fails Problem {
+  length = DayLength.of(settings.day_length) else fail :bad_day_length
+  coarse_step = Positive.of(settings.coarse_step) else fail :bad_coarse_step
+  max_renders = Positive.of(settings.max_renders) else fail :bad_max_renders
+  Director { day: Day { length, coarse_step }, max_renders }
+}
+
+// Starts to study a bed, whose whole day is unresolved at first.
+export fn Director.add_bed(edit self, id: BedId) fails Problem {
+  if @beds.has(id) { fail :duplicate_bed }
+  @beds[id] = Bed { timeline: Timeline.new(@day) }
+}
+
+// Reports a finished render, with one light for each of the request's beds, in the same order.
+// Returns how many of those samples were counted. A request that isn't in progress counts for none.
+export fn Director.report_render(edit self, id: RequestId, lights: [Light]) -> Int fails Problem {
+  at = @in_progress.find_where(request => request.id == id) else return 0
+  if lights.size != @in_progress[at].beds.size { fail :wrong_light_count }
+
+  request = @in_progress.remove(at)
+  var counted = 0
+  for index, bed_id in request.beds {
+    edit bed = @beds.get(bed_id) else continue
+    if bed.timeline.record(request.minute, id, lights[index]) { counted += 1 }
+  }
+
+  counted
+}
+
+// Returns what to do about all that has been reported since the last update.
+export fn Director.update(edit self) -> Update {
+  var requests = List<Request>()
+  while @in_progress.size < @max_renders {
+    need = @most_urgent_need() else break
+    requests.push(@start_request(need.minute))
+  }
+
+  Update { requests, totals: @collect_changed_totals() }
+}
+
+export fn Director.totals(self, id: BedId) -> Totals fails Problem {
+  bed = @beds.get(id) else fail :unknown_bed
+  bed.timeline.totals()
+}
+
+// Returns whether every minute of every bed is resolved.
+export fn Director.is_settled(self) -> Bool {
+  @beds.all((_, bed) => bed.timeline.totals().unresolved == 0)
+}
+
+fn Director.most_urgent_need(self) -> Need? {
+  var best: Need? = none
+  for _, bed in @beds {
+    need = bed.timeline.most_urgent_need() else continue
+    if need.outranks(best) { best = need }
+  }
+
+  best
+}
+
+// One render serves every bed that needs its minute.
+fn Director.start_request(edit self, minute: Minute) -> Request {
+  id = @next_request
+  @next_request += 1
+
+  var beds = List<BedId>()
+  for bed_id, edit bed in @beds {
+    if bed.timeline.ask(minute, id) { beds.push(bed_id) }
+  }
+
+  request = Request { id, minute, beds }
+  @in_progress.push(request)
+  request
+}
+
+fn Director.collect_changed_totals(edit self) -> List<BedTotals> {
+  var changed = List<BedTotals>()
+  for id, edit bed in @beds {
+    totals = bed.timeline.totals()
+    if bed.reported == totals { continue }
+    bed.reported = totals
+    changed.push(BedTotals { bed: id, totals })
+  }
+
+  changed
+}

@@ -52,6 +52,33 @@ fn Timeline.find(self, mark: Mark) -> Size? {
   if at < @marks.size and @marks[at] == mark { at } else { none }
 }
 
+// A minute that's due. `gap` is the distance between the marks on either side of it, and is 0 for a
+// coarse time.
+pub data Need { minute: Minute, is_coarse: Bool, gap: Int }
+
+// Coarse times go first, from morning to evening. After them the widest gap goes first, since its
+// sample resolves the most minutes.
+pub fn Need.outranks(self, rival: Need?) -> Bool {
+  other = rival else return true
+  if @is_coarse != other.is_coarse { return @is_coarse }
+  if @gap != other.gap { return @gap > other.gap }
+  @minute < other.minute
+}
+
+pub fn Timeline.most_urgent_need(self) -> Need? {
+  var best: Need? = none
+  for at, mark in @marks {
+    if mark.stage is not :due { continue }
+    if @day.is_coarse(mark.minute) { return Need { minute: mark.minute, is_coarse: true, gap: 0 } }
+
+    gap = @marks[at + 1].minute - @marks[at - 1].minute
+    need = Need { minute: mark.minute, is_coarse: false, gap }
+    if need.outranks(best) { best = need }
+  }
+
+  best
+}
+
 // Assigns this minute to a request, if it's due. Returns whether it was.
 pub fn Timeline.ask(edit self, minute: Minute, request: RequestId) -> Bool {
   at = @find(Mark { minute, stage: :due }) else return false
