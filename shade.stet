@@ -24,7 +24,12 @@ pub type Problem =
   | bad_max_renders
   | duplicate_bed
   | unknown_bed
+  | backward_reach
   | wrong_light_count
+
+// The times at which an edit may have changed the light on a bed, in minutes after sunrise. It
+// includes both `first` and `last`, and may extend outside the day.
+pub data Reach { bed: BedId, first: Int, last: Int }
 
 // One sun position to render, and the beds to measure in it.
 pub data Request { id: RequestId, minute: Minute, beds: List<BedId> }
@@ -33,6 +38,8 @@ pub data BedTotals { bed: BedId, totals: Totals }
 
 // What the design program should do next.
 pub data Update {
+  // The renders to stop. Each one's place is already given to a new request, if one was waiting.
+  canceled: List<RequestId>,
   // The renders to start, most urgent first.
   requests: List<Request>,
   // The beds that are new since the last update, or whose totals have changed.
@@ -63,6 +70,22 @@ export fn Director.add_bed(edit self, id: BedId) fails Problem {
   @beds[id] = Bed { timeline: Timeline.new(@day) }
 }
 
+// Stops studying a bed. A request that lists it still needs a light for it, which isn't counted.
+export fn Director.remove_bed(edit self, id: BedId) fails Problem {
+  _ = @beds.swap_remove(id) else fail :unknown_bed
+}
+
+// Reports where an edit's shadow reaches. Call it for each bed and span of time that the edit may
+// have affected, which covers where the shadow was as well as where it is now.
+export fn Director.report_edit(edit self, reach: Reach) fails Problem {
+  if reach.first > reach.last { fail :backward_reach }
+  edit bed = @beds.get(reach.bed) else fail :unknown_bed
+
+  first = max(reach.first, 0)
+  last = min(reach.last, @day.length - 1)
+  if first <= last { bed.timeline.forget(first, last) }
+}
+
 // Reports a finished render, with one light for each of the request's beds, in the same order.
 // Returns how many of those samples were counted. A request that isn't in progress counts for none.
 export fn Director.report_render(edit self, id: RequestId, lights: [Light]) -> Int fails Problem {
@@ -81,13 +104,14 @@ export fn Director.report_render(edit self, id: RequestId, lights: [Light]) -> I
 
 // Returns what to do about all that has been reported since the last update.
 export fn Director.update(edit self) -> Update {
+  canceled = @cancel_useless_requests()
   var requests = List<Request>()
   while @in_progress.size < @max_renders {
     need = @most_urgent_need() else break
     requests.push(@start_request(need.minute))
   }
 
-  Update { requests, totals: @collect_changed_totals() }
+  Update { canceled, requests, totals: @collect_changed_totals() }
 }
 
 export fn Director.totals(self, id: BedId) -> Totals fails Problem {
@@ -99,6 +123,19 @@ export fn Director.totals(self, id: BedId) -> Totals fails Problem {
 export fn Director.is_settled(self) -> Bool {
   @beds.all((_, bed) => bed.timeline.totals().unresolved == 0)
 }
+
+// A request goes on for as long as any of its beds can still count its sample.
+fn Director.cancel_useless_requests(edit self) -> List<RequestId> {
+  canceled = @in_progress.filter(request => not @is_useful(request)).map(request => request.id)
+  @in_progress.retain(request => not canceled.has(request.id))
+  canceled
+}
+
+fn Director.is_useful(self, request: Request) -> Bool {
+  request.beds.any(id => @beds.get(id) is some(bed) and bed.awaits(request))
+}
+
+fn Bed.awaits(self, request: Request) -> Bool { @timeline.awaits(request.minute, request.id) }
 
 fn Director.most_urgent_need(self) -> Need? {
   var best: Need? = none

@@ -80,8 +80,7 @@ test "an update has only the totals that changed" {
 
   director.answer(first.requests, :sun)
   sunny = Totals { sunny: 121, shaded: 0, unresolved: 0 }
-  expect director.update()
-    == Update { requests: [], totals: [BedTotals { bed: rose, totals: sunny }] }
+  expect director.update().totals == [BedTotals { bed: rose, totals: sunny }]
   expect director.is_settled()
 }
 
@@ -102,4 +101,103 @@ test "a repeated or unknown render counts for nothing" {
   expect director.report_render(id, [:sun]) == 1
   expect director.report_render(id, [:shade]) == 0
   expect director.totals(rose) == Totals { sunny: 1, shaded: 0, unresolved: 120 }
+}
+
+// Both beds have been found to be sunny all day.
+fn sunny_garden() -> Director {
+  var director = short_day(3)
+  director.add_bed(rose)
+  director.add_bed(herb)
+  director.answer(director.update().requests, :sun)
+  _ = director.update()
+  director
+}
+
+test "an edit drops only the samples that it reaches" {
+  var director = sunny_garden()
+  director.report_edit(Reach { bed: rose, first: 100, last: 120 })
+  expect director.totals(rose) == Totals { sunny: 61, shaded: 0, unresolved: 60 }
+  expect director.totals(herb) == Totals { sunny: 121, shaded: 0, unresolved: 0 }
+
+  update = director.update()
+  expect minutes(update) == [120, 110]
+  expect update.requests.all(request => request.beds == [rose])
+}
+
+test "an edit between two samples is looked into" {
+  var director = sunny_garden()
+  director.report_edit(Reach { bed: rose, first: 20, last: 30 })
+  expect director.totals(rose) == Totals { sunny: 62, shaded: 0, unresolved: 59 }
+  expect minutes(director.update()) == [25]
+}
+
+test "a render that an edit has made useless is canceled, and asked for again" {
+  var director = short_day(3)
+  director.add_bed(rose)
+  stale = director.update().requests[1]
+  director.report_edit(Reach { bed: rose, first: 60, last: 60 })
+
+  update = director.update()
+  expect update.canceled == [stale.id]
+  expect update.requests == [Request { id: 4, minute: 60, beds: [rose] }]
+  expect director.report_render(stale.id, [:sun]) == 0
+  expect director.report_render(4, [:shade]) == 1
+}
+
+test "a stale render isn't counted, even before an update has canceled it" {
+  var director = short_day(1)
+  director.add_bed(rose)
+  stale = director.update().requests[0]
+  director.report_edit(Reach { bed: rose, first: 0, last: 0 })
+  expect director.report_render(stale.id, [:sun]) == 0
+
+  update = director.update()
+  expect update.canceled.is_empty() and minutes(update) == [0]
+}
+
+test "a shared render goes on for the bed that an edit didn't reach" {
+  var director = short_day(1)
+  director.add_bed(rose)
+  director.add_bed(herb)
+  shared = director.update().requests[0]
+  director.report_edit(Reach { bed: rose, first: 0, last: 10 })
+  expect director.update().canceled.is_empty()
+  expect director.report_render(shared.id, [:sun, :shade]) == 1
+  expect director.totals(rose).unresolved == 121
+  expect director.totals(herb).shaded == 1
+}
+
+test "the part of a reach that's outside the day touches nothing" {
+  var director = sunny_garden()
+  director.report_edit(Reach { bed: rose, first: Int.min_value(), last: -1 })
+  director.report_edit(Reach { bed: rose, first: 121, last: Int.max_value() })
+  expect director.is_settled()
+
+  director.report_edit(Reach { bed: rose, first: Int.min_value(), last: Int.max_value() })
+  expect director.totals(rose).unresolved == 121
+}
+
+test "a reach that's backward or on an unknown bed is refused" {
+  var director = sunny_garden()
+  expect director.report_edit(Reach { bed: rose, first: 61, last: 60 }) fails :backward_reach
+  expect director.report_edit(Reach { bed: 9, first: 0, last: 60 }) fails :unknown_bed
+  expect director.is_settled()
+}
+
+test "a removed bed's renders are canceled" {
+  var director = short_day(2)
+  director.add_bed(rose)
+  _ = director.update()
+  director.remove_bed(rose)
+  expect director.remove_bed(rose) fails :unknown_bed
+  expect director.update() == Update { canceled: [1, 2], requests: [], totals: [] }
+}
+
+test "a new bed doesn't get the samples of a removed one that had its number" {
+  var director = short_day(1)
+  director.add_bed(rose)
+  stale = director.update().requests[0]
+  director.remove_bed(rose)
+  director.add_bed(rose)
+  expect director.report_render(stale.id, [:sun]) == 0
 }

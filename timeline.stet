@@ -42,6 +42,22 @@ pub fn Timeline.new(day: Day) -> Timeline {
   Timeline { day, marks }
 }
 
+// Drops the samples and requests from `first` to `last`, and makes the coarse times there due
+// again. The middle is due too. Otherwise a new shadow that falls between two sunny samples would
+// never be looked for, and its minutes would still count as sunny.
+pub fn Timeline.forget(edit self, first: Minute, last: Minute) {
+  require first <= last < @day.length
+
+  middle = (first + last) / 2
+  var marks = copy @marks[..@position(first)]
+  for minute in first..last + 1 {
+    if @day.is_coarse(minute) or minute == middle { marks.push(Mark { minute, stage: :due }) }
+  }
+
+  marks.extend(@marks[@position(last + 1)..])
+  @marks = marks
+}
+
 // Returns where the mark for this minute is, or would go.
 fn Timeline.position(self, minute: Int) -> Size {
   @marks.partition_point(mark => mark.minute < minute)
@@ -77,6 +93,10 @@ pub fn Timeline.most_urgent_need(self) -> Need? {
   }
 
   best
+}
+
+pub fn Timeline.awaits(self, minute: Minute, request: RequestId) -> Bool {
+  @find(Mark { minute, stage: :asked(request) }) is not none
 }
 
 // Assigns this minute to a request, if it's due. Returns whether it was.
