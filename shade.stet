@@ -46,7 +46,7 @@ pub data Update {
   totals: List<BedTotals>,
 }
 
-type Bed { timeline: Timeline, reported: Totals? = none }
+type Bed { timeline: Timeline, is_visible: Bool, reported: Totals? = none }
 
 // The study of one day in one garden.
 pub type Director {
@@ -65,14 +65,20 @@ export fn Director.new(settings: Settings) -> Director fails Problem {
 }
 
 // Starts to study a bed, whose whole day is unresolved at first.
-export fn Director.add_bed(edit self, id: BedId) fails Problem {
+export fn Director.add_bed(edit self, id: BedId, is_visible: Bool) fails Problem {
   if @beds.has(id) { fail :duplicate_bed }
-  @beds[id] = Bed { timeline: Timeline.new(@day) }
+  @beds[id] = Bed { timeline: Timeline.new(@day), is_visible }
 }
 
 // Stops studying a bed. A request that lists it still needs a light for it, which isn't counted.
 export fn Director.remove_bed(edit self, id: BedId) fails Problem {
   _ = @beds.swap_remove(id) else fail :unknown_bed
+}
+
+// Says whether the designer can see a bed. Its samples are kept either way.
+export fn Director.set_visible(edit self, id: BedId, is_visible: Bool) fails Problem {
+  edit bed = @beds.get(id) else fail :unknown_bed
+  bed.is_visible = is_visible
 }
 
 // Reports where an edit's shadow reaches. Call it for each bed and span of time that the edit may
@@ -104,10 +110,22 @@ export fn Director.report_render(edit self, id: RequestId, lights: [Light]) -> I
 
 // Returns what to do about all that has been reported since the last update.
 export fn Director.update(edit self) -> Update {
-  canceled = @cancel_useless_requests()
+  var canceled = @cancel_useless_requests()
   var requests = List<Request>()
+
+  // A visible bed doesn't wait behind a render that only hidden beds need.
+  while @most_urgent_need(is_visible: true) is some(need) {
+    if @in_progress.size == @max_renders {
+      // The newest request has the least work to lose.
+      at = @in_progress.find_last_where(request => not @serves_visible_bed(request)) else break
+      canceled.push(@withdraw_request(at))
+    }
+
+    requests.push(@start_request(need.minute))
+  }
+
   while @in_progress.size < @max_renders {
-    need = @most_urgent_need() else break
+    need = @most_urgent_need(is_visible: false) else break
     requests.push(@start_request(need.minute))
   }
 
@@ -135,11 +153,16 @@ fn Director.is_useful(self, request: Request) -> Bool {
   request.beds.any(id => @beds.get(id) is some(bed) and bed.awaits(request))
 }
 
+fn Director.serves_visible_bed(self, request: Request) -> Bool {
+  request.beds.any(id => @beds.get(id) is some(bed) and bed.is_visible and bed.awaits(request))
+}
+
 fn Bed.awaits(self, request: Request) -> Bool { @timeline.awaits(request.minute, request.id) }
 
-fn Director.most_urgent_need(self) -> Need? {
+fn Director.most_urgent_need(self, is_visible: Bool) -> Need? {
   var best: Need? = none
   for _, bed in @beds {
+    if bed.is_visible != is_visible { continue }
     need = bed.timeline.most_urgent_need() else continue
     if need.outranks(best) { best = need }
   }
@@ -147,7 +170,7 @@ fn Director.most_urgent_need(self) -> Need? {
   best
 }
 
-// One render serves every bed that needs its minute.
+// One render serves every bed that needs its minute, whether it's visible or not.
 fn Director.start_request(edit self, minute: Minute) -> Request {
   id = @next_request
   @next_request += 1
@@ -160,6 +183,16 @@ fn Director.start_request(edit self, minute: Minute) -> Request {
   request = Request { id, minute, beds }
   @in_progress.push(request)
   request
+}
+
+fn Director.withdraw_request(edit self, at: Size) -> RequestId {
+  request = @in_progress.remove(at)
+  for bed_id in request.beds {
+    edit bed = @beds.get(bed_id) else continue
+    bed.timeline.withdraw(request.minute, request.id)
+  }
+
+  request.id
 }
 
 fn Director.collect_changed_totals(edit self) -> List<BedTotals> {

@@ -24,14 +24,14 @@ test "settings are refused when they're out of range" {
 test "a bed has to be added, and only once" {
   var director = short_day(1)
   expect director.totals(rose) fails :unknown_bed
-  director.add_bed(rose)
-  expect director.add_bed(rose) fails :duplicate_bed
+  director.add_bed(rose, is_visible: true)
+  expect director.add_bed(rose, is_visible: true) fails :duplicate_bed
 }
 
 test "beds share the coarse renders, and only as many run as were allowed" {
   var director = short_day(2)
-  director.add_bed(rose)
-  director.add_bed(herb)
+  director.add_bed(rose, is_visible: true)
+  director.add_bed(herb, is_visible: true)
   first = director.update()
   expect minutes(first) == [0, 60]
   expect first.requests.all(request => request.beds == [rose, herb])
@@ -43,8 +43,8 @@ test "beds share the coarse renders, and only as many run as were allowed" {
 
 test "only the bed that changed is refined, and after the coarse times" {
   var director = short_day(1)
-  director.add_bed(rose)
-  director.add_bed(herb)
+  director.add_bed(rose, is_visible: true)
+  director.add_bed(herb, is_visible: true)
   director.answer(director.update().requests, :sun)
   expect director.report_render(director.update().requests[0].id, [:sun, :shade]) == 2
 
@@ -56,7 +56,7 @@ test "only the bed that changed is refined, and after the coarse times" {
 
 test "the widest gap is refined first" {
   var director = short_day(1)
-  director.add_bed(rose)
+  director.add_bed(rose, is_visible: true)
   for light in [Light.sun, :shade, :sun] { director.answer(director.update().requests, light) }
 
   var order = List<Minute>()
@@ -71,7 +71,7 @@ test "the widest gap is refined first" {
 
 test "an update has only the totals that changed" {
   var director = short_day(3)
-  director.add_bed(rose)
+  director.add_bed(rose, is_visible: true)
   first = director.update()
   unresolved = Totals { sunny: 0, shaded: 0, unresolved: 121 }
   expect first.totals == [BedTotals { bed: rose, totals: unresolved }]
@@ -86,7 +86,7 @@ test "an update has only the totals that changed" {
 
 test "a render with the wrong number of lights is refused, and can be reported again" {
   var director = short_day(1)
-  director.add_bed(rose)
+  director.add_bed(rose, is_visible: true)
   id = director.update().requests[0].id
   expect director.report_render(id, []) fails :wrong_light_count
   expect director.report_render(id, [:sun, :sun]) fails :wrong_light_count
@@ -95,7 +95,7 @@ test "a render with the wrong number of lights is refused, and can be reported a
 
 test "a repeated or unknown render counts for nothing" {
   var director = short_day(1)
-  director.add_bed(rose)
+  director.add_bed(rose, is_visible: true)
   id = director.update().requests[0].id
   expect director.report_render(id + 1, [:shade]) == 0
   expect director.report_render(id, [:sun]) == 1
@@ -106,8 +106,8 @@ test "a repeated or unknown render counts for nothing" {
 // Both beds have been found to be sunny all day.
 fn sunny_garden() -> Director {
   var director = short_day(3)
-  director.add_bed(rose)
-  director.add_bed(herb)
+  director.add_bed(rose, is_visible: true)
+  director.add_bed(herb, is_visible: true)
   director.answer(director.update().requests, :sun)
   _ = director.update()
   director
@@ -133,7 +133,7 @@ test "an edit between two samples is looked into" {
 
 test "a render that an edit has made useless is canceled, and asked for again" {
   var director = short_day(3)
-  director.add_bed(rose)
+  director.add_bed(rose, is_visible: true)
   stale = director.update().requests[1]
   director.report_edit(Reach { bed: rose, first: 60, last: 60 })
 
@@ -146,7 +146,7 @@ test "a render that an edit has made useless is canceled, and asked for again" {
 
 test "a stale render isn't counted, even before an update has canceled it" {
   var director = short_day(1)
-  director.add_bed(rose)
+  director.add_bed(rose, is_visible: true)
   stale = director.update().requests[0]
   director.report_edit(Reach { bed: rose, first: 0, last: 0 })
   expect director.report_render(stale.id, [:sun]) == 0
@@ -157,8 +157,8 @@ test "a stale render isn't counted, even before an update has canceled it" {
 
 test "a shared render goes on for the bed that an edit didn't reach" {
   var director = short_day(1)
-  director.add_bed(rose)
-  director.add_bed(herb)
+  director.add_bed(rose, is_visible: true)
+  director.add_bed(herb, is_visible: true)
   shared = director.update().requests[0]
   director.report_edit(Reach { bed: rose, first: 0, last: 10 })
   expect director.update().canceled.is_empty()
@@ -186,7 +186,7 @@ test "a reach that's backward or on an unknown bed is refused" {
 
 test "a removed bed's renders are canceled" {
   var director = short_day(2)
-  director.add_bed(rose)
+  director.add_bed(rose, is_visible: true)
   _ = director.update()
   director.remove_bed(rose)
   expect director.remove_bed(rose) fails :unknown_bed
@@ -195,9 +195,55 @@ test "a removed bed's renders are canceled" {
 
 test "a new bed doesn't get the samples of a removed one that had its number" {
   var director = short_day(1)
-  director.add_bed(rose)
+  director.add_bed(rose, is_visible: true)
   stale = director.update().requests[0]
   director.remove_bed(rose)
-  director.add_bed(rose)
+  director.add_bed(rose, is_visible: true)
   expect director.report_render(stale.id, [:sun]) == 0
+}
+
+// The rose is visible and the herb is hidden. The herb's whole day is being rendered again.
+fn garden_busy_with_hidden_bed() -> Director {
+  var director = sunny_garden()
+  director.set_visible(herb, false)
+  director.report_edit(Reach { bed: herb, first: 0, last: 120 })
+  expect director.update().requests.map(request => request.id) == [4, 5, 6]
+  director
+}
+
+test "a visible bed's refinement comes before even a hidden bed's coarse times" {
+  var director = sunny_garden()
+  director.set_visible(rose, false)
+  director.report_edit(Reach { bed: rose, first: 0, last: 120 })
+  director.report_edit(Reach { bed: herb, first: 70, last: 80 })
+  update = director.update()
+  expect minutes(update) == [75, 0, 60]
+  expect update.requests.map(request => request.beds) == [[herb], [rose], [rose]]
+}
+
+test "a hidden bed shares a render that a visible bed needs anyway" {
+  var director = short_day(1)
+  director.add_bed(rose, is_visible: false)
+  director.add_bed(herb, is_visible: true)
+  expect director.update().requests[0].beds == [rose, herb]
+}
+
+test "a visible bed takes the place of the newest hidden render, which is asked for again later" {
+  var director = garden_busy_with_hidden_bed()
+  director.report_edit(Reach { bed: rose, first: 20, last: 30 })
+  update = director.update()
+  expect update.canceled == [6]
+  expect update.requests == [Request { id: 7, minute: 25, beds: [rose] }]
+
+  director.answer(update.requests, :sun)
+  expect director.update().requests == [Request { id: 8, minute: 120, beds: [herb] }]
+}
+
+test "a bed that comes into view keeps its renders" {
+  var director = garden_busy_with_hidden_bed()
+  director.set_visible(herb, true)
+  director.report_edit(Reach { bed: rose, first: 20, last: 30 })
+  update = director.update()
+  expect update.canceled.is_empty() and update.requests.is_empty()
+  expect director.set_visible(9, true) fails :unknown_bed
 }

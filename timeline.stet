@@ -106,6 +106,12 @@ pub fn Timeline.ask(edit self, minute: Minute, request: RequestId) -> Bool {
   true
 }
 
+// Makes this minute due again, if it's waiting for that request.
+pub fn Timeline.withdraw(edit self, minute: Minute, request: RequestId) {
+  at = @find(Mark { minute, stage: :asked(request) }) else return
+  @marks[at].stage = :due
+}
+
 // Counts a sample, if this minute is waiting for that request. Returns whether it was.
 pub fn Timeline.record(edit self, minute: Minute, request: RequestId, light: Light) -> Bool {
   at = @find(Mark { minute, stage: :asked(request) }) else return false
