@@ -1,0 +1,76 @@
+// Checks that each call, result and refusal gets across to C++.
+#include "check.hpp"
+#include "shade.hpp"
+
+using shade::Light;
+
+constexpr shade::BedId rose = 7, herb = -8;
+constexpr shade::Settings short_day{121, 60, 3};
+
+static bool same(shade::Totals a, shade::Totals b) {
+  return a.sunny == b.sunny && a.shaded == b.shaded && a.unresolved == b.unresolved;
+}
+
+template <class Call>
+static bool is_refused(shade_Problem problem, Call call) {
+  try {
+    call();
+  } catch (const shade::Refused &refused) {
+    return refused.problem == problem;
+  }
+  return false;
+}
+
+static void a_study_settles() {
+  shade::Director director(short_day);
+  director.add_bed(rose, true);
+  director.add_bed(herb, false);
+
+  shade::Update update = director.update();
+  CHECK(update.canceled.empty() && update.requests.size() == 3 && !director.is_settled());
+  CHECK(update.requests[1].minute == 60);
+  CHECK(update.requests[1].beds == std::vector{rose, herb});
+  for (const shade::Request &request : update.requests) {
+    CHECK(director.report_render(request.id, {Light::sun, Light::shade}) == 2);
+  }
+
+  update = director.update();
+  CHECK(update.requests.empty() && update.totals.size() == 2 && director.is_settled());
+  CHECK(update.totals[1].bed == herb && same(update.totals[1].totals, {0, 121, 0}));
+  CHECK(same(director.totals(rose), {121, 0, 0}));
+}
+
+static void an_edit_cancels_a_render() {
+  shade::Director director(short_day);
+  director.add_bed(rose, false);
+  director.set_visible(rose, true);
+  shade::RequestId stale = director.update().requests[1].id;
+
+  director.report_edit({rose, 60, 60});
+  CHECK(director.update().canceled == std::vector{stale});
+  CHECK(director.report_render(stale, {Light::sun}) == 0);
+
+  director.remove_bed(rose);
+  CHECK(director.update().canceled.size() == 3);
+}
+
+static void mistakes_are_refused() {
+  CHECK(is_refused(shade_Problem_bad_day_length, [] { shade::Director({1441, 60, 1}); }));
+  CHECK(is_refused(shade_Problem_bad_coarse_step, [] { shade::Director({600, 0, 1}); }));
+  CHECK(is_refused(shade_Problem_bad_max_renders, [] { shade::Director({600, 60, 0}); }));
+
+  shade::Director director(short_day);
+  director.add_bed(rose, true);
+  shade::RequestId id = director.update().requests[0].id;
+  CHECK(is_refused(shade_Problem_duplicate_bed, [&] { director.add_bed(rose, true); }));
+  CHECK(is_refused(shade_Problem_unknown_bed, [&] { director.totals(herb); }));
+  CHECK(is_refused(shade_Problem_backward_reach, [&] { director.report_edit({rose, 1, 0}); }));
+  CHECK(is_refused(shade_Problem_wrong_light_count, [&] { director.report_render(id, {}); }));
+  CHECK(director.report_render(id, {Light::sun}) == 1);
+}
+
+int main() {
+  a_study_settles();
+  an_edit_cancels_a_render();
+  mistakes_are_refused();
+}

@@ -1,0 +1,116 @@
+// The library as a C++17 class. It frees what the C interface returns, and turns refusals into
+// exceptions. shade.h, which the build writes, has the comments on each call.
+#pragma once
+
+#include <cstdint>
+#include <memory>
+#include <stdexcept>
+#include <type_traits>
+#include <vector>
+
+// The C types are hidden by default, and GCC then warns about every class that holds one.
+#ifndef STET_HIDES_NOTHING
+#define STET_HIDES_NOTHING
+#endif
+#include "shade.h"
+
+namespace shade {
+
+using BedId = std::int64_t;
+using RequestId = std::int64_t;
+using Settings = shade_Settings;    // day_length, coarse_step, max_renders
+using Reach = shade_Reach;          // bed, first, last
+using Totals = shade_Totals;        // sunny, shaded, unresolved
+using BedTotals = shade_BedTotals;  // bed, totals
+
+enum class Light : shade_Light { sun = shade_Light_sun, shade = shade_Light_shade };
+
+struct Request {
+  RequestId id;
+  std::int64_t minute;
+  std::vector<BedId> beds;
+};
+
+struct Update {
+  std::vector<RequestId> canceled;
+  std::vector<Request> requests;
+  std::vector<BedTotals> totals;
+};
+
+// A call that throws this has changed nothing.
+struct Refused : std::invalid_argument {
+  explicit Refused(shade_Problem reason) : invalid_argument(describe(reason)), problem(reason) {}
+
+  shade_Problem problem;
+
+ private:
+  static const char *describe(shade_Problem reason) {
+    switch (reason) {
+      case shade_Problem_bad_day_length: return "day_length has to be from 0 to 1440";
+      case shade_Problem_bad_coarse_step: return "coarse_step has to be at least 1";
+      case shade_Problem_bad_max_renders: return "max_renders has to be at least 1";
+      case shade_Problem_duplicate_bed: return "that bed was already added";
+      case shade_Problem_unknown_bed: return "there's no such bed";
+      case shade_Problem_backward_reach: return "the reach ends before it begins";
+      case shade_Problem_wrong_light_count: return "a render needs one light for each of its beds";
+    }
+    return "the call was refused";
+  }
+};
+
+// Like a standard container, it has no lock. Call it from one thread, or guard it with a mutex.
+class Director {
+ public:
+  explicit Director(const Settings &settings)
+      : handle_(checked(shade_Director_new(&settings), shade_DirectorOrProblem_failed).ok) {}
+  ~Director() { shade_drop_Director(&handle_); }
+  Director(const Director &) = delete;
+  Director &operator=(const Director &) = delete;
+
+  void add_bed(BedId bed, bool is_visible) { check(shade_Director_add_bed(&handle_, bed, is_visible)); }
+  void remove_bed(BedId bed) { check(shade_Director_remove_bed(&handle_, bed)); }
+  void set_visible(BedId bed, bool is_visible) {
+    check(shade_Director_set_visible(&handle_, bed, is_visible));
+  }
+  void report_edit(const Reach &reach) { check(shade_Director_report_edit(&handle_, &reach)); }
+
+  // Returns how many of the samples were counted.
+  std::int64_t report_render(RequestId id, const std::vector<Light> &lights) {
+    shade_LightSlice slice{reinterpret_cast<const shade_Light *>(lights.data()), lights.size()};
+    return checked(shade_Director_report_render(&handle_, id, slice), shade_IntOrProblem_failed).ok;
+  }
+
+  Update update() {
+    shade_Update raw = shade_Director_update(&handle_);
+    std::unique_ptr<shade_Update, void (*)(shade_Update *)> owner(&raw, shade_drop_Update);
+
+    Update result{to_vector(raw.canceled), {}, to_vector(raw.totals)};
+    for (const shade_Request &request : to_vector(raw.requests)) {
+      result.requests.push_back({request.id, request.minute, to_vector(request.beds)});
+    }
+    return result;
+  }
+
+  Totals totals(BedId bed) const {
+    return checked(shade_Director_totals(&handle_, bed), shade_TotalsOrProblem_failed).ok;
+  }
+  bool is_settled() const { return shade_Director_is_settled(&handle_); }
+
+ private:
+  template <class Result>
+  static Result checked(Result result, int failed_kind) {
+    if (result.kind == failed_kind) throw Refused(result.failed);
+    return result;
+  }
+
+  static void check(shade_NothingOrProblem result) { checked(result, shade_NothingOrProblem_failed); }
+
+  template <class List>
+  static std::vector<std::remove_pointer_t<decltype(List::data)>> to_vector(const List &list) {
+    return {list.data, list.data + list.size};
+  }
+
+  shade_Director handle_;
+};
+
+}  // namespace shade
