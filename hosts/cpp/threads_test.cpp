@@ -1,0 +1,54 @@
+// Drags trees about while four threads render, and compares the totals with a render of every minute.
+#include <random>
+
+#include "check.hpp"
+#include "designer.hpp"
+
+using namespace garden;
+
+// Returns false if the study settled. Until the next edit, what was resolved has to stay resolved.
+static bool refine_and_check(Designer &designer) {
+  auto before = designer.shown();
+  bool has_refined = designer.refine();
+  for (auto [id, totals] : designer.shown()) {
+    CHECK(totals.sunny + totals.shaded + totals.unresolved == day_length);
+    CHECK(totals.sunny >= before.at(id).sunny && totals.shaded >= before.at(id).shaded);
+  }
+  return has_refined;
+}
+
+// Only a spell that's shorter than the coarse step can be missed.
+static void check_against_every_minute(const Designer &designer, std::int64_t coarse_step) {
+  for (auto [id, totals] : designer.shown()) {
+    std::int64_t sunny = 0, missable_sun = 0, missable_shade = 0;
+    for (std::int64_t start = 0, end = 0; start < day_length; start = end) {
+      shade::Light light = designer.garden().light(id, start);
+      while (end < day_length && designer.garden().light(id, end) == light) end++;
+
+      bool is_sun = light == shade::Light::sun;
+      if (is_sun) sunny += end - start;
+      if (end - start < coarse_step) (is_sun ? missable_sun : missable_shade) += end - start;
+    }
+
+    CHECK(totals.unresolved == 0);
+    CHECK(sunny - missable_sun <= totals.sunny && totals.sunny <= sunny + missable_shade);
+  }
+}
+
+int main() {
+  std::mt19937 random(1);
+  std::uniform_real_distribution<double> place(-12, 16);
+  for (std::int64_t coarse_step : {1, 10, 30, 60}) {
+    Designer designer(sample_garden(), coarse_step, 4);
+    for (int drag = 0; drag < 25; drag++) {
+      for (int frame = 0; frame < 10; frame++) {
+        designer.move_tree(random() % 2, place(random), place(random));
+        for (int renders = random() % 12; renders > 0; renders--) refine_and_check(designer);
+      }
+
+      while (refine_and_check(designer)) {}
+      check_against_every_minute(designer, coarse_step);
+    }
+    CHECK(designer.canceled() > 0);
+  }
+}
