@@ -13,3 +13,4 @@ run() {
 
 run interface_test
 run threads_test
+run demo
