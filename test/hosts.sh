@@ -14,3 +14,4 @@ run() {
 run interface_test
 run threads_test
 run demo
+run scale_test
