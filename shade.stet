@@ -56,6 +56,7 @@ pub type Director {
   in_progress: List<Request> = [],
   next_request: RequestId = 1,
 }
+  claim every _, bed in @beds { bed.timeline.day == @day }
 
 export fn Director.new(settings: Settings) -> Director fails Problem {
   length = DayLength.of(settings.day_length) else fail :bad_day_length

@@ -32,10 +32,48 @@ pub data Mark { minute: Minute, stage: Stage }
 // The marks are in order of time. The minutes between two marks are resolved only if both were seen
 // in the same light.
 pub type Timeline { pub readonly day: Day, pub readonly marks: List<Mark> }
+  claim is_in_order(@marks)
+  claim every mark in @marks { mark.minute < @day.length }
+  claim if @day.length > 0 {
+    @marks.size > 0 and @marks[0].minute == 0 and @marks[@marks.size - 1].minute == @day.length - 1
+  }
+  // A change of light is either known to the minute, or has a sample on the way.
+  claim every at in 1..@marks.size { not hides_change(@marks[at - 1], @marks[at]) }
+
+spec fn is_in_order(marks: [Mark]) -> Bool {
+  every later in 0..marks.size {
+    every earlier in 0..later { marks[earlier].minute < marks[later].minute }
+  }
+}
+
+spec fn hides_change(earlier: Mark, later: Mark) -> Bool {
+  earlier.stage is :seen(_)
+    and later.stage is :seen(_)
+    and earlier.stage != later.stage
+    and later.minute > earlier.minute + 1
+}
+
+pub spec fn Timeline.has(self, mark: Mark) -> Bool { @marks.has(mark) }
+
+// The only difference between the two timelines is that `changed` has replaced its minute's mark.
+pub spec fn is_restaged(before: Timeline, after: Timeline, changed: Mark) -> Bool {
+  every mark: Mark {
+    after.has(mark)
+      == if mark.minute == changed.minute { mark == changed } else { before.has(mark) }
+  }
+}
 
 pub fn Timeline.new(day: Day) -> Timeline {
+  claim result.day == day
+  claim every mark in result.marks { mark.stage is :due }
+
   var marks = List<Mark>()
   for minute in 0..day.length {
+    invariant is_in_order(marks)
+    invariant every mark in marks { mark.minute < minute and mark.stage is :due }
+    invariant if minute > 0 { marks.size > 0 and marks[0].minute == 0 }
+    invariant if minute > 0 and minute == day.length { marks[marks.size - 1].minute == minute - 1 }
+
     if day.is_coarse(minute) { marks.push(Mark { minute, stage: :due }) }
   }
 
@@ -46,11 +84,31 @@ pub fn Timeline.new(day: Day) -> Timeline {
 // again. The middle is due too. Otherwise a new shadow that falls between two sunny samples would
 // never be looked for, and its minutes would still count as sunny.
 pub fn Timeline.forget(edit self, first: Minute, last: Minute) {
-  require first <= last < @day.length
+  proved require first <= last < @day.length
+  claim @day == old @day
+  claim every mark in @marks {
+    if first <= mark.minute <= last { mark.stage is :due }
+  }
+
+  claim any mark in @marks { first <= mark.minute <= last }
+  claim every mark: Mark {
+    if not first <= mark.minute <= last { @has(mark) == (old self).has(mark) }
+  }
 
   middle = (first + last) / 2
-  var marks = copy @marks[..@position(first)]
+  start = @position(first)
+  var marks = copy @marks[..start]
   for minute in first..last + 1 {
+    invariant is_in_order(marks) and marks.size >= start
+    invariant every at in 0..start { marks[at] == @marks[at] }
+    invariant every at in start..marks.size {
+      first <= marks[at].minute < minute and marks[at].stage is :due
+    }
+
+    invariant if minute > middle { marks.size > start }
+    invariant if minute > 0 { marks.size > 0 and marks[0].minute == 0 }
+    invariant if minute == @day.length { marks[marks.size - 1].minute == minute - 1 }
+
     if @day.is_coarse(minute) or minute == middle { marks.push(Mark { minute, stage: :due }) }
   }
 
@@ -60,10 +118,16 @@ pub fn Timeline.forget(edit self, first: Minute, last: Minute) {
 
 // Returns where the mark for this minute is, or would go.
 fn Timeline.position(self, minute: Int) -> Size {
+  claim result <= @marks.size
+  claim every at, mark in @marks { (mark.minute < minute) == (at < result) }
+
   @marks.partition_point(mark => mark.minute < minute)
 }
 
 fn Timeline.find(self, mark: Mark) -> Size? {
+  claim (result is not none) == @has(mark)
+  claim if result is some(at) { at < @marks.size and @marks[at] == mark }
+
   at = @position(mark.minute)
   if at < @marks.size and @marks[at] == mark { at } else { none }
 }
@@ -82,6 +146,9 @@ pub fn Need.outranks(self, rival: Need?) -> Bool {
 }
 
 pub fn Timeline.most_urgent_need(self) -> Need? {
+  claim (result is none) == every mark in @marks { mark.stage is not :due }
+  claim if result is some(need) { @has(Mark { minute: need.minute, stage: :due }) }
+
   var best: Need? = none
   for at, mark in @marks {
     if mark.stage is not :due { continue }
@@ -96,11 +163,20 @@ pub fn Timeline.most_urgent_need(self) -> Need? {
 }
 
 pub fn Timeline.awaits(self, minute: Minute, request: RequestId) -> Bool {
+  claim result == @has(Mark { minute, stage: :asked(request) })
+
   @find(Mark { minute, stage: :asked(request) }) is not none
 }
 
 // Assigns this minute to a request, if it's due. Returns whether it was.
 pub fn Timeline.ask(edit self, minute: Minute, request: RequestId) -> Bool {
+  claim @day == old @day
+  claim result == (old self).has(Mark { minute, stage: :due })
+  claim if not result { identical(self, old self) }
+  claim if result {
+    is_restaged(old self, self, Mark { minute, stage: :asked(request) })
+  }
+
   at = @find(Mark { minute, stage: :due }) else return false
   @marks[at].stage = :asked(request)
   true
@@ -108,12 +184,32 @@ pub fn Timeline.ask(edit self, minute: Minute, request: RequestId) -> Bool {
 
 // Makes this minute due again, if it's waiting for that request.
 pub fn Timeline.withdraw(edit self, minute: Minute, request: RequestId) {
+  claim @day == old @day
+  claim if (old self).has(Mark { minute, stage: :asked(request) }) {
+    is_restaged(old self, self, Mark { minute, stage: :due })
+  } else {
+    identical(self, old self)
+  }
+
   at = @find(Mark { minute, stage: :asked(request) }) else return
   @marks[at].stage = :due
 }
 
 // Counts a sample, if this minute is waiting for that request. Returns whether it was.
 pub fn Timeline.record(edit self, minute: Minute, request: RequestId, light: Light) -> Bool {
+  claim @day == old @day
+  claim result == (old self).has(Mark { minute, stage: :asked(request) })
+  claim if not result { identical(self, old self) }
+  claim if result {
+    every mark: Mark {
+      if mark.minute == minute {
+        @has(mark) == (mark.stage == :seen(light))
+      } else if mark.stage is not :due {
+        @has(mark) == (old self).has(mark)
+      }
+    }
+  }
+
   at = @find(Mark { minute, stage: :asked(request) }) else return false
   @marks[at].stage = :seen(light)
 
@@ -135,6 +231,8 @@ fn bisection(earlier: Mark, later: Mark) -> Mark? {
 }
 
 pub fn Timeline.totals(self) -> Totals {
+  claim result.sunny + result.shaded + result.unresolved == @day.length
+
   sunny = @minutes_in(:sun)
   shaded = @minutes_in(:shade)
   Totals { sunny, shaded, unresolved: @day.length - sunny - shaded }
