@@ -1,5 +1,7 @@
 // One bed's day: the minutes that have been sampled or have to be, and the totals that follow.
 
+part proofs/timeline
+
 const minutes_per_day = 24 * 60
 
 // Minutes from sunrise to sunset. It's 0 in a polar night.
@@ -55,6 +57,35 @@ spec fn hides_change(earlier: Mark, later: Mark) -> Bool {
 
 pub spec fn Timeline.has(self, mark: Mark) -> Bool { @marks.has(mark) }
 
+// A minute counts as sun or shade if it was seen so, or if the marks on both sides of it were.
+pub spec fn Timeline.counts_as(self, minute: Int, light: Light) -> Bool {
+  any at in 0..@marks.size { @covers(at, minute, light) }
+}
+
+spec fn Timeline.covers(self, at: Int, minute: Int, light: Light) -> Bool {
+  0 <= at < @marks.size
+    and @marks[at].stage == :seen(light)
+    and (minute == @marks[at].minute
+      or (at + 1 < @marks.size
+        and @marks[at + 1].stage == :seen(light)
+        and @marks[at].minute < minute < @marks[at + 1].minute))
+}
+
+pub spec fn Timeline.is_resolved(self, minute: Int) -> Bool {
+  @counts_as(minute, :sun) or @counts_as(minute, :shade)
+}
+
+// Each of the totals is the number of minutes of its kind.
+pub spec fn Timeline.has_totals(self, totals: Totals) -> Bool {
+  totals.sunny == @count_before(@day.length, :sun)
+    and totals.shaded == @count_before(@day.length, :shade)
+    and totals.unresolved == range_list(0, @day.length).count(minute => not @is_resolved(minute))
+}
+
+spec fn Timeline.count_before(self, end: Int, light: Light) -> Int {
+  range_list(0, end).count(minute => @counts_as(minute, light))
+}
+
 // The only difference between the two timelines is that `changed` has replaced its minute's mark.
 pub spec fn is_restaged(before: Timeline, after: Timeline, changed: Mark) -> Bool {
   every mark: Mark {
@@ -91,6 +122,7 @@ pub fn Timeline.forget(edit self, first: Minute, last: Minute) {
   }
 
   claim any mark in @marks { first <= mark.minute <= last }
+  claim every minute in first..last + 1 { not @is_resolved(minute) }
   claim every mark: Mark {
     if not first <= mark.minute <= last { @has(mark) == (old self).has(mark) }
   }
@@ -231,16 +263,23 @@ fn bisection(earlier: Mark, later: Mark) -> Mark? {
 }
 
 pub fn Timeline.totals(self) -> Totals {
+  claim @has_totals(result)
   claim result.sunny + result.shaded + result.unresolved == @day.length
 
+  proof every_minute_has_one_kind(self, @day.length)
   sunny = @minutes_in(:sun)
   shaded = @minutes_in(:shade)
   Totals { sunny, shaded, unresolved: @day.length - sunny - shaded }
 }
 
 fn Timeline.minutes_in(self, light: Light) -> Int {
+  claim result == @count_before(@day.length, light)
+
   var minutes = 0
   for at, mark in @marks {
+    invariant minutes == @count_before(@start_of(at), light)
+
+    proof count_of_stretch(self, at, @start_of(at + 1), light)
     if mark.stage != :seen(light) { continue }
     next_agrees = at + 1 < @marks.size and @marks[at + 1].stage == :seen(light)
     minutes += if next_agrees { @marks[at + 1].minute - mark.minute } else { 1 }

@@ -1,0 +1,42 @@
+// Lemmas about how a timeline's minutes are counted.
+
+part of timeline
+
+spec fn Timeline.start_of(self, at: Int) -> Int {
+  if 0 <= at < @marks.size { @marks[at].minute } else { @day.length }
+}
+
+// Only the mark at the start of a stretch can make its minutes count.
+proof fn count_of_stretch(timeline: Timeline, at: Int, end: Int, light: Light) {
+  require 0 <= at < timeline.marks.size
+  require timeline.start_of(at) < end <= timeline.start_of(at + 1)
+  decreases end - timeline.start_of(at)
+  claim timeline.count_before(end, light) - timeline.count_before(timeline.start_of(at), light)
+    == if timeline.marks[at].stage != :seen(light) {
+      0
+    } else if at + 1 < timeline.marks.size and timeline.marks[at + 1].stage == :seen(light) {
+      end - timeline.start_of(at)
+    } else {
+      1
+    }
+
+  prove timeline.counts_as(end - 1, light) == timeline.covers(at, end - 1, light)
+  prove timeline.count_before(end, light)
+    == timeline.count_before(end - 1, light) + Int(timeline.counts_as(end - 1, light))
+
+  if end - 1 > timeline.start_of(at) { count_of_stretch(timeline, at, end - 1, light) }
+}
+
+proof fn every_minute_has_one_kind(timeline: Timeline, end: Int) {
+  require end >= 0
+  decreases end
+  claim timeline.count_before(end, :sun)
+      + timeline.count_before(end, :shade)
+      + range_list(0, end).count(minute => not timeline.is_resolved(minute))
+    == end
+
+  if end > 0 {
+    prove not (timeline.counts_as(end - 1, :sun) and timeline.counts_as(end - 1, :shade))
+    every_minute_has_one_kind(timeline, end - 1)
+  }
+}
