@@ -3,7 +3,9 @@
 // The design program tells a Director what has happened, and then calls `update` to learn what to
 // do about it.
 
-import ./timeline { Day, DayLength, Light, Minute, Need, Positive, RequestId, Timeline, Totals }
+import ./timeline {
+  Day, DayLength, Light, Mark, Minute, Need, Positive, RequestId, Timeline, Totals,
+}
 
 // The design program's own number for a planting bed.
 pub type BedId = Int
@@ -57,8 +59,44 @@ pub type Director {
   next_request: RequestId = 1,
 }
   claim every _, bed in @beds { bed.timeline.day == @day }
+  claim every method { @day == old @day }
+  // **No stale samples.** An edit leaves nothing seen or asked within its reach. After that, only a
+  // request with a new id can be asked for there, and only its report can bring a sample.
+  claim every request in @in_progress { request.id < @next_request }
+  claim every method { asks_only_anew(old self, self) }
+  claim every method except [report_render] { gains_no_sample(old self, self) }
+  // **Samples are kept,** unless an edit reaches them or their bed is removed.
+  claim every method except [report_edit, remove_bed] { gains_no_sample(self, old self) }
+
+spec fn Director.has(self, id: BedId, mark: Mark) -> Bool {
+  @beds.get(id) is some(bed) and bed.timeline.has(mark)
+}
+
+spec fn asks_only_anew(before: Director, after: Director) -> Bool {
+  before.next_request <= after.next_request and every id: BedId {
+    every mark: Mark {
+      if mark.stage is :asked(request) and after.has(id, mark) {
+        before.has(id, mark) or request >= before.next_request
+      }
+    }
+  }
+}
+
+spec fn gains_no_sample(before: Director, after: Director) -> Bool {
+  every id: BedId {
+    every mark: Mark {
+      if mark.stage is :seen(_) and after.has(id, mark) { before.has(id, mark) }
+    }
+  }
+}
+
+spec fn Reach.touches(self, bed: BedId, minute: Int) -> Bool {
+  bed == @bed and @first <= minute <= @last
+}
 
 export fn Director.new(settings: Settings) -> Director fails Problem {
+  claim if succeeds { result.day.length == settings.day_length }
+
   length = DayLength.of(settings.day_length) else fail :bad_day_length
   coarse_step = Positive.of(settings.coarse_step) else fail :bad_coarse_step
   max_renders = Positive.of(settings.max_renders) else fail :bad_max_renders
@@ -85,6 +123,28 @@ export fn Director.set_visible(edit self, id: BedId, is_visible: Bool) fails Pro
 // Reports where an edit's shadow reaches. Call it for each bed and span of time that the edit may
 // have affected, which covers where the shadow was as well as where it is now.
 export fn Director.report_edit(edit self, reach: Reach) fails Problem {
+  claim fails == (reach.first > reach.last or not (old @beds).has(reach.bed))
+  claim if fails { identical(self, old self) }
+
+  // Nothing that the reach touches is counted or awaited, and all else is kept.
+  claim if succeeds {
+    every id: BedId {
+      every mark: Mark {
+        if reach.touches(id, mark.minute) {
+          mark.stage is :due or not @has(id, mark)
+        } else {
+          @has(id, mark) == (old self).has(id, mark)
+        }
+      }
+    }
+  }
+
+  claim if succeeds {
+    every minute in 0..@day.length {
+      if reach.touches(reach.bed, minute) { not @beds[reach.bed].timeline.is_resolved(minute) }
+    }
+  }
+
   if reach.first > reach.last { fail :backward_reach }
   edit bed = @beds.get(reach.bed) else fail :unknown_bed
 
@@ -96,6 +156,17 @@ export fn Director.report_edit(edit self, reach: Reach) fails Problem {
 // Reports a finished render, with one light for each of the request's beds, in the same order.
 // Returns how many of those samples were counted. A request that isn't in progress counts for none.
 export fn Director.report_render(edit self, id: RequestId, lights: [Light]) -> Int fails Problem {
+  claim if fails { identical(self, old self) }
+
+  // A sample is only counted for a bed and minute that were still waiting for this request.
+  claim every bed: BedId {
+    every mark: Mark {
+      if mark.stage is :seen(_) and @has(bed, mark) and not (old self).has(bed, mark) {
+        (old self).has(bed, Mark { minute: mark.minute, stage: :asked(id) })
+      }
+    }
+  }
+
   at = @in_progress.find_where(request => request.id == id) else return 0
   if lights.size != @in_progress[at].beds.size { fail :wrong_light_count }
 
@@ -111,6 +182,8 @@ export fn Director.report_render(edit self, id: RequestId, lights: [Light]) -> I
 
 // Returns what to do about all that has been reported since the last update.
 export fn Director.update(edit self) -> Update {
+  claim every request in result.requests { old @next_request <= request.id < @next_request }
+
   var canceled = @cancel_useless_requests()
   var requests = List<Request>()
 
@@ -134,6 +207,12 @@ export fn Director.update(edit self) -> Update {
 }
 
 export fn Director.totals(self, id: BedId) -> Totals fails Problem {
+  claim fails == not @beds.has(id)
+  claim if succeeds { @beds[id].timeline.has_totals(result) }
+  claim if succeeds {
+    result.sunny + result.shaded + result.unresolved == @day.length
+  }
+
   bed = @beds.get(id) else fail :unknown_bed
   bed.timeline.totals()
 }
