@@ -60,6 +60,7 @@ pub type Director {
 }
   claim every _, bed in @beds { bed.timeline.day == @day }
   claim every method { @day == old @day }
+  claim @in_progress.size <= @max_renders
   // **No stale samples.** An edit leaves nothing seen or asked within its reach. After that, only a
   // request with a new id can be asked for there, and only its report can bring a sample.
   claim every request in @in_progress { request.id < @next_request }
@@ -88,6 +89,34 @@ spec fn gains_no_sample(before: Director, after: Director) -> Bool {
       if mark.stage is :seen(_) and after.has(id, mark) { before.has(id, mark) }
     }
   }
+}
+
+spec fn Director.has_waiting_bed(self, is_visible: Bool) -> Bool {
+  any _, bed in @beds {
+    bed.is_visible == is_visible and any mark in bed.timeline.marks { mark.stage is :due }
+  }
+}
+
+spec fn Director.is_for_visible_bed(self, request: Request) -> Bool {
+  any id in request.beds {
+    @beds.get(id) is some(bed)
+      and bed.is_visible
+      and bed.timeline.has(Mark { minute: request.minute, stage: :asked(request.id) })
+  }
+}
+
+spec fn Director.is_due_for(self, minute: Minute, is_visible: Bool) -> Bool {
+  any _, bed in @beds {
+    bed.is_visible == is_visible and bed.timeline.has(Mark { minute, stage: :due })
+  }
+}
+
+// No visible bed has lost a request, or has started to wait for one.
+spec fn spares_visible_beds(before: Director, after: Director) -> Bool {
+  (before.has_waiting_bed(is_visible: true) or not after.has_waiting_bed(is_visible: true))
+    and every request: Request {
+      if before.is_for_visible_bed(request) { after.is_for_visible_bed(request) }
+    }
 }
 
 spec fn Reach.touches(self, bed: BedId, minute: Int) -> Bool {
@@ -184,11 +213,28 @@ export fn Director.report_render(edit self, id: RequestId, lights: [Light]) -> I
 export fn Director.update(edit self) -> Update {
   claim every request in result.requests { old @next_request <= request.id < @next_request }
 
+  // The requests in progress are the ones that the caller has been told to run.
+  claim every request in result.requests { @in_progress.has(request) }
+  claim every request in old @in_progress {
+    @in_progress.has(request) or result.canceled.has(request.id)
+  }
+
+  // **Visible beds first.** One only waits if every render is at work for a visible bed.
+  claim if @has_waiting_bed(is_visible: true) {
+    @in_progress.size == @max_renders
+      and every request in @in_progress { @is_for_visible_bed(request) }
+  }
+
+  claim if @has_waiting_bed(is_visible: false) { @in_progress.size == @max_renders }
+
   var canceled = @cancel_useless_requests()
   var requests = List<Request>()
 
   // A visible bed doesn't wait behind a render that only hidden beds need.
   while @most_urgent_need(is_visible: true) is some(need) {
+    invariant every request in requests { @in_progress.has(request) }
+    invariant every request in requests { @is_for_visible_bed(request) }
+
     if @in_progress.size == @max_renders {
       // The newest request has the least work to lose.
       at = @in_progress.find_last_where(request => not @serves_visible_bed(request)) else break
@@ -199,6 +245,12 @@ export fn Director.update(edit self) -> Update {
   }
 
   while @in_progress.size < @max_renders {
+    invariant every request in requests { @in_progress.has(request) }
+    invariant if @has_waiting_bed(is_visible: true) {
+      @in_progress.size == @max_renders
+        and every request in @in_progress { @is_for_visible_bed(request) }
+    }
+
     need = @most_urgent_need(is_visible: false) else break
     requests.push(@start_request(need.minute))
   }
@@ -234,12 +286,17 @@ fn Director.is_useful(self, request: Request) -> Bool {
 }
 
 fn Director.serves_visible_bed(self, request: Request) -> Bool {
+  claim result == @is_for_visible_bed(request)
+
   request.beds.any(id => @beds.get(id) is some(bed) and bed.is_visible and bed.awaits(request))
 }
 
 fn Bed.awaits(self, request: Request) -> Bool { @timeline.awaits(request.minute, request.id) }
 
 fn Director.most_urgent_need(self, is_visible: Bool) -> Need? {
+  claim (result is not none) == @has_waiting_bed(is_visible)
+  claim if result is some(need) { @is_due_for(need.minute, is_visible) }
+
   var best: Need? = none
   for _, bed in @beds {
     if bed.is_visible != is_visible { continue }
@@ -252,6 +309,13 @@ fn Director.most_urgent_need(self, is_visible: Bool) -> Need? {
 
 // One render serves every bed that needs its minute, whether it's visible or not.
 fn Director.start_request(edit self, minute: Minute) -> Request {
+  proved require @in_progress.size < @max_renders
+  claim result.id == old @next_request and result.minute == minute
+  claim @next_request == old @next_request + 1 and @max_renders == old @max_renders
+  claim @in_progress == old @in_progress + [result]
+  claim spares_visible_beds(old self, self)
+  claim if (old self).is_due_for(minute, is_visible: true) { @is_for_visible_bed(result) }
+
   id = @next_request
   @next_request += 1
 
@@ -266,8 +330,19 @@ fn Director.start_request(edit self, minute: Minute) -> Request {
 }
 
 fn Director.withdraw_request(edit self, at: Size) -> RequestId {
+  proved require at < @in_progress.size and not @is_for_visible_bed(@in_progress[at])
+  claim result == old @in_progress[at].id
+  claim @next_request == old @next_request and @max_renders == old @max_renders
+  claim @in_progress == old @in_progress[..at] + old @in_progress[at + 1..]
+  claim spares_visible_beds(old self, self)
+
   request = @in_progress.remove(at)
   for bed_id in request.beds {
+    invariant every id: BedId { @beds.get(id)?.is_visible == (old @beds).get(id)?.is_visible }
+    invariant every id, bed in @beds {
+      if bed.is_visible { bed.timeline == (old @beds)[id].timeline }
+    }
+
     edit bed = @beds.get(bed_id) else continue
     bed.timeline.withdraw(request.minute, request.id)
   }
@@ -276,6 +351,10 @@ fn Director.withdraw_request(edit self, at: Size) -> RequestId {
 }
 
 fn Director.collect_changed_totals(edit self) -> List<BedTotals> {
+  claim identical(self, Director { ..old self, beds: @beds })
+  claim spares_visible_beds(old self, self)
+  claim @has_waiting_bed(is_visible: false) == (old self).has_waiting_bed(is_visible: false)
+
   var changed = List<BedTotals>()
   for id, edit bed in @beds {
     totals = bed.timeline.totals()
