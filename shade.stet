@@ -73,6 +73,12 @@ spec fn Director.has(self, id: BedId, mark: Mark) -> Bool {
   @beds.get(id) is some(bed) and bed.timeline.has(mark)
 }
 
+spec fn Director.has_totals(self, id: BedId, totals: Totals) -> Bool {
+  @beds.get(id) is some(bed)
+    and bed.timeline.has_totals(totals)
+    and totals.sunny + totals.shaded + totals.unresolved == @day.length
+}
+
 spec fn asks_only_anew(before: Director, after: Director) -> Bool {
   before.next_request <= after.next_request and every id: BedId {
     every mark: Mark {
@@ -117,6 +123,10 @@ spec fn spares_visible_beds(before: Director, after: Director) -> Bool {
     and every request: Request {
       if before.is_for_visible_bed(request) { after.is_for_visible_bed(request) }
     }
+}
+
+spec fn reports(request: Request, lights: [Light], bed: BedId, light: Light) -> Bool {
+  any index, id in request.beds { id == bed and lights.get(index) == light }
 }
 
 spec fn Reach.touches(self, bed: BedId, minute: Int) -> Bool {
@@ -187,11 +197,14 @@ export fn Director.report_edit(edit self, reach: Reach) fails Problem {
 export fn Director.report_render(edit self, id: RequestId, lights: [Light]) -> Int fails Problem {
   claim if fails { identical(self, old self) }
 
-  // A sample is only counted for a bed and minute that were still waiting for this request.
+  // A new sample is the light that was reported for its bed, which was still waiting for it.
   claim every bed: BedId {
     every mark: Mark {
-      if mark.stage is :seen(_) and @has(bed, mark) and not (old self).has(bed, mark) {
+      if mark.stage is :seen(light) and @has(bed, mark) and not (old self).has(bed, mark) {
         (old self).has(bed, Mark { minute: mark.minute, stage: :asked(id) })
+          and any request in old @in_progress {
+            request.id == id and reports(request, lights, bed, light)
+          }
       }
     }
   }
@@ -202,6 +215,21 @@ export fn Director.report_render(edit self, id: RequestId, lights: [Light]) -> I
   request = @in_progress.remove(at)
   var counted = 0
   for index, bed_id in request.beds {
+    invariant every bed: BedId {
+      every mark: Mark {
+        if mark.stage is :seen(light) and @has(bed, mark) and not (old self).has(bed, mark) {
+          (old self).has(bed, Mark { minute: mark.minute, stage: :asked(id) })
+            and reports(request, lights, bed, light)
+        }
+      }
+    }
+
+    invariant every bed: BedId {
+      every mark: Mark {
+        if mark.stage is :asked(_) and @has(bed, mark) { (old self).has(bed, mark) }
+      }
+    }
+
     edit bed = @beds.get(bed_id) else continue
     if bed.timeline.record(request.minute, id, lights[index]) { counted += 1 }
   }
@@ -226,6 +254,9 @@ export fn Director.update(edit self) -> Update {
   }
 
   claim if @has_waiting_bed(is_visible: false) { @in_progress.size == @max_renders }
+
+  // **The totals add up.**
+  claim every entry in result.totals { @has_totals(entry.bed, entry.totals) }
 
   var canceled = @cancel_useless_requests()
   var requests = List<Request>()
@@ -351,6 +382,7 @@ fn Director.withdraw_request(edit self, at: Size) -> RequestId {
 }
 
 fn Director.collect_changed_totals(edit self) -> List<BedTotals> {
+  claim every entry in result { @has_totals(entry.bed, entry.totals) }
   claim identical(self, Director { ..old self, beds: @beds })
   claim spares_visible_beds(old self, self)
   claim @has_waiting_bed(is_visible: false) == (old self).has_waiting_bed(is_visible: false)
