@@ -68,9 +68,16 @@ pub type Director {
   claim every method except [report_render] { gains_no_sample(old self, self) }
   // **Samples are kept,** unless an edit reaches them or their bed is removed.
   claim every method except [report_edit, remove_bed] { gains_no_sample(self, old self) }
+  // **The totals only improve** between edits.
+  claim every method except [report_edit, remove_bed] { keeps_resolved(old self, self) }
 
 spec fn Director.has(self, id: BedId, mark: Mark) -> Bool {
   @beds.get(id) is some(bed) and bed.timeline.has(mark)
+}
+
+spec fn Director.counts_as(self, id: BedId, minute: Minute, light: Light) -> Bool {
+  opaque
+  @beds.get(id) is some(bed) and bed.timeline.counts_as(minute, light)
 }
 
 spec fn Director.has_totals(self, id: BedId, totals: Totals) -> Bool {
@@ -93,6 +100,17 @@ spec fn gains_no_sample(before: Director, after: Director) -> Bool {
   every id: BedId {
     every mark: Mark {
       if mark.stage is :seen(_) and after.has(id, mark) { before.has(id, mark) }
+    }
+  }
+}
+
+// Every minute that was resolved still is, and in the same light.
+spec fn keeps_resolved(before: Director, after: Director) -> Bool {
+  every id: BedId {
+    every minute: Minute {
+      every light: Light {
+        if before.counts_as(id, minute, light) { after.counts_as(id, minute, light) }
+      }
     }
   }
 }
@@ -263,6 +281,7 @@ export fn Director.update(edit self) -> Update {
 
   // A visible bed doesn't wait behind a render that only hidden beds need.
   while @most_urgent_need(is_visible: true) is some(need) {
+    invariant keeps_resolved(old self, self)
     invariant every request in requests { @in_progress.has(request) }
     invariant every request in requests { @is_for_visible_bed(request) }
 
@@ -276,6 +295,7 @@ export fn Director.update(edit self) -> Update {
   }
 
   while @in_progress.size < @max_renders {
+    invariant keeps_resolved(old self, self)
     invariant every request in requests { @in_progress.has(request) }
     invariant if @has_waiting_bed(is_visible: true) {
       @in_progress.size == @max_renders
@@ -365,6 +385,10 @@ fn Director.withdraw_request(edit self, at: Size) -> RequestId {
   claim result == old @in_progress[at].id
   claim @next_request == old @next_request and @max_renders == old @max_renders
   claim @in_progress == old @in_progress[..at] + old @in_progress[at + 1..]
+  claim every minute: Minute {
+    if (old self).is_due_for(minute, is_visible: true) { @is_due_for(minute, is_visible: true) }
+  }
+
   claim spares_visible_beds(old self, self)
 
   request = @in_progress.remove(at)

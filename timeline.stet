@@ -41,6 +41,7 @@ pub type Timeline { pub readonly day: Day, pub readonly marks: List<Mark> }
   }
   // A change of light is either known to the minute, or has a sample on the way.
   claim every at in 1..@marks.size { not hides_change(@marks[at - 1], @marks[at]) }
+  claim every method except [forget] { keeps_resolved(old self, self) }
 
 spec fn is_in_order(marks: [Mark]) -> Bool {
   every later in 0..marks.size {
@@ -73,6 +74,15 @@ spec fn Timeline.covers(self, at: Int, minute: Int, light: Light) -> Bool {
 
 pub spec fn Timeline.is_resolved(self, minute: Int) -> Bool {
   @counts_as(minute, :sun) or @counts_as(minute, :shade)
+}
+
+// Every minute that was resolved still is, and in the same light.
+pub spec fn keeps_resolved(before: Timeline, after: Timeline) -> Bool {
+  every minute: Minute {
+    every light: Light {
+      if before.counts_as(minute, light) { after.counts_as(minute, light) }
+    }
+  }
 }
 
 // Each of the totals is the number of minutes of its kind.
