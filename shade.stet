@@ -70,6 +70,17 @@ pub type Director {
   claim every method except [report_edit, remove_bed] { gains_no_sample(self, old self) }
   // **The totals only improve** between edits.
   claim every method except [report_edit, remove_bed] { keeps_resolved(old self, self) }
+  // **No work is lost.** Whatever a bed is waiting for is in progress.
+  claim every later, request in @in_progress {
+    every earlier in 0..later { @in_progress[earlier].id < request.id }
+  }
+  claim every id: BedId {
+    every mark: Mark {
+      if mark.stage is :asked(_) and @has(id, mark) {
+        any request in @in_progress { request.will_answer(id, mark) }
+      }
+    }
+  }
 
 spec fn Director.has(self, id: BedId, mark: Mark) -> Bool {
   @beds.get(id) is some(bed) and bed.timeline.has(mark)
@@ -145,6 +156,10 @@ spec fn spares_visible_beds(before: Director, after: Director) -> Bool {
 
 spec fn reports(request: Request, lights: [Light], bed: BedId, light: Light) -> Bool {
   any index, id in request.beds { id == bed and lights.get(index) == light }
+}
+
+spec fn Request.will_answer(self, bed: BedId, mark: Mark) -> Bool {
+  mark.minute == @minute and mark.stage == :asked(@id) and @beds.has(bed)
 }
 
 spec fn Reach.touches(self, bed: BedId, minute: Int) -> Bool {
@@ -233,6 +248,10 @@ export fn Director.report_render(edit self, id: RequestId, lights: [Light]) -> I
   request = @in_progress.remove(at)
   var counted = 0
   for index, bed_id in request.beds {
+    invariant every done in request.beds[..index] {
+      not @has(done, Mark { minute: request.minute, stage: :asked(id) })
+    }
+
     invariant every bed: BedId {
       every mark: Mark {
         if mark.stage is :seen(light) and @has(bed, mark) and not (old self).has(bed, mark) {
@@ -272,6 +291,11 @@ export fn Director.update(edit self) -> Update {
   }
 
   claim if @has_waiting_bed(is_visible: false) { @in_progress.size == @max_renders }
+
+  // It never stops asking while any minute is unresolved.
+  claim if @in_progress.is_empty() {
+    every _, bed in @beds { bed.timeline.is_fully_seen() }
+  }
 
   // **The totals add up.**
   claim every entry in result.totals { @has_totals(entry.bed, entry.totals) }
@@ -322,6 +346,8 @@ export fn Director.totals(self, id: BedId) -> Totals fails Problem {
 
 // Returns whether every minute of every bed is resolved.
 export fn Director.is_settled(self) -> Bool {
+  claim result == every _, bed in @beds { bed.timeline.is_fully_seen() }
+
   @beds.all((_, bed) => bed.timeline.totals().unresolved == 0)
 }
 
@@ -392,7 +418,17 @@ fn Director.withdraw_request(edit self, at: Size) -> RequestId {
   claim spares_visible_beds(old self, self)
 
   request = @in_progress.remove(at)
-  for bed_id in request.beds {
+  for index, bed_id in request.beds {
+    invariant every done in request.beds[..index] {
+      not @has(done, Mark { minute: request.minute, stage: :asked(request.id) })
+    }
+
+    invariant every id: BedId {
+      every mark: Mark {
+        if mark.stage is not :due and @has(id, mark) { (old self).has(id, mark) }
+      }
+    }
+
     invariant every id: BedId { @beds.get(id)?.is_visible == (old @beds).get(id)?.is_visible }
     invariant every id, bed in @beds {
       if bed.is_visible { bed.timeline == (old @beds)[id].timeline }

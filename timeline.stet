@@ -76,6 +76,10 @@ pub spec fn Timeline.is_resolved(self, minute: Int) -> Bool {
   @counts_as(minute, :sun) or @counts_as(minute, :shade)
 }
 
+pub spec fn Timeline.is_fully_seen(self) -> Bool {
+  every mark in @marks { mark.stage is :seen(_) }
+}
+
 // Every minute that was resolved still is, and in the same light.
 pub spec fn keeps_resolved(before: Timeline, after: Timeline) -> Bool {
   every minute: Minute {
@@ -275,8 +279,10 @@ fn bisection(earlier: Mark, later: Mark) -> Mark? {
 pub fn Timeline.totals(self) -> Totals {
   claim @has_totals(result)
   claim result.sunny + result.shaded + result.unresolved == @day.length
+  claim (result.unresolved == 0) == @is_fully_seen()
 
   proof every_minute_has_one_kind(self, @day.length)
+  proof nothing_is_left(self)
   sunny = @minutes_in(:sun)
   shaded = @minutes_in(:shade)
   Totals { sunny, shaded, unresolved: @day.length - sunny - shaded }

@@ -40,3 +40,27 @@ proof fn every_minute_has_one_kind(timeline: Timeline, end: Int) {
     every_minute_has_one_kind(timeline, end - 1)
   }
 }
+
+proof fn nothing_is_left(timeline: Timeline) {
+  claim timeline.is_fully_seen()
+    == every minute in 0..timeline.day.length { timeline.is_resolved(minute) }
+
+  prove every mark in timeline.marks {
+    if timeline.is_resolved(mark.minute) { mark.stage is :seen(_) }
+  }
+
+  if timeline.is_fully_seen() { resolved_before(timeline, timeline.marks.size) }
+}
+
+proof fn resolved_before(timeline: Timeline, at: Int) {
+  require timeline.is_fully_seen(), 0 <= at <= timeline.marks.size
+  decreases at
+  claim every minute in 0..timeline.start_of(at) { timeline.is_resolved(minute) }
+
+  if at > 0 {
+    resolved_before(timeline, at - 1)
+    prove every minute in timeline.start_of(at - 1)..timeline.start_of(at) {
+      timeline.covers(at - 1, minute, :sun) or timeline.covers(at - 1, minute, :shade)
+    }
+  }
+}
