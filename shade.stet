@@ -3,6 +3,9 @@
 // The design program tells a Director what has happened, and then calls `update` to learn what to
 // do about it.
 
+// A panic would end the design program.
+must only panic explicitly
+
 import ./timeline {
   Day, DayLength, Light, Mark, Minute, Need, Positive, RequestId, Timeline, Totals,
 }
