@@ -6,6 +6,8 @@
 // A panic would end the design program.
 must only panic explicitly
 
+part terms
+
 import ./timeline {
   Day, DayLength, Light, Mark, Minute, Need, Positive, RequestId, Timeline, Totals,
 }
@@ -84,90 +86,6 @@ pub type Director {
       }
     }
   }
-
-spec fn Director.has(self, id: BedId, mark: Mark) -> Bool {
-  @beds.get(id) is some(bed) and bed.timeline.has(mark)
-}
-
-spec fn Director.counts_as(self, id: BedId, minute: Minute, light: Light) -> Bool {
-  opaque
-  @beds.get(id) is some(bed) and bed.timeline.counts_as(minute, light)
-}
-
-spec fn Director.has_totals(self, id: BedId, totals: Totals) -> Bool {
-  @beds.get(id) is some(bed)
-    and bed.timeline.has_totals(totals)
-    and totals.sunny + totals.shaded + totals.unresolved == @day.length
-}
-
-spec fn asks_only_anew(before: Director, after: Director) -> Bool {
-  before.next_request <= after.next_request and every id: BedId {
-    every mark: Mark {
-      if mark.stage is :asked(request) and after.has(id, mark) {
-        before.has(id, mark) or request >= before.next_request
-      }
-    }
-  }
-}
-
-spec fn gains_no_sample(before: Director, after: Director) -> Bool {
-  every id: BedId {
-    every mark: Mark {
-      if mark.stage is :seen(_) and after.has(id, mark) { before.has(id, mark) }
-    }
-  }
-}
-
-// Every minute that was resolved still is, and in the same light.
-spec fn keeps_resolved(before: Director, after: Director) -> Bool {
-  every id: BedId {
-    every minute: Minute {
-      every light: Light {
-        if before.counts_as(id, minute, light) { after.counts_as(id, minute, light) }
-      }
-    }
-  }
-}
-
-spec fn Director.has_waiting_bed(self, is_visible: Bool) -> Bool {
-  any _, bed in @beds {
-    bed.is_visible == is_visible and any mark in bed.timeline.marks { mark.stage is :due }
-  }
-}
-
-spec fn Director.is_for_visible_bed(self, request: Request) -> Bool {
-  any id in request.beds {
-    @beds.get(id) is some(bed)
-      and bed.is_visible
-      and bed.timeline.has(Mark { minute: request.minute, stage: :asked(request.id) })
-  }
-}
-
-spec fn Director.is_due_for(self, minute: Minute, is_visible: Bool) -> Bool {
-  any _, bed in @beds {
-    bed.is_visible == is_visible and bed.timeline.has(Mark { minute, stage: :due })
-  }
-}
-
-// No visible bed has lost a request, or has started to wait for one.
-spec fn spares_visible_beds(before: Director, after: Director) -> Bool {
-  (before.has_waiting_bed(is_visible: true) or not after.has_waiting_bed(is_visible: true))
-    and every request: Request {
-      if before.is_for_visible_bed(request) { after.is_for_visible_bed(request) }
-    }
-}
-
-spec fn reports(request: Request, lights: [Light], bed: BedId, light: Light) -> Bool {
-  any index, id in request.beds { id == bed and lights.get(index) == light }
-}
-
-spec fn Request.will_answer(self, bed: BedId, mark: Mark) -> Bool {
-  mark.minute == @minute and mark.stage == :asked(@id) and @beds.has(bed)
-}
-
-spec fn Reach.touches(self, bed: BedId, minute: Int) -> Bool {
-  bed == @bed and @first <= minute <= @last
-}
 
 export fn Director.new(settings: Settings) -> Director fails Problem {
   claim if succeeds { result.day.length == settings.day_length }
