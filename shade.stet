@@ -6,7 +6,7 @@
 // A panic would end the design program.
 must only panic explicitly
 
-part terms
+part terms, proofs/shade
 
 import ./timeline {
   Day, DayLength, Light, Mark, Minute, Need, Positive, RequestId, Timeline, Totals,
@@ -64,7 +64,10 @@ pub type Director {
   next_request: RequestId = 1,
 }
   claim every _, bed in @beds { bed.timeline.day == @day }
-  claim every method { @day == old @day }
+  claim every method { @day == old @day and @max_renders == old @max_renders }
+  claim every method except [add_bed, remove_bed, set_visible] {
+    every id: BedId { @beds.get(id)?.is_visible == (old @beds).get(id)?.is_visible }
+  }
   claim @in_progress.size <= @max_renders
   // **No stale samples.** An edit leaves nothing seen or asked within its reach. After that, only a
   // request with a new id can be asked for there, and only its report can bring a sample.
@@ -89,6 +92,7 @@ pub type Director {
 
 export fn Director.new(settings: Settings) -> Director fails Problem {
   claim if succeeds { result.day.length == settings.day_length }
+  claim if succeeds { result.max_renders == settings.max_renders }
 
   length = DayLength.of(settings.day_length) else fail :bad_day_length
   coarse_step = Positive.of(settings.coarse_step) else fail :bad_coarse_step
@@ -98,17 +102,27 @@ export fn Director.new(settings: Settings) -> Director fails Problem {
 
 // Starts to study a bed, whose whole day is unresolved at first.
 export fn Director.add_bed(edit self, id: BedId, is_visible: Bool) fails Problem {
+  claim fails == (old @beds).has(id)
+  claim if succeeds { @beds[id].is_visible == is_visible }
+  claim changes_only(old self, self, id)
+
   if @beds.has(id) { fail :duplicate_bed }
   @beds[id] = Bed { timeline: Timeline.new(@day), is_visible }
 }
 
 // Stops studying a bed. A request that lists it still needs a light for it, which isn't counted.
 export fn Director.remove_bed(edit self, id: BedId) fails Problem {
+  claim not @beds.has(id) and changes_only(old self, self, id)
+
   _ = @beds.swap_remove(id) else fail :unknown_bed
 }
 
 // Says whether the designer can see a bed. Its samples are kept either way.
 export fn Director.set_visible(edit self, id: BedId, is_visible: Bool) fails Problem {
+  claim fails == not (old @beds).has(id)
+  claim if succeeds { @beds[id].is_visible == is_visible }
+  claim changes_only(old self, self, id)
+
   edit bed = @beds.get(id) else fail :unknown_bed
   bed.is_visible = is_visible
 }
@@ -205,6 +219,12 @@ export fn Director.update(edit self) -> Update {
     @in_progress.has(request) or result.canceled.has(request.id)
   }
 
+  claim every request in @in_progress {
+    (old @in_progress).has(request) or result.requests.has(request)
+  }
+
+  claim every request in @in_progress { not result.canceled.has(request.id) }
+
   // **Visible beds first.** One only waits if every render is at work for a visible bed.
   claim if @has_waiting_bed(is_visible: true) {
     @in_progress.size == @max_renders
@@ -226,6 +246,8 @@ export fn Director.update(edit self) -> Update {
 
   // A visible bed doesn't wait behind a render that only hidden beds need.
   while @most_urgent_need(is_visible: true) is some(need) {
+    invariant every id in canceled { id < @next_request }
+    invariant every request in @in_progress { not canceled.has(request.id) }
     invariant keeps_resolved(old self, self)
     invariant every request in requests { @in_progress.has(request) }
     invariant every request in requests { @is_for_visible_bed(request) }
@@ -240,6 +262,8 @@ export fn Director.update(edit self) -> Update {
   }
 
   while @in_progress.size < @max_renders {
+    invariant every id in canceled { id < @next_request }
+    invariant every request in @in_progress { not canceled.has(request.id) }
     invariant keeps_resolved(old self, self)
     invariant every request in requests { @in_progress.has(request) }
     invariant if @has_waiting_bed(is_visible: true) {
@@ -251,7 +275,9 @@ export fn Director.update(edit self) -> Update {
     requests.push(@start_request(need.minute))
   }
 
-  Update { canceled, requests, totals: @collect_changed_totals() }
+  totals = @collect_changed_totals()
+  proof idle_is_fully_seen(self)
+  Update { canceled, requests, totals }
 }
 
 export fn Director.totals(self, id: BedId) -> Totals fails Problem {
@@ -309,7 +335,7 @@ fn Director.most_urgent_need(self, is_visible: Bool) -> Need? {
 fn Director.start_request(edit self, minute: Minute) -> Request {
   proved require @in_progress.size < @max_renders
   claim result.id == old @next_request and result.minute == minute
-  claim @next_request == old @next_request + 1 and @max_renders == old @max_renders
+  claim @next_request == old @next_request + 1
   claim @in_progress == old @in_progress + [result]
   claim spares_visible_beds(old self, self)
   claim if (old self).is_due_for(minute, is_visible: true) { @is_for_visible_bed(result) }
@@ -330,7 +356,7 @@ fn Director.start_request(edit self, minute: Minute) -> Request {
 fn Director.withdraw_request(edit self, at: Size) -> RequestId {
   proved require at < @in_progress.size and not @is_for_visible_bed(@in_progress[at])
   claim result == old @in_progress[at].id
-  claim @next_request == old @next_request and @max_renders == old @max_renders
+  claim @next_request == old @next_request
   claim @in_progress == old @in_progress[..at] + old @in_progress[at + 1..]
   claim every minute: Minute {
     if (old self).is_due_for(minute, is_visible: true) { @is_due_for(minute, is_visible: true) }

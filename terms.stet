@@ -17,6 +17,12 @@ spec fn Director.has_totals(self, id: BedId, totals: Totals) -> Bool {
     and totals.sunny + totals.shaded + totals.unresolved == @day.length
 }
 
+spec fn changes_only(before: Director, after: Director, bed: BedId) -> Bool {
+  every other: BedId {
+    other == bed or after.beds.get(other) == before.beds.get(other)
+  }
+}
+
 // Whatever has newly been asked for has a request id that was never used before.
 spec fn asks_only_anew(before: Director, after: Director) -> Bool {
   before.next_request <= after.next_request and every id: BedId {
