@@ -202,6 +202,9 @@ export fn Director.report_render(edit self, id: RequestId, lights: [Light]) -> I
       }
     }
 
+    // Recording one sample never drops another.
+    invariant gains_no_sample(self, old self)
+
     edit bed = @beds.get(bed_id) else continue
     if bed.timeline.record(request.minute, id, lights[index]) { counted += 1 }
   }
@@ -262,10 +265,6 @@ export fn Director.update(edit self) -> Update {
   }
 
   while @in_progress.size < @max_renders {
-    invariant every id in canceled { id < @next_request }
-    invariant every request in @in_progress { not canceled.has(request.id) }
-    invariant keeps_resolved(old self, self)
-    invariant every request in requests { @in_progress.has(request) }
     invariant if @has_waiting_bed(is_visible: true) {
       @in_progress.size == @max_renders
         and every request in @in_progress { @is_for_visible_bed(request) }

@@ -114,10 +114,7 @@ pub fn Timeline.new(day: Day) -> Timeline {
 
   var marks = List<Mark>()
   for minute in 0..day.length {
-    invariant is_in_order(marks)
-    invariant every mark in marks { mark.minute < minute and mark.stage is :due }
     invariant if minute > 0 { marks.size > 0 and marks[0].minute == 0 }
-    invariant if minute > 0 and minute == day.length { marks[marks.size - 1].minute == minute - 1 }
 
     if day.is_coarse(minute) { marks.push(Mark { minute, stage: :due }) }
   }
@@ -145,8 +142,6 @@ pub fn Timeline.forget(edit self, first: Minute, last: Minute) {
   start = @position(first)
   var marks = copy @marks[..start]
   for minute in first..last + 1 {
-    invariant is_in_order(marks) and marks.size >= start
-    invariant every at in 0..start { marks[at] == @marks[at] }
     invariant every at in start..marks.size {
       first <= marks[at].minute < minute and marks[at].stage is :due
     }

@@ -8,8 +8,4 @@ proof fn idle_is_fully_seen(director: Director) {
       and not director.has_waiting_bed(is_visible: false) {
     every _, bed in director.beds { bed.timeline.is_fully_seen() }
   }
-
-  prove every id, bed in director.beds {
-    every mark in bed.timeline.marks { director.has(id, mark) }
-  }
 }

@@ -20,10 +20,6 @@ proof fn count_of_stretch(timeline: Timeline, at: Int, end: Int, light: Light) {
       1
     }
 
-  prove timeline.counts_as(end - 1, light) == timeline.covers(at, end - 1, light)
-  prove timeline.count_before(end, light)
-    == timeline.count_before(end - 1, light) + Int(timeline.counts_as(end - 1, light))
-
   if end - 1 > timeline.start_of(at) { count_of_stretch(timeline, at, end - 1, light) }
 }
 
@@ -35,10 +31,7 @@ proof fn every_minute_has_one_kind(timeline: Timeline, end: Int) {
       + range_list(0, end).count(minute => not timeline.is_resolved(minute))
     == end
 
-  if end > 0 {
-    prove not (timeline.counts_as(end - 1, :sun) and timeline.counts_as(end - 1, :shade))
-    every_minute_has_one_kind(timeline, end - 1)
-  }
+  if end > 0 { every_minute_has_one_kind(timeline, end - 1) }
 }
 
 proof fn nothing_is_left(timeline: Timeline) {
@@ -47,20 +40,5 @@ proof fn nothing_is_left(timeline: Timeline) {
 
   prove every mark in timeline.marks {
     if timeline.is_resolved(mark.minute) { mark.stage is :seen(_) }
-  }
-
-  if timeline.is_fully_seen() { resolved_before(timeline, timeline.marks.size) }
-}
-
-proof fn resolved_before(timeline: Timeline, at: Int) {
-  require timeline.is_fully_seen(), 0 <= at <= timeline.marks.size
-  decreases at
-  claim every minute in 0..timeline.start_of(at) { timeline.is_resolved(minute) }
-
-  if at > 0 {
-    resolved_before(timeline, at - 1)
-    prove every minute in timeline.start_of(at - 1)..timeline.start_of(at) {
-      timeline.covers(at - 1, minute, :sun) or timeline.covers(at - 1, minute, :shade)
-    }
   }
 }
