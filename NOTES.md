@@ -19,3 +19,20 @@
 4. The beds that I can see are refined before the hidden ones.
 5. While I leave the garden alone, a bed's sunny and shaded minutes never go down, and in the end
    none is unresolved.
+
+## Other rules
+- A Director studies one day, of 0 to 1440 minutes. Another date or place needs another Director.
+- The coarse times are each multiple of the coarse step, and the day's last minute. They're asked for
+  from morning to evening. After them, the widest unresolved gap is refined first.
+- An edit also asks for the middle of its reach, so that a shadow between two coarse times is looked
+  for. A later reach that covers that minute replaces it with its own middle.
+- Minutes just outside a reach are unresolved too, as far as the nearest kept sample, until the reach
+  has been sampled again.
+- A short spell that had been found can be missed again after a wider reach covers it.
+- The part of a reach that's outside the day is ignored. A reach that ends before it begins is
+  refused, and so is one on an unknown bed.
+- A render is canceled when none of its beds can still count it. If some can, it goes on, and the
+  others get a new request for that minute.
+- When all renders are taken and a visible bed is waiting, the newest render that only hidden beds
+  need is canceled, and asked for again later.
+- A canceled render's place is free at once. Request ids are never used twice.

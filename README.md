@@ -1,2 +1,94 @@
 # shade
 A library for C++ that chooses which sun positions to render next while a designer edits a garden.
+
+Your program owns the geometry and the rendering threads, and reports edits and finished renders. The
+library asks for coarse times of day first, and then bisects each change between sun and shade down to
+the minute. It returns the renders to cancel, the renders to start, and each bed's sunny, shaded and
+unresolved minutes. An edit only drops the samples that it reaches.
+
+## Build it and run the demo
+
+    stet release shade.stet --lib c -o out
+    c++ -std=c++17 -O2 -Iout hosts/cpp/demo.cpp out/libshade.a -pthread -o out/demo
+    out/demo
+
+The demo drags a tree while four threads render, and prints the totals as they improve:
+
+    30 renders later (137 renders requested so far, 32 canceled)
+      roses     ####################################??.. 15.2 h of sun, 43 min unresolved
+      herbs     ################################????.... 13.4 h of sun, 87 min unresolved
+      tomatoes  ########################??.............. 10.0 h of sun, 58 min unresolved
+      ferns     ################???????.................  6.7 h of sun, 178 min unresolved (hidden)
+
+## Use it
+Include hosts/cpp/shade.hpp and link out/libshade.a. Times are whole minutes after sunrise.
+
+```cpp
+#include <cstdio>
+#include "shade.hpp"
+
+// Stands in for your renderer. The bed is shaded for two hours from `shade_start`.
+static void study(shade::Director &director, int shade_start) {
+  while (!director.is_settled()) {
+    for (const shade::Request &request : director.update().requests) {
+      bool is_shaded = shade_start <= request.minute && request.minute < shade_start + 120;
+      std::vector lights(request.beds.size(), is_shaded ? shade::Light::shade : shade::Light::sun);
+      director.report_render(request.id, lights);
+    }
+  }
+}
+
+int main() {
+  shade::Director director({/*day_length=*/720, /*coarse_step=*/30, /*max_renders=*/4});
+  director.add_bed(1, /*is_visible=*/true);
+  study(director, 200);
+
+  // A tree moves. The reach covers where its shadow was, and where it is now.
+  director.report_edit({/*bed=*/1, /*first=*/200, /*last=*/319});
+  director.report_edit({/*bed=*/1, /*first=*/660, /*last=*/779});
+  study(director, 660);
+  std::printf("%d minutes of sun\n", int(director.totals(1).sunny));  // 660 minutes of sun
+}
+```
+
+hosts/cpp/designer.hpp shows the same with threads and cancellations.
+
+| Call | What it does |
+|-|-|
+| `add_bed`, `remove_bed`, `set_visible` | Say which beds there are, and which the designer can see |
+| `report_edit` | Says that the light on a bed may have changed from minute `first` to `last`, inclusive |
+| `report_render` | Gives one light for each of a request's beds, in the request's order |
+| `update` | Returns `canceled`, `requests` and the `totals` that changed. Call it after any batch of reports |
+| `totals`, `is_settled` | Read a bed's totals, and whether every bed is fully resolved |
+
+- Render each request from geometry that has every edit you reported before its `update`.
+- Report renders in any order. One that's stale, canceled or repeated is ignored. Every request has
+  to be reported unless it's canceled, so if a render fails, try it again.
+- A reach may be too wide, but never too narrow. If a bed itself moves, report its whole day.
+- A Director has no lock, so call it from one thread or guard it with a mutex.
+- A mistaken call throws `shade::Refused`. Running out of memory ends the process.
+- **A spell of sun or shade that's shorter than `coarse_step` can be missed,** since the minutes
+  between two samples that agree count as the same light. A step of 1 is exact.
+
+## What's proved
+- **No stale samples.** After an edit, no minute in its reach counts as sun or shade. A sample there
+  can only come from a request made after the edit, and is the light that you reported for that bed.
+- **Other samples are kept.** One is only dropped if an edit reaches it or its bed is removed.
+- **The totals add up.** Sunny, shaded and unresolved each count the minutes of their kind, and sum to
+  the day's length.
+- **Visible beds come first.** After an update, a visible bed only waits for a request if all
+  `max_renders` are at work for visible beds. No more than that many are ever in progress.
+- **The totals only improve.** A resolved minute keeps its light until its bed is edited or removed,
+  and an update always leaves a request in progress while any minute is unresolved.
+- No index or sum goes out of range, apart from counters that would need 2^63 steps.
+
+## What's only tested
+These are tested by examples and by random sessions against a plain model (tests/sessions.tests):
+- Coarse times come first, refinement goes where the light changed, and the study comes to an end.
+- The settled totals are exact when no spell is shorter than the coarse step.
+- Useless renders are canceled, every sample that's still wanted is counted, and an update lists each
+  bed whose totals changed.
+
+test/hosts.sh tests the C++ class, a design program with four rendering threads, and studies of up to
+5,000 beds. The library's work grows with the number of beds. For a 24-hour day with a step of 30, a
+render's report and update take about 0.05 ms with 100 beds, and 0.6 ms with 1,000.
