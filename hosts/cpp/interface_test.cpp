@@ -1,4 +1,6 @@
 // Checks that each call, result and refusal gets across to C++.
+#include <utility>
+
 #include "check.hpp"
 #include "shade.hpp"
 
@@ -54,6 +56,39 @@ static void an_edit_cancels_a_render() {
   CHECK(director.update().canceled.size() == 3);
 }
 
+// Settles both beds in the sun, and edits each at a different time so that they share no render.
+// Returns the beds of the two requests that follow, most urgent first.
+static std::vector<shade::BedId> order_of_refinement(shade::Director &director) {
+  for (const shade::Request &request : director.update().requests) {
+    director.report_render(request.id, {Light::sun, Light::sun});
+  }
+  CHECK(director.is_settled());
+
+  director.report_edit({rose, 20, 30});
+  director.report_edit({herb, 80, 90});
+  std::vector<shade::BedId> order;
+  for (const shade::Request &request : director.update().requests) {
+    order.insert(order.end(), request.beds.begin(), request.beds.end());
+  }
+  return order;
+}
+
+static void a_bed_that_is_added_as_visible_goes_first(shade::BedId visible, shade::BedId hidden) {
+  shade::Director director(short_day);
+  director.add_bed(hidden, false);
+  director.add_bed(visible, true);
+  CHECK(order_of_refinement(director) == std::vector{visible, hidden});
+}
+
+static void a_bed_that_comes_into_view_goes_first(shade::BedId visible, shade::BedId hidden) {
+  shade::Director director(short_day);
+  director.add_bed(hidden, true);
+  director.add_bed(visible, false);
+  director.set_visible(hidden, false);
+  director.set_visible(visible, true);
+  CHECK(order_of_refinement(director) == std::vector{visible, hidden});
+}
+
 static void mistakes_are_refused() {
   CHECK(is_refused(shade_Problem_bad_day_length, [] { shade::Director({1441, 60, 1}); }));
   CHECK(is_refused(shade_Problem_bad_coarse_step, [] { shade::Director({600, 0, 1}); }));
@@ -72,5 +107,9 @@ static void mistakes_are_refused() {
 int main() {
   a_study_settles();
   an_edit_cancels_a_render();
+  for (auto [visible, hidden] : {std::pair{rose, herb}, std::pair{herb, rose}}) {
+    a_bed_that_is_added_as_visible_goes_first(visible, hidden);
+    a_bed_that_comes_into_view_goes_first(visible, hidden);
+  }
   mistakes_are_refused();
 }

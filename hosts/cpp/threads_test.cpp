@@ -35,7 +35,21 @@ static void check_against_every_minute(const Designer &designer, std::int64_t co
   }
 }
 
-int main() {
+// One thread finishes its renders in the order that they were asked for.
+static void the_hidden_bed_settles_last() {
+  Designer designer(sample_garden(), 30, 1);
+  auto is_unresolved = [&](bool is_visible) {
+    for (auto [id, totals] : designer.shown()) {
+      if (designer.garden().beds[id].is_visible == is_visible && totals.unresolved > 0) return true;
+    }
+    return false;
+  };
+
+  while (is_unresolved(/*is_visible=*/true)) designer.refine();
+  CHECK(is_unresolved(/*is_visible=*/false));
+}
+
+static void drags_end_in_the_right_totals() {
   std::mt19937 random(1);
   std::uniform_real_distribution<double> place(-12, 16);
   for (std::int64_t coarse_step : {1, 10, 30, 60}) {
@@ -51,4 +65,9 @@ int main() {
     }
     CHECK(designer.canceled() > 0);
   }
+}
+
+int main() {
+  the_hidden_bed_settles_last();
+  drags_end_in_the_right_totals();
 }
