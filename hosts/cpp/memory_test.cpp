@@ -1,0 +1,94 @@
+// Gives the library an allocator that counts its blocks, and checks that shade.hpp frees each one,
+// and only once it has been copied.
+#include <algorithm>
+#include <cstdlib>
+#include <cstring>
+#include <map>
+
+#include "check.hpp"
+#include "shade.hpp"
+
+using shade::Light;
+
+// The size of each block that the library holds.
+static std::map<void *, std::size_t> blocks;
+
+static void *allocate(std::size_t size) {
+  void *block = std::calloc(1, size);
+  CHECK(block != nullptr);
+  blocks[block] = size;
+  return block;
+}
+
+// A freed block is overwritten, so that reading it afterward gives a wrong answer.
+static void release(void *block) {
+  if (block == nullptr) return;
+  CHECK(blocks.count(block) == 1);
+  auto *bytes = static_cast<volatile unsigned char *>(block);
+  for (std::size_t at = 0; at < blocks[block]; at++) bytes[at] = 0xdd;
+  blocks.erase(block);
+  std::free(block);
+}
+
+static void *resize(void *block, std::size_t size) {
+  void *moved = allocate(size);
+  if (block != nullptr) std::memcpy(moved, block, std::min(size, blocks.at(block)));
+  release(block);
+  return moved;
+}
+
+static std::size_t bytes_held() {
+  std::size_t bytes = 0;
+  for (auto [block, size] : blocks) bytes += size;
+  return bytes;
+}
+
+constexpr shade::BedId rose = 7, herb = 8;
+
+// Each of the update's lists has something in it, and so does its request's.
+static void drag_for_a_frame(shade::Director &director, shade::RequestId &running) {
+  director.remove_bed(herb);
+  director.add_bed(herb, true);
+  director.report_edit({rose, 0, 120});
+
+  shade::Update update = director.update();
+  CHECK(update.canceled == std::vector{running});
+  CHECK(update.requests.size() == 1 && update.requests[0].beds == std::vector{rose, herb});
+  CHECK(update.totals.back().bed == herb && update.totals.back().totals.unresolved == 121);
+  CHECK(director.report_render(update.requests[0].id, {Light::sun, Light::shade}) == 2);
+  running = director.update().requests.at(0).id;
+}
+
+static void a_long_drag_leaks_nothing() {
+  shade::Director director({121, 60, 1});
+  director.add_bed(rose, true);
+  director.add_bed(herb, true);
+  shade::RequestId running = director.update().requests.at(0).id;
+  for (int frame = 0; frame < 10; frame++) drag_for_a_frame(director, running);
+
+  std::size_t early = bytes_held();
+  CHECK(early > 0);
+  for (int frame = 0; frame < 10'000; frame++) drag_for_a_frame(director, running);
+  CHECK(bytes_held() == early);
+}
+
+static void a_refusal_that_ends_the_study_leaks_nothing() {
+  try {
+    shade::Director director({121, 60, 1});
+    director.add_bed(rose, true);
+    director.report_render(director.update().requests.at(0).id, {});
+  } catch (const shade::Refused &) {
+    return;
+  }
+  CHECK(!"the render was accepted");
+}
+
+int main() {
+  static const shade_Allocator counting{allocate, allocate, resize, release};
+  shade_use_allocator(&counting);
+
+  a_long_drag_leaks_nothing();
+  CHECK(blocks.empty());
+  a_refusal_that_ends_the_study_leaks_nothing();
+  CHECK(blocks.empty());
+}
