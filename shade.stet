@@ -69,6 +69,10 @@ pub type Director {
     every id: BedId { @beds.get(id)?.is_visible == (old @beds).get(id)?.is_visible }
   }
   claim @in_progress.size <= @max_renders
+  // **A refused call changes nothing.**
+  claim every method {
+    if fails { identical(self, old self) }
+  }
   // **No stale samples.** An edit leaves nothing seen or asked within its reach. After that, only a
   // request with a new id can be asked for there, and only its report can bring a sample.
   claim every request in @in_progress { request.id < @next_request }
@@ -91,7 +95,13 @@ pub type Director {
   }
 
 export fn Director.new(settings: Settings) -> Director fails Problem {
+  claim succeeds
+    == (0 <= settings.day_length <= 1440
+      and settings.coarse_step >= 1
+      and settings.max_renders >= 1)
+
   claim if succeeds { result.day.length == settings.day_length }
+  claim if succeeds { result.day.coarse_step == settings.coarse_step }
   claim if succeeds { result.max_renders == settings.max_renders }
 
   length = DayLength.of(settings.day_length) else fail :bad_day_length
@@ -112,6 +122,7 @@ export fn Director.add_bed(edit self, id: BedId, is_visible: Bool) fails Problem
 
 // Stops studying a bed. A request that lists it still needs a light for it, which isn't counted.
 export fn Director.remove_bed(edit self, id: BedId) fails Problem {
+  claim fails == not (old @beds).has(id)
   claim not @beds.has(id) and changes_only(old self, self, id)
 
   _ = @beds.swap_remove(id) else fail :unknown_bed
@@ -131,7 +142,6 @@ export fn Director.set_visible(edit self, id: BedId, is_visible: Bool) fails Pro
 // have affected, which covers where the shadow was as well as where it is now.
 export fn Director.report_edit(edit self, reach: Reach) fails Problem {
   claim fails == (reach.first > reach.last or not (old @beds).has(reach.bed))
-  claim if fails { identical(self, old self) }
 
   // Nothing that the reach touches is counted or awaited, and all else is kept.
   claim if succeeds {
@@ -163,7 +173,8 @@ export fn Director.report_edit(edit self, reach: Reach) fails Problem {
 // Reports a finished render, with one light for each of the request's beds, in the same order.
 // Returns how many of those samples were counted. A request that isn't in progress counts for none.
 export fn Director.report_render(edit self, id: RequestId, lights: [Light]) -> Int fails Problem {
-  claim if fails { identical(self, old self) }
+  claim fails
+    == any request in old @in_progress { request.id == id and request.beds.size != lights.size }
 
   // A new sample is the light that was reported for its bed, which was still waiting for it.
   claim every bed: BedId {

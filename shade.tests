@@ -247,3 +247,15 @@ test "a bed that comes into view keeps its renders" {
   expect update.canceled.is_empty() and update.requests.is_empty()
   expect director.set_visible(9, true) fails :unknown_bed
 }
+
+test "a refused call changes nothing" {
+  var director = garden_busy_with_hidden_bed()
+  before = director
+  expect director.add_bed(each(rose, herb), is_visible: each(true, false)) fails :duplicate_bed
+  expect director.remove_bed(9) fails :unknown_bed
+  expect director.set_visible(9, true) fails :unknown_bed
+  expect director.report_edit(Reach { bed: rose, first: 61, last: 60 }) fails :backward_reach
+  expect director.report_edit(Reach { bed: 9, first: 0, last: 60 }) fails :unknown_bed
+  expect director.report_render(4, [:sun, :sun]) fails :wrong_light_count
+  expect director == before
+}

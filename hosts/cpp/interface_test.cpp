@@ -99,6 +99,8 @@ static void mistakes_are_refused() {
   shade::RequestId id = director.update().requests[0].id;
   CHECK(is_refused(shade_Problem_duplicate_bed, [&] { director.add_bed(rose, true); }));
   CHECK(is_refused(shade_Problem_unknown_bed, [&] { director.totals(herb); }));
+  CHECK(is_refused(shade_Problem_unknown_bed, [&] { director.remove_bed(herb); }));
+  CHECK(is_refused(shade_Problem_unknown_bed, [&] { director.set_visible(herb, true); }));
   CHECK(is_refused(shade_Problem_backward_reach, [&] { director.report_edit({rose, 1, 0}); }));
   CHECK(is_refused(shade_Problem_wrong_light_count, [&] { director.report_render(id, {}); }));
   CHECK(director.report_render(id, {Light::sun}) == 1);
