@@ -23,7 +23,8 @@
 ## Other rules
 - A Director studies one day, of 0 to 1440 minutes. Another date or place needs another Director.
 - The coarse times are each multiple of the coarse step, and the day's last minute. They're asked for
-  from morning to evening. After them, the widest unresolved gap is refined first.
+  from morning to evening. After them, the widest unresolved gap is refined first, whichever bed
+  it's on. Of two that are equally wide, the earlier goes first.
 - An edit also asks for the middle of its reach, so that a shadow between two coarse times is looked
   for. A later reach that covers that minute replaces it with its own middle.
 - Minutes just outside a reach are unresolved too, as far as the nearest kept sample, until the reach
@@ -34,5 +35,6 @@
 - A render is canceled when none of its beds can still count it. If some can, it goes on, and the
   others get a new request for that minute.
 - When all renders are taken and a visible bed is waiting, the newest render that only hidden beds
-  need is canceled, and asked for again later.
+  need is canceled, and asked for again later. Its beds don't join a request that the same update
+  has already made, so that minute may be rendered once more for them.
 - A canceled render's place is free at once. Request ids are never used twice.

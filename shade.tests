@@ -69,6 +69,20 @@ test "the widest gap is refined first" {
   expect order == [30, 90, 15, 105]
 }
 
+test "the widest gap is refined first, whichever bed it's on" {
+  (wide, narrow) = each((rose, herb), (herb, rose))
+  is_visible = each(true, false)
+  var director = sunny_garden()
+  director.report_edit(Reach { bed: narrow, first: 30, last: 30 })
+  director.answer(director.update().requests, :sun)
+  for bed in [rose, herb] { director.set_visible(bed, is_visible) }
+
+  // The gaps are from 0 to 30, and from 60 to 120.
+  director.report_edit(Reach { bed: narrow, first: 10, last: 10 })
+  director.report_edit(Reach { bed: wide, first: 100, last: 100 })
+  expect minutes(director.update()) == [100, 10]
+}
+
 test "an update has only the totals that changed" {
   var director = short_day(3)
   director.add_bed(rose, is_visible: true)
@@ -237,6 +251,20 @@ test "a visible bed takes the place of the newest hidden render, which is asked 
 
   director.answer(update.requests, :sun)
   expect director.update().requests == [Request { id: 8, minute: 120, beds: [herb] }]
+}
+
+test "a hidden bed shares the requests that are made after it loses its own" {
+  var director = short_day(2)
+  director.add_bed(herb, is_visible: false)
+  expect minutes(director.update()) == [0, 60]
+  director.add_bed(rose, is_visible: true)
+  update = director.update()
+  expect update.canceled == [2, 1] and minutes(update) == [0, 60]
+  expect update.requests.map(request => request.beds) == [[rose], [herb, rose]]
+
+  director.answer(update.requests, :sun)
+  expect director.update().requests.map(request => (request.minute, request.beds))
+    == [(120, [herb, rose]), (0, [herb])]
 }
 
 test "a bed that comes into view keeps its renders" {

@@ -34,6 +34,12 @@ fn PlainBed.nearest(self, start: Int, direction: Int) -> Int? {
   none
 }
 
+fn PlainBed.gap_around(self, minute: Int) -> Int {
+  before = @nearest(minute - 1, -1) else panic("the day's first minute is coarse")
+  after = @nearest(minute + 1, 1) else panic("the day's last minute is coarse")
+  after - before
+}
+
 fn PlainBed.counted_light(self, minute: Int) -> Light? {
   before = try @entries[try @nearest(minute, -1)].sample
   after = try @entries[try @nearest(minute, 1)].sample
@@ -136,15 +142,25 @@ fn Session.finish(edit self, at: Int) {
   @ended.push(render)
 }
 
-fn Session.has_waiting_bed(self, is_visible: Bool, only_coarse: Bool = false) -> Bool {
+fn Session.has_waiting_bed(self, is_visible: Bool) -> Bool {
+  @beds.any((_, bed) => {
+    bed.is_visible == is_visible and bed.entries.any(entry => entry.is_waiting())
+  })
+}
+
+// Visible beds go first, then coarse times, then the widest gap, and then the earliest minute.
+fn Session.next_minute(self) -> Int? {
+  var queue = List<(Bool, Bool, Int, Int)>()
   for _, bed in @beds {
     for minute, entry in bed.entries {
-      matches = bed.is_visible == is_visible and (is_coarse(@settings, minute) or not only_coarse)
-      if matches and entry.is_waiting() { return true }
+      if not entry.is_waiting() { continue }
+      is_fine = not is_coarse(@settings, minute)
+      gap = if is_fine { bed.gap_around(minute) } else { 0 }
+      queue.push((not bed.is_visible, is_fine, -gap, minute))
     }
   }
 
-  false
+  queue.min()?.3
 }
 
 fn Session.serves(self, request: Request, is_visible: Bool) -> Bool {
@@ -165,12 +181,11 @@ fn Session.cancel(edit self, id: Int) {
   @ended.push(render)
 }
 
-fn Session.start(edit self, request: Request) {
+// `displaced` has the renders that this update canceled although a hidden bed still needed them.
+fn Session.start(edit self, request: Request, displaced: [Request]) {
   expect (@running + @ended).all(render => render.request.id != request.id)
   is_for_visible = @has_waiting_bed(is_visible: true)
-  if @has_waiting_bed(is_for_visible, only_coarse: true) {
-    expect is_coarse(@settings, request.minute)
-  }
+  expect @next_minute() == request.minute
 
   var lights = List<Light>()
   for id in request.beds {
@@ -182,13 +197,32 @@ fn Session.start(edit self, request: Request) {
   }
 
   expect @serves(request, is_for_visible)
+
+  // Every bed that needs this minute shares the render, unless it has only just lost its own.
+  for id, bed in @beds {
+    if not bed.entries[request.minute].is_waiting() { continue }
+    expect displaced.any(lost => lost.minute == request.minute and lost.beds.has(id))
+  }
+
   @running.push(Render { request, lights })
 }
 
 fn Session.update(edit self) {
   update = @director.update()
+  displaced = @running
+    .map(render => render.request)
+    .filter(request => update.canceled.has(request.id) and @serves(request, is_visible: false))
+
   for id in update.canceled { @cancel(id) }
-  for request in update.requests { @start(request) }
+  for request in update.requests { @start(request, displaced) }
+
+  // A hidden bed's render only gives way to a visible bed's, and the newest goes first.
+  for lost in displaced {
+    expect @running.size == @settings.max_renders
+    expect @running.all(render => {
+      @serves(render.request, is_visible: true) or render.request.id < lost.id
+    })
+  }
 
   expect @running.size <= @settings.max_renders
   if @has_waiting_bed(true) or @has_waiting_bed(false) {
