@@ -330,6 +330,7 @@ fn Bed.awaits(self, request: Request) -> Bool { @timeline.awaits(request.minute,
 fn Director.most_urgent_need(self, is_visible: Bool) -> Need? {
   claim (result is not none) == @has_waiting_bed(is_visible)
   claim if result is some(need) { @is_due_for(need.minute, is_visible) }
+  claim if result is some(need) { @is_most_urgent(need, is_visible) }
 
   var best: Need? = none
   for _, bed in @beds {
@@ -343,6 +344,8 @@ fn Director.most_urgent_need(self, is_visible: Bool) -> Need? {
 
 // One render serves every bed that needs its minute, whether it's visible or not.
 fn Director.start_request(edit self, minute: Minute) -> Request {
+  // **The most urgent minute is asked for first,** whichever bed needs it.
+  proved require @is_next_in_line(minute)
   proved require @in_progress.size < @max_renders
   claim result.id == old @next_request and result.minute == minute
   claim @next_request == old @next_request + 1
@@ -370,6 +373,10 @@ fn Director.withdraw_request(edit self, at: Size) -> RequestId {
   claim @in_progress == old @in_progress[..at] + old @in_progress[at + 1..]
   claim every minute: Minute {
     if (old self).is_due_for(minute, is_visible: true) { @is_due_for(minute, is_visible: true) }
+  }
+
+  claim every need: Need {
+    @needs(need, is_visible: true) == (old self).needs(need, is_visible: true)
   }
 
   claim spares_visible_beds(old self, self)

@@ -93,3 +93,24 @@ spec fn Request.will_answer(self, bed: BedId, mark: Mark) -> Bool {
 spec fn Reach.touches(self, bed: BedId, minute: Int) -> Bool {
   bed == @bed and @first <= minute <= @last
 }
+
+spec fn Director.needs(self, need: Need, is_visible: Bool) -> Bool {
+  opaque
+  any _, bed in @beds { bed.is_visible == is_visible and bed.timeline.needs(need) }
+}
+
+// One of the visible beds, or one of the hidden ones, needs this, and none has a more urgent need.
+spec fn Director.is_most_urgent(self, need: Need, is_visible: Bool) -> Bool {
+  opaque
+  @needs(need, is_visible) and every other: Need {
+    if @needs(other, is_visible) { not other.goes_before(need) }
+  }
+}
+
+// The hidden beds only get a turn when no visible one is waiting.
+spec fn Director.is_next_in_line(self, minute: Minute) -> Bool {
+  opaque
+  any need: Need {
+    need.minute == minute and @is_most_urgent(need, is_visible: @has_waiting_bed(is_visible: true))
+  }
+}

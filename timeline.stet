@@ -177,9 +177,33 @@ fn Timeline.find(self, mark: Mark) -> Size? {
 // coarse time.
 pub data Need { minute: Minute, is_coarse: Bool, gap: Int }
 
+// The mark at this position is due, and `need` describes it truly.
+pub spec fn Timeline.needs_at(self, at: Int, need: Need) -> Bool {
+  0 <= at < @marks.size
+    and @marks[at] == Mark { minute: need.minute, stage: :due }
+    and need.is_coarse == @day.is_coarse(need.minute)
+    and if need.is_coarse {
+      need.gap == 0
+    } else {
+      0 < at < @marks.size - 1 and need.gap == @marks[at + 1].minute - @marks[at - 1].minute
+    }
+}
+
+pub spec fn Timeline.needs(self, need: Need) -> Bool {
+  any at in 0..@marks.size { @needs_at(at, need) }
+}
+
+pub spec fn Need.goes_before(self, other: Need) -> Bool {
+  (@is_coarse and not other.is_coarse)
+    or (@is_coarse == other.is_coarse and @gap > other.gap)
+    or (@is_coarse == other.is_coarse and @gap == other.gap and @minute < other.minute)
+}
+
 // Coarse times go first, from morning to evening. After them the widest gap goes first, since its
 // sample resolves the most minutes.
 pub fn Need.outranks(self, rival: Need?) -> Bool {
+  claim result == if rival is some(other) { @goes_before(other) } else { true }
+
   other = rival else return true
   if @is_coarse != other.is_coarse { return @is_coarse }
   if @gap != other.gap { return @gap > other.gap }
@@ -189,9 +213,20 @@ pub fn Need.outranks(self, rival: Need?) -> Bool {
 pub fn Timeline.most_urgent_need(self) -> Need? {
   claim (result is none) == every mark in @marks { mark.stage is not :due }
   claim if result is some(need) { @has(Mark { minute: need.minute, stage: :due }) }
+  claim if result is some(need) { @needs(need) }
+  claim every other: Need {
+    if @needs(other) { result is some(need) and not other.goes_before(need) }
+  }
 
   var best: Need? = none
   for at, mark in @marks {
+    invariant if best is some(need) { @needs(need) and not need.is_coarse }
+    invariant every earlier in 0..at {
+      every other: Need {
+        if @needs_at(earlier, other) { best is some(need) and not other.goes_before(need) }
+      }
+    }
+
     if mark.stage is not :due { continue }
     if @day.is_coarse(mark.minute) { return Need { minute: mark.minute, is_coarse: true, gap: 0 } }
 
