@@ -82,7 +82,9 @@ pub type Director {
   claim every method except [report_edit, remove_bed] { gains_no_sample(self, old self) }
   // **The totals only improve** between edits.
   claim every method except [report_edit, remove_bed] { keeps_resolved(old self, self) }
-  // **No work is lost.** Whatever a bed is waiting for is in progress.
+  // **No work is lost.** Whatever a bed is waiting for is in progress, and a request only starts or
+  // ends when the caller hears of it.
+  claim every pub method except [update, report_render] { @in_progress == old @in_progress }
   claim every later, request in @in_progress {
     every earlier in 0..later { @in_progress[earlier].id < request.id }
   }
@@ -176,6 +178,12 @@ export fn Director.report_render(edit self, id: RequestId, lights: [Light]) -> I
   claim fails
     == any request in old @in_progress { request.id == id and request.beds.size != lights.size }
 
+  claim if succeeds {
+    every request: Request {
+      @in_progress.has(request) == ((old @in_progress).has(request) and request.id != id)
+    }
+  }
+
   // A new sample is the light that was reported for its bed, which was still waiting for it.
   claim every bed: BedId {
     every mark: Mark {
@@ -239,6 +247,12 @@ export fn Director.update(edit self) -> Update {
 
   claim every request in @in_progress { not result.canceled.has(request.id) }
 
+  // A render that no bed can count is canceled, and one that a visible bed is waiting for never is.
+  claim every request in @in_progress { @is_awaited(request) }
+  claim every request in old @in_progress {
+    if (old self).is_for_visible_bed(request) { @in_progress.has(request) }
+  }
+
   // **Visible beds first.** One only waits if every render is at work for a visible bed.
   claim if @has_waiting_bed(is_visible: true) {
     @in_progress.size == @max_renders
@@ -262,6 +276,13 @@ export fn Director.update(edit self) -> Update {
   while @most_urgent_need(is_visible: true) is some(need) {
     invariant every id in canceled { id < @next_request }
     invariant every request in @in_progress { not canceled.has(request.id) }
+    invariant every request in @in_progress { @is_awaited(request) }
+    invariant every request in old @in_progress {
+      if (old self).is_for_visible_bed(request) {
+        @in_progress.has(request) and @is_for_visible_bed(request)
+      }
+    }
+
     invariant keeps_resolved(old self, self)
     invariant every request in requests { @in_progress.has(request) }
     invariant every request in requests { @is_for_visible_bed(request) }
@@ -276,6 +297,11 @@ export fn Director.update(edit self) -> Update {
   }
 
   while @in_progress.size < @max_renders {
+    invariant every request in @in_progress { @is_awaited(request) }
+    invariant every request in old @in_progress {
+      if (old self).is_for_visible_bed(request) { @in_progress.has(request) }
+    }
+
     invariant if @has_waiting_bed(is_visible: true) {
       @in_progress.size == @max_renders
         and every request in @in_progress { @is_for_visible_bed(request) }
@@ -316,6 +342,8 @@ fn Director.cancel_useless_requests(edit self) -> List<RequestId> {
 }
 
 fn Director.is_useful(self, request: Request) -> Bool {
+  claim result == @is_awaited(request)
+
   request.beds.any(id => @beds.get(id) is some(bed) and bed.awaits(request))
 }
 
@@ -346,18 +374,43 @@ fn Director.most_urgent_need(self, is_visible: Bool) -> Need? {
 fn Director.start_request(edit self, minute: Minute) -> Request {
   // **The most urgent minute is asked for first,** whichever bed needs it.
   proved require @is_next_in_line(minute)
+  proved require @is_due_for(minute, is_visible: true) or @is_due_for(minute, is_visible: false)
   proved require @in_progress.size < @max_renders
   claim result.id == old @next_request and result.minute == minute
   claim @next_request == old @next_request + 1
   claim @in_progress == old @in_progress + [result]
   claim spares_visible_beds(old self, self)
   claim if (old self).is_due_for(minute, is_visible: true) { @is_for_visible_bed(result) }
+  claim every bed: BedId {
+    result.beds.has(bed) == (old self).has(bed, Mark { minute, stage: :due })
+  }
+
+  claim @is_awaited(result)
+  claim every request: Request {
+    if (old self).is_awaited(request) { @is_awaited(request) }
+  }
 
   id = @next_request
   @next_request += 1
 
   var beds = List<BedId>()
   for bed_id, edit bed in @beds {
+    invariant every other: BedId {
+      beds.has(other)
+        == (not _rest.has(other) and (old self).has(other, Mark { minute, stage: :due }))
+    }
+
+    invariant every other: BedId {
+      every mark: Mark {
+        @has(other, mark)
+          == if beds.has(other) and mark.minute == minute {
+            mark.stage == :asked(id)
+          } else {
+            (old self).has(other, mark)
+          }
+      }
+    }
+
     if bed.timeline.ask(minute, id) { beds.push(bed_id) }
   }
 
@@ -380,6 +433,9 @@ fn Director.withdraw_request(edit self, at: Size) -> RequestId {
   }
 
   claim spares_visible_beds(old self, self)
+  claim every request in @in_progress {
+    if (old self).is_awaited(request) { @is_awaited(request) }
+  }
 
   request = @in_progress.remove(at)
   for index, bed_id in request.beds {
@@ -409,6 +465,7 @@ fn Director.collect_changed_totals(edit self) -> List<BedTotals> {
   claim every entry in result { @has_totals(entry.bed, entry.totals) }
   claim identical(self, Director { ..old self, beds: @beds })
   claim spares_visible_beds(old self, self)
+  claim every request: Request { @is_awaited(request) == (old self).is_awaited(request) }
   claim @has_waiting_bed(is_visible: false) == (old self).has_waiting_bed(is_visible: false)
 
   var changed = List<BedTotals>()

@@ -60,6 +60,12 @@ spec fn Director.has_waiting_bed(self, is_visible: Bool) -> Bool {
   }
 }
 
+spec fn Director.is_awaited(self, request: Request) -> Bool {
+  any id in request.beds {
+    @has(id, Mark { minute: request.minute, stage: :asked(request.id) })
+  }
+}
+
 spec fn Director.is_for_visible_bed(self, request: Request) -> Bool {
   any id in request.beds {
     @beds.get(id) is some(bed)
