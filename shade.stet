@@ -133,7 +133,7 @@ export fn Director.remove_bed(edit self, id: BedId) fails Problem {
 // Says whether the designer can see a bed. Its samples are kept either way.
 export fn Director.set_visible(edit self, id: BedId, is_visible: Bool) fails Problem {
   claim fails == not (old @beds).has(id)
-  claim if succeeds { @beds[id].is_visible == is_visible }
+  claim if succeeds { @beds[id] == Bed { ..(old @beds)[id], is_visible } }
   claim changes_only(old self, self, id)
 
   edit bed = @beds.get(id) else fail :unknown_bed
@@ -184,6 +184,17 @@ export fn Director.report_render(edit self, id: RequestId, lights: [Light]) -> I
     }
   }
 
+  // **The study moves on.** Each bed that was waiting for this render gains its minute.
+  claim every bed: BedId {
+    every minute: Minute {
+      if succeeds and (old self).has(bed, Mark { minute, stage: :asked(id) }) {
+        @has_sample(bed, minute)
+          and @beds[bed].timeline.is_resolved(minute)
+          and not (old @beds)[bed].timeline.is_resolved(minute)
+      }
+    }
+  }
+
   // A new sample is the light that was reported for its bed, which was still waiting for it.
   claim every bed: BedId {
     every mark: Mark {
@@ -200,11 +211,10 @@ export fn Director.report_render(edit self, id: RequestId, lights: [Light]) -> I
   if lights.size != @in_progress[at].beds.size { fail :wrong_light_count }
 
   request = @in_progress.remove(at)
+  spec awaited = Mark { minute: request.minute, stage: :asked(id) }
   var counted = 0
   for index, bed_id in request.beds {
-    invariant every done in request.beds[..index] {
-      not @has(done, Mark { minute: request.minute, stage: :asked(id) })
-    }
+    invariant every done in request.beds[..index] { not @has(done, awaited) }
 
     invariant every bed: BedId {
       every mark: Mark {
@@ -221,6 +231,10 @@ export fn Director.report_render(edit self, id: RequestId, lights: [Light]) -> I
       }
     }
 
+    invariant every bed: BedId {
+      if (old self).has(bed, awaited) { @has(bed, awaited) or @has_sample(bed, request.minute) }
+    }
+
     // Recording one sample never drops another.
     invariant gains_no_sample(self, old self)
 
@@ -233,6 +247,7 @@ export fn Director.report_render(edit self, id: RequestId, lights: [Light]) -> I
 
 // Returns what to do about all that has been reported since the last update.
 export fn Director.update(edit self) -> Update {
+  claim terminates
   claim every request in result.requests { old @next_request <= request.id < @next_request }
 
   // The requests in progress are the ones that the caller has been told to run.
@@ -274,6 +289,12 @@ export fn Director.update(edit self) -> Update {
 
   // A visible bed doesn't wait behind a render that only hidden beds need.
   while @most_urgent_need(is_visible: true) is some(need) {
+    decreases @max_renders - requests.size
+    invariant requests.size <= @in_progress.size
+    invariant every at in @in_progress.size - requests.size..@in_progress.size {
+      @is_for_visible_bed(@in_progress[at])
+    }
+
     invariant every id in canceled { id < @next_request }
     invariant every request in @in_progress { not canceled.has(request.id) }
     invariant every request in @in_progress { @is_awaited(request) }

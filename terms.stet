@@ -6,6 +6,10 @@ spec fn Director.has(self, id: BedId, mark: Mark) -> Bool {
   @beds.get(id) is some(bed) and bed.timeline.has(mark)
 }
 
+spec fn Director.has_sample(self, id: BedId, minute: Minute) -> Bool {
+  @has(id, Mark { minute, stage: :seen(:sun) }) or @has(id, Mark { minute, stage: :seen(:shade) })
+}
+
 spec fn Director.counts_as(self, id: BedId, minute: Minute, light: Light) -> Bool {
   opaque
   @beds.get(id) is some(bed) and bed.timeline.counts_as(minute, light)
