@@ -82,6 +82,10 @@ pub type Director {
   claim every method except [report_edit, remove_bed] { gains_no_sample(self, old self) }
   // **The totals only improve** between edits.
   claim every method except [report_edit, remove_bed] { keeps_resolved(old self, self) }
+  // Only an update changes what the caller was last told of a bed.
+  claim every method except [update, collect_changed_totals, add_bed, remove_bed] {
+    every id: BedId { @last_reported(id) == (old self).last_reported(id) }
+  }
   // **No work is lost.** Whatever a bed is waiting for is in progress, and a request only starts or
   // ends when the caller hears of it.
   claim every pub method except [update, report_render] { @in_progress == old @in_progress }
@@ -115,7 +119,10 @@ export fn Director.new(settings: Settings) -> Director fails Problem {
 // Starts to study a bed, whose whole day is unresolved at first.
 export fn Director.add_bed(edit self, id: BedId, is_visible: Bool) fails Problem {
   claim fails == (old @beds).has(id)
-  claim if succeeds { @beds[id].is_visible == is_visible }
+  claim if succeeds {
+    @beds[id].is_visible == is_visible and @last_reported(id) is none
+  }
+
   claim changes_only(old self, self, id)
 
   if @beds.has(id) { fail :duplicate_bed }
@@ -284,6 +291,11 @@ export fn Director.update(edit self) -> Update {
   // **The totals add up.**
   claim every entry in result.totals { @has_totals(entry.bed, entry.totals) }
 
+  // A caller that keeps the totals that it's sent is never left with old ones.
+  claim every id: BedId {
+    if @beds.has(id) { has_told(old self, self, result.totals, id) }
+  }
+
   var canceled = @cancel_useless_requests()
   var requests = List<Request>()
 
@@ -295,8 +307,13 @@ export fn Director.update(edit self) -> Update {
       @is_for_visible_bed(@in_progress[at])
     }
 
+    invariant every request in old @in_progress {
+      @in_progress.has(request) or canceled.has(request.id)
+    }
+
     invariant every id in canceled { id < @next_request }
     invariant every request in @in_progress { not canceled.has(request.id) }
+    invariant only_reschedules(old self, self)
     invariant every request in @in_progress { @is_awaited(request) }
     invariant every request in old @in_progress {
       if (old self).is_for_visible_bed(request) {
@@ -304,7 +321,6 @@ export fn Director.update(edit self) -> Update {
       }
     }
 
-    invariant keeps_resolved(old self, self)
     invariant every request in requests { @in_progress.has(request) }
     invariant every request in requests { @is_for_visible_bed(request) }
 
@@ -314,10 +330,13 @@ export fn Director.update(edit self) -> Update {
       canceled.push(@withdraw_request(at))
     }
 
+    // Naming the need keeps this proof quick.
+    proof most_urgent_is_next(self, need, is_visible: true)
     requests.push(@start_request(need.minute))
   }
 
   while @in_progress.size < @max_renders {
+    invariant only_reschedules(old self, self)
     invariant every request in @in_progress { @is_awaited(request) }
     invariant every request in old @in_progress {
       if (old self).is_for_visible_bed(request) { @in_progress.has(request) }
@@ -450,7 +469,7 @@ fn Director.withdraw_request(edit self, at: Size) -> RequestId {
   }
 
   claim every need: Need {
-    @needs(need, is_visible: true) == (old self).needs(need, is_visible: true)
+    if (old self).is_most_urgent(need, is_visible: true) { @is_most_urgent(need, is_visible: true) }
   }
 
   claim spares_visible_beds(old self, self)
@@ -484,6 +503,10 @@ fn Director.withdraw_request(edit self, at: Size) -> RequestId {
 
 fn Director.collect_changed_totals(edit self) -> List<BedTotals> {
   claim every entry in result { @has_totals(entry.bed, entry.totals) }
+  claim every id: BedId {
+    if @beds.has(id) { has_told(old self, self, result, id) }
+  }
+
   claim identical(self, Director { ..old self, beds: @beds })
   claim spares_visible_beds(old self, self)
   claim every request: Request { @is_awaited(request) == (old self).is_awaited(request) }
@@ -491,6 +514,14 @@ fn Director.collect_changed_totals(edit self) -> List<BedTotals> {
 
   var changed = List<BedTotals>()
   for id, edit bed in @beds {
+    invariant every other: BedId {
+      if _rest.has(other) { @beds.get(other) == (old @beds).get(other) }
+    }
+
+    invariant every other: BedId {
+      if @beds.has(other) and not _rest.has(other) { has_told(old self, self, changed, other) }
+    }
+
     totals = bed.timeline.totals()
     if bed.reported == totals { continue }
     bed.reported = totals

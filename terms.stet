@@ -21,6 +21,17 @@ spec fn Director.has_totals(self, id: BedId, totals: Totals) -> Bool {
     and totals.sunny + totals.shaded + totals.unresolved == @day.length
 }
 
+spec fn Director.last_reported(self, id: BedId) -> Totals? {
+  if @beds.get(id) is some(bed) { bed.reported } else { none }
+}
+
+// The bed's true totals are among those sent, or else are the last ones that were.
+spec fn has_told(before: Director, after: Director, sent: [BedTotals], id: BedId) -> Bool {
+  after.last_reported(id) is some(totals)
+    and after.has_totals(id, totals)
+    and (before.last_reported(id) == totals or sent.has(BedTotals { bed: id, totals }))
+}
+
 spec fn changes_only(before: Director, after: Director, bed: BedId) -> Bool {
   every other: BedId {
     other == bed or after.beds.get(other) == before.beds.get(other)
@@ -55,6 +66,18 @@ spec fn keeps_resolved(before: Director, after: Director) -> Bool {
       }
     }
   }
+}
+
+// Requests may have been made or withdrawn, but all that's known of each bed is as it was.
+spec fn only_reschedules(before: Director, after: Director) -> Bool {
+  keeps_resolved(before, after)
+    and asks_only_anew(before, after)
+    and gains_no_sample(before, after)
+    and gains_no_sample(after, before)
+    and every id: BedId {
+      after.last_reported(id) == before.last_reported(id)
+        and after.beds.get(id)?.is_visible == before.beds.get(id)?.is_visible
+    }
 }
 
 // A bed is waiting if it needs a sample that no request has been made for.

@@ -1,4 +1,4 @@
-// A lemma about a Director that has nothing left to do.
+// Lemmas about what a Director has left to do.
 
 part of shade
 
@@ -8,4 +8,10 @@ proof fn idle_is_fully_seen(director: Director) {
       and not director.has_waiting_bed(is_visible: false) {
     every _, bed in director.beds { bed.timeline.is_fully_seen() }
   }
+}
+
+proof fn most_urgent_is_next(director: Director, need: Need, is_visible: Bool) {
+  require director.is_most_urgent(need, is_visible)
+  require director.has_waiting_bed(is_visible: true) == is_visible
+  claim director.is_next_in_line(need.minute)
 }
