@@ -41,6 +41,9 @@ pub type Timeline { pub readonly day: Day, pub readonly marks: List<Mark> }
   }
   // A change of light is either known to the minute, or has a sample on the way.
   claim every at in 1..@marks.size { not hides_change(@marks[at - 1], @marks[at]) }
+  claim every at in 1..@marks.size {
+    skips_no_coarse_time(@day, @marks[at - 1].minute, @marks[at].minute)
+  }
   claim every method except [forget] { keeps_resolved(old self, self) }
 
 spec fn is_in_order(marks: [Mark]) -> Bool {
@@ -54,6 +57,11 @@ spec fn hides_change(earlier: Mark, later: Mark) -> Bool {
     and later.stage is :seen(_)
     and earlier.stage != later.stage
     and later.minute > earlier.minute + 1
+}
+
+spec fn skips_no_coarse_time(day: Day, earlier: Minute, later: Minute) -> Bool {
+  opaque
+  every minute in earlier + 1..later { not day.is_coarse(minute) }
 }
 
 pub spec fn Timeline.has(self, mark: Mark) -> Bool { @marks.has(mark) }
@@ -115,6 +123,9 @@ pub fn Timeline.new(day: Day) -> Timeline {
   var marks = List<Mark>()
   for minute in 0..day.length {
     invariant if minute > 0 { marks.size > 0 and marks[0].minute == 0 }
+    invariant if marks.size > 0 {
+      every skipped in marks[marks.size - 1].minute + 1..minute { not day.is_coarse(skipped) }
+    }
 
     if day.is_coarse(minute) { marks.push(Mark { minute, stage: :due }) }
   }
@@ -148,6 +159,14 @@ pub fn Timeline.forget(edit self, first: Minute, last: Minute) {
 
     invariant if minute > middle { marks.size > start }
     invariant if minute > 0 { marks.size > 0 and marks[0].minute == 0 }
+    invariant if marks.size > 0 {
+      every skipped in marks[marks.size - 1].minute + 1..minute { not @day.is_coarse(skipped) }
+    }
+
+    invariant every at in 1..marks.size {
+      skips_no_coarse_time(@day, marks[at - 1].minute, marks[at].minute)
+    }
+
     invariant if minute == @day.length { marks[marks.size - 1].minute == minute - 1 }
 
     if @day.is_coarse(minute) or minute == middle { marks.push(Mark { minute, stage: :due }) }
@@ -332,4 +351,40 @@ fn Timeline.minutes_in(self, light: Light) -> Int {
   }
 
   minutes
+}
+
+// Any spell that begins and ends within the day lasts at least `length` minutes.
+spec fn has_no_spell_under(truth: [Light], length: Int) -> Bool {
+  every after in 0..truth.size {
+    every during in 0..after {
+      every before in 0..during {
+        if truth[before] != truth[during] and truth[during] != truth[after] {
+          after - before > length
+        }
+      }
+    }
+  }
+}
+
+// **The totals are the garden's own,** if the samples were right and no spell is shorter than the
+// coarse step. `truth` is the light that the bed really gets in each minute.
+pub proof fn totals_are_true(timeline: Timeline, truth: [Light], totals: Totals) {
+  require truth.size == timeline.day.length
+  require has_no_spell_under(truth, timeline.day.coarse_step)
+  require every mark in timeline.marks {
+    if mark.stage is :seen(light) { light == truth[mark.minute] }
+  }
+
+  require timeline.has_totals(totals)
+  claim totals.sunny <= truth.count(light => light is :sun) <= totals.sunny + totals.unresolved
+  claim totals.shaded <= truth.count(light => light is :shade) <= totals.shaded + totals.unresolved
+
+  prove every at in 1..timeline.marks.size {
+    timeline.marks[at].minute - timeline.marks[at - 1].minute <= timeline.day.coarse_step
+  } by {
+    gap_is_within_step(timeline.day, timeline.marks[at - 1].minute, timeline.marks[at].minute)
+  }
+
+  counts_are_within_truth(timeline, truth, truth.size)
+  every_minute_has_one_kind(timeline, truth.size)
 }

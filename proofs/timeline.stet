@@ -42,3 +42,35 @@ proof fn nothing_is_left(timeline: Timeline) {
     if timeline.is_resolved(mark.minute) { mark.stage is :seen(_) }
   }
 }
+
+proof fn gap_is_within_step(day: Day, earlier: Minute, later: Minute) {
+  require skips_no_coarse_time(day, earlier, later)
+  claim later - earlier <= day.coarse_step
+
+  spec next = (earlier / day.coarse_step + 1) * day.coarse_step
+  prove earlier < next <= earlier + day.coarse_step
+  prove next % day.coarse_step == 0
+  if next < later { is_not_coarse_between(day, earlier, next, later) }
+}
+
+proof fn is_not_coarse_between(day: Day, earlier: Minute, minute: Minute, later: Minute) {
+  require skips_no_coarse_time(day, earlier, later) and earlier < minute < later
+  claim minute % day.coarse_step != 0
+}
+
+proof fn counts_are_within_truth(timeline: Timeline, truth: [Light], end: Int) {
+  require 0 <= end <= truth.size
+  require every minute in 0..truth.size {
+    every light: Light {
+      if timeline.counts_as(minute, light) { truth[minute] == light }
+    }
+  }
+
+  decreases end
+  claim timeline.count_before(end, :sun) <= truth[..end].count(light => light is :sun)
+  claim timeline.count_before(end, :shade) <= truth[..end].count(light => light is :shade)
+  claim truth[..end].count(light => light is :sun) + truth[..end].count(light => light is :shade)
+    == end
+
+  if end > 0 { counts_are_within_truth(timeline, truth, end - 1) }
+}
