@@ -336,12 +336,7 @@ export fn Director.update(edit self) -> Update {
   }
 
   while @in_progress.size < @max_renders {
-    invariant only_reschedules(old self, self)
-    invariant every request in @in_progress { @is_awaited(request) }
-    invariant every request in old @in_progress {
-      if (old self).is_for_visible_bed(request) { @in_progress.has(request) }
-    }
-
+    // No place is free while a visible bed waits, so a hidden bed can't take one from it.
     invariant if @has_waiting_bed(is_visible: true) {
       @in_progress.size == @max_renders
         and every request in @in_progress { @is_for_visible_bed(request) }
@@ -402,6 +397,18 @@ fn Director.most_urgent_need(self, is_visible: Bool) -> Need? {
 
   var best: Need? = none
   for _, bed in @beds {
+    // No bed that has been looked at has a more urgent need than the best so far.
+    invariant every id, done in @beds {
+      every other: Need {
+        if not _rest.has(id) and done.is_visible == is_visible and done.timeline.needs(other) {
+          best is some(need) and not other.goes_before(need)
+        }
+      }
+    }
+
+    // And that one is a real bed's.
+    invariant if best is some(need) { @needs(need, is_visible) }
+
     if bed.is_visible != is_visible { continue }
     need = bed.timeline.most_urgent_need() else continue
     if need.outranks(best) { best = need }

@@ -122,7 +122,6 @@ pub fn Timeline.new(day: Day) -> Timeline {
 
   var marks = List<Mark>()
   for minute in 0..day.length {
-    invariant if minute > 0 { marks.size > 0 and marks[0].minute == 0 }
     invariant if marks.size > 0 {
       every skipped in marks[marks.size - 1].minute + 1..minute { not day.is_coarse(skipped) }
     }
@@ -239,13 +238,6 @@ pub fn Timeline.most_urgent_need(self) -> Need? {
 
   var best: Need? = none
   for at, mark in @marks {
-    invariant if best is some(need) { @needs(need) and not need.is_coarse }
-    invariant every earlier in 0..at {
-      every other: Need {
-        if @needs_at(earlier, other) { best is some(need) and not other.goes_before(need) }
-      }
-    }
-
     if mark.stage is not :due { continue }
     if @day.is_coarse(mark.minute) { return Need { minute: mark.minute, is_coarse: true, gap: 0 } }
 

@@ -47,9 +47,8 @@ proof fn gap_is_within_step(day: Day, earlier: Minute, later: Minute) {
   require skips_no_coarse_time(day, earlier, later)
   claim later - earlier <= day.coarse_step
 
+  // A wider gap would have the next multiple of the step inside it.
   spec next = (earlier / day.coarse_step + 1) * day.coarse_step
-  prove earlier < next <= earlier + day.coarse_step
-  prove next % day.coarse_step == 0
   if next < later { is_not_coarse_between(day, earlier, next, later) }
 }
 
