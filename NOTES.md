@@ -19,6 +19,7 @@
 4. The beds that I can see are refined before the hidden ones.
 5. While I leave the garden alone, a bed's sunny and shaded minutes never go down, and in the end
    none is unresolved.
+6. A call that's refused changes nothing.
 
 ## Other rules
 - A Director studies one day, of 0 to 1440 minutes. Another date or place needs another Director.

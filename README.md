@@ -71,24 +71,42 @@ hosts/cpp/designer.hpp shows the same with threads and cancellations.
   between two samples that agree count as the same light. A step of 1 is exact.
 
 ## What's proved
+The proofs are about the Stet library. They stop at its C interface, and take your reaches and your
+lights on trust.
 - **No stale samples.** After an edit, no minute in its reach counts as sun or shade. A sample there
   can only come from a request made after the edit, and is the light that you reported for that bed.
 - **Other samples are kept.** One is only dropped if an edit reaches it or its bed is removed.
 - **The totals add up.** Sunny, shaded and unresolved each count the minutes of their kind, and sum to
-  the day's length.
+  the day's length. An update lists every bed that's new or whose totals have changed.
+- **The totals are true,** if a bed's samples are right and none of its spells is shorter than the
+  coarse step. Its real minutes of sun are then always between `sunny` and `sunny + unresolved`.
 - **Visible beds come first.** After an update, a visible bed only waits for a request if all
   `max_renders` are at work for visible beds. No more than that many are ever in progress.
-- **The totals only improve.** A resolved minute keeps its light until its bed is edited or removed,
-  and an update always leaves a request in progress while any minute is unresolved.
+- **The most urgent minute is next,** of all that any bed is waiting for. Visible beds go first, and
+  within each group the coarse times go from morning to evening, and then the widest gap.
+- **The right renders are canceled.** An update cancels each one that no bed can count, and never one
+  that a visible bed is waiting for.
+- **The totals only improve.** A resolved minute keeps its light until its bed is edited or removed.
+  An update always returns, and leaves a request in progress while any minute is unresolved.
+  Reporting a render resolves its minute for every bed that's still waiting for it.
+- **A refused call changes nothing,** and a call is refused exactly when it has bad settings, a
+  duplicate or unknown bed, a backward reach, or the wrong number of lights for a request in progress.
 - No index or sum goes out of range, apart from counters that would need 2^63 steps.
 
 ## What's only tested
 These are tested by examples and by random sessions against a plain model (tests/sessions.tests):
-- Coarse times come first, refinement goes where the light changed, and the study comes to an end.
-- The settled totals are exact when no spell is shorter than the coarse step.
-- Useless renders are canceled, every sample that's still wanted is counted, and an update lists each
-  bed whose totals changed.
+- Which minutes need a sample: the coarse times and no others at first, and then the middle of each
+  reach and of each change of light.
+- A whole study comes to an end. Only the progress of each step is proved.
+- An update lists its requests in the order that they were chosen, and no totals that are unchanged.
+- A hidden bed's render only gives way to a visible bed's, and the newest does so first.
+- The count that `report_render` returns.
 
-test/hosts.sh tests the C++ class, a design program with four rendering threads, and studies of up to
-5,000 beds. The library's work grows with the number of beds. For a 24-hour day with a step of 30, a
-render's report and update take about 0.05 ms with 100 beds, and 0.6 ms with 1,000.
+Which reason a refusal gives is tested by examples alone.
+
+Nothing in C++ is proved. test/hosts.sh tests that shade.hpp passes on each call, refusal and bed's
+visibility, and frees all that the library returns. It also runs a design program with four rendering
+threads, a Director that several threads share under a mutex, and studies of up to 5,000 beds.
+
+The library's work grows with the number of beds. For a 24-hour day with a step of 30, a render's
+report and update take about 0.05 ms with 100 beds, and 0.6 ms with 1,000.
