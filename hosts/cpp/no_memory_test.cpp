@@ -1,15 +1,21 @@
-// Makes C++ run out of memory inside shade.hpp, in a program that catches std::bad_alloc.
+// Fails each of the C++ allocations that shade.hpp makes in a study, one in each run, in a program
+// that catches std::bad_alloc and calls again. The process may end, but may not go on with anything
+// lost.
+#include <sys/wait.h>
+#include <unistd.h>
+
 #include <exception>
 #include <new>
 
 #include "check.hpp"
 #include "shade.hpp"
 
-static bool is_short_of_memory = false;
+static bool is_in_call = false;
+static int allocations = 0, failing_allocation = -1;
 
 // If these are inlined, GCC takes them for a mismatched pair.
 [[gnu::noinline]] void *operator new(std::size_t size) {
-  if (is_short_of_memory) throw std::bad_alloc();
+  if (is_in_call && allocations++ == failing_allocation) throw std::bad_alloc();
   void *block = std::malloc(size);
   CHECK(block != nullptr);
   return block;
@@ -17,17 +23,74 @@ static bool is_short_of_memory = false;
 [[gnu::noinline]] void operator delete(void *block) noexcept { std::free(block); }
 [[gnu::noinline]] void operator delete(void *block, std::size_t) noexcept { std::free(block); }
 
-int main() {
-  // README.md says that running out of memory ends the process.
-  std::set_terminate([] { std::_Exit(0); });
+template <class Call>
+static auto with_retry(Call call) {
+  struct InCall {
+    InCall() { is_in_call = true; }
+    ~InCall() { is_in_call = false; }
+  } in_call;
 
-  shade::Director director({121, 60, 3});
-  director.add_bed(1, true);
   try {
-    is_short_of_memory = true;
-    director.update();
+    return call();
   } catch (const std::bad_alloc &) {
+    return call();
   }
-  is_short_of_memory = false;
-  CHECK(director.update().requests.size() == 3);
+}
+
+// Makes every kind of call, and returns all the numbers that it was told.
+static std::vector<std::int64_t> study() {
+  constexpr shade::BedId rose = 7, herb = 8;
+  std::vector<std::int64_t> told;
+  shade::Director director = with_retry([] { return shade::Director({121, 60, 3}); });
+  for (shade::BedId bed : {rose, herb}) with_retry([&] { director.add_bed(bed, true); });
+  with_retry([&] { director.set_visible(herb, false); });
+
+  for (int frame = 0; frame < 10; frame++) {
+    shade::Update update = with_retry([&] { return director.update(); });
+    told.insert(told.end(), update.canceled.begin(), update.canceled.end());
+    for (auto [bed, totals] : update.totals) told.insert(told.end(), {bed, totals.sunny, totals.shaded});
+
+    // The first renders are left running, so that the next update has some to cancel.
+    if (frame == 0) {
+      with_retry([&] { director.report_edit({rose, 0, 120}); });
+      with_retry([&] { director.remove_bed(herb); });
+      continue;
+    }
+
+    for (const shade::Request &request : update.requests) {
+      std::vector lights(request.beds.size(), request.minute < 50 ? shade::Light::sun : shade::Light::shade);
+      std::int64_t counted = with_retry([&] { return director.report_render(request.id, lights); });
+      told.insert(told.end(), {request.id, request.minute, counted});
+    }
+  }
+
+  try {
+    with_retry([&] { director.remove_bed(herb); });
+  } catch (const shade::Refused &refused) {
+    told.push_back(refused.problem);
+  }
+
+  CHECK(with_retry([&] { return director.is_settled() && director.totals(rose).sunny == 50; }));
+  return told;
+}
+
+int main() {
+  const std::vector<std::int64_t> expected = study();
+  const int count = allocations;
+  CHECK(count > 0);
+
+  for (failing_allocation = 0; failing_allocation < count; failing_allocation++) {
+    pid_t child = fork();
+    CHECK(child >= 0);
+    if (child == 0) {
+      allocations = 0;
+      // It may only end in the call that ran out, and not for some later exception.
+      std::set_terminate([] { std::_Exit(is_in_call && allocations == failing_allocation + 1 ? 0 : 1); });
+      CHECK(study() == expected);
+      std::_Exit(0);
+    }
+
+    int status = -1;
+    CHECK(waitpid(child, &status, 0) == child && status == 0);
+  }
 }
