@@ -80,7 +80,9 @@ class Director {
     return checked(shade_Director_report_render(&handle_, id, slice), shade_IntOrProblem_failed).ok;
   }
 
-  Update update() {
+  // Running out of memory ends the process here, as it does inside the library. Requests are only
+  // given once, so a caller that caught std::bad_alloc would wait for them forever.
+  Update update() noexcept {
     shade_Update raw = shade_Director_update(&handle_);
     std::unique_ptr<shade_Update, void (*)(shade_Update *)> owner(&raw, shade_drop_Update);
 
