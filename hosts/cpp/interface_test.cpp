@@ -106,6 +106,17 @@ static void mistakes_are_refused() {
   CHECK(director.report_render(id, {Light::sun}) == 1);
 }
 
+static void a_pixel_of_a_shadow_mask_is_refused() {
+  shade::Director director(short_day);
+  director.add_bed(rose, true);
+  try {
+    director.report_render(director.update().requests[0].id, {Light{255}});
+  } catch (const shade::Refused &) {
+    return;
+  }
+  CHECK(!"the render was accepted");
+}
+
 int main() {
   a_study_settles();
   an_edit_cancels_a_render();
@@ -114,4 +125,5 @@ int main() {
     a_bed_that_comes_into_view_goes_first(visible, hidden);
   }
   mistakes_are_refused();
+  a_pixel_of_a_shadow_mask_is_refused();
 }
