@@ -33,6 +33,8 @@ pub type Problem =
   | unknown_bed
   | backward_reach
   | wrong_light_count
+  // Only shade.hpp gives this, since a Light in C++ can be any byte.
+  | bad_light
 
 // The times at which an edit may have changed the light on a bed, in minutes after sunrise. It
 // includes both `first` and `last`, and may extend outside the day.

@@ -106,15 +106,44 @@ static void mistakes_are_refused() {
   CHECK(director.report_render(id, {Light::sun}) == 1);
 }
 
-static void a_pixel_of_a_shadow_mask_is_refused() {
+// The C interface would end the process for a Light that has no name.
+static void any_byte_is_a_light_or_is_refused(std::uint8_t byte, std::size_t position) {
   shade::Director director(short_day);
   director.add_bed(rose, true);
-  try {
-    director.report_render(director.update().requests[0].id, {Light{255}});
-  } catch (const shade::Refused &) {
-    return;
+  director.add_bed(herb, true);
+  shade::RequestId id = director.update().requests[0].id;
+
+  std::vector lights(2, Light::sun);
+  lights[position] = Light{byte};
+  if (lights[position] != Light::sun && lights[position] != Light::shade) {
+    for (shade::RequestId reported : {id, id + 99}) {
+      CHECK(is_refused(shade_Problem_bad_light, [&] { director.report_render(reported, lights); }));
+    }
+    lights[position] = Light::sun;
   }
-  CHECK(!"the render was accepted");
+  CHECK(director.report_render(id, lights) == 2);
+}
+
+static void the_most_extreme_numbers_get_across() {
+  constexpr std::int64_t low = INT64_MIN, high = INT64_MAX;
+  CHECK(is_refused(shade_Problem_bad_coarse_step, [] { shade::Director({1440, low, 1}); }));
+  CHECK(is_refused(shade_Problem_bad_max_renders, [] { shade::Director({1440, 1, low}); }));
+
+  for (std::int64_t number : {low, high}) {
+    CHECK(is_refused(shade_Problem_bad_day_length, [&] { shade::Director({number, 1, 1}); }));
+
+    shade::Director director({1440, high, high});
+    director.add_bed(number, false);
+    director.set_visible(number, true);
+    director.report_edit({number, low, high});
+    CHECK(is_refused(shade_Problem_backward_reach, [&] { director.report_edit({number, high, low}); }));
+    CHECK(director.report_render(number, {}) == 0);
+    for (const shade::Request &request : director.update().requests) {
+      CHECK(director.report_render(request.id, {Light::sun}) == 1);
+    }
+    CHECK(same(director.totals(number), {1440, 0, 0}));
+    director.remove_bed(number);
+  }
 }
 
 int main() {
@@ -125,5 +154,8 @@ int main() {
     a_bed_that_comes_into_view_goes_first(visible, hidden);
   }
   mistakes_are_refused();
-  a_pixel_of_a_shadow_mask_is_refused();
+  for (int byte = 0; byte < 256; byte++) {
+    for (std::size_t position : {0, 1}) any_byte_is_a_light_or_is_refused(byte, position);
+  }
+  the_most_extreme_numbers_get_across();
 }
