@@ -53,6 +53,7 @@ struct Refused : std::invalid_argument {
       case shade_Problem_unknown_bed: return "there's no such bed";
       case shade_Problem_backward_reach: return "the reach ends before it begins";
       case shade_Problem_wrong_light_count: return "a render needs one light for each of its beds";
+      case shade_Problem_bad_light: return "a light has to be sun or shade";
     }
     return "the call was refused";
   }
@@ -76,6 +77,10 @@ class Director {
 
   // Returns how many of the samples were counted.
   std::int64_t report_render(RequestId id, const std::vector<Light> &lights) {
+    for (Light light : lights) {
+      // The C interface would end the process for this.
+      if (light != Light::sun && light != Light::shade) throw Refused(shade_Problem_bad_light);
+    }
     shade_LightSlice slice{reinterpret_cast<const shade_Light *>(lights.data()), lights.size()};
     return checked(shade_Director_report_render(&handle_, id, slice), shade_IntOrProblem_failed).ok;
   }
