@@ -66,6 +66,10 @@ spec fn skips_no_coarse_time(day: Day, earlier: Minute, later: Minute) -> Bool {
 
 pub spec fn Timeline.has(self, mark: Mark) -> Bool { @marks.has(mark) }
 
+spec fn Timeline.has_nothing_between(self, one: Minute, other: Minute) -> Bool {
+  every mark in @marks { not min(one, other) < mark.minute < max(one, other) }
+}
+
 // A minute counts as sun or shade if it was seen so, or if the marks on both sides of it were.
 pub spec fn Timeline.counts_as(self, minute: Int, light: Light) -> Bool {
   any at in 0..@marks.size { @covers(at, minute, light) }
@@ -118,7 +122,7 @@ pub spec fn is_restaged(before: Timeline, after: Timeline, changed: Mark) -> Boo
 
 pub fn Timeline.new(day: Day) -> Timeline {
   claim result.day == day
-  claim every mark in result.marks { mark.stage is :due }
+  claim every mark in result.marks { mark.stage is :due and day.is_coarse(mark.minute) }
 
   var marks = List<Mark>()
   for minute in 0..day.length {
@@ -143,6 +147,13 @@ pub fn Timeline.forget(edit self, first: Minute, last: Minute) {
   }
 
   claim any mark in @marks { first <= mark.minute <= last }
+  claim @has(Mark { minute: (first + last) / 2, stage: :due })
+  claim every mark in @marks {
+    if first <= mark.minute <= last {
+      @day.is_coarse(mark.minute) or mark.minute == (first + last) / 2
+    }
+  }
+
   claim every minute in first..last + 1 { not @is_resolved(minute) }
   claim every mark: Mark {
     if not first <= mark.minute <= last { @has(mark) == (old self).has(mark) }
@@ -157,6 +168,7 @@ pub fn Timeline.forget(edit self, first: Minute, last: Minute) {
     }
 
     invariant if minute > middle { marks.size > start }
+    invariant if minute > middle { marks.has(Mark { minute: middle, stage: :due }) }
     invariant if minute > 0 { marks.size > 0 and marks[0].minute == 0 }
     invariant if marks.size > 0 {
       every skipped in marks[marks.size - 1].minute + 1..minute { not @day.is_coarse(skipped) }
@@ -293,6 +305,22 @@ pub fn Timeline.record(edit self, minute: Minute, request: RequestId, light: Lig
         @has(mark) == (mark.stage == :seen(light))
       } else if mark.stage is not :due {
         @has(mark) == (old self).has(mark)
+      }
+    }
+  }
+
+  // **Only a change of light is refined,** and by halves. Whatever was due still is.
+  claim every mark: Mark {
+    if mark.stage is :due and (old self).has(mark) { @has(mark) }
+  }
+
+  claim every mark: Mark {
+    if mark.stage is :due and @has(mark) and not (old self).has(mark) {
+      any other in old @marks {
+        other.stage is :seen(other_light)
+          and other_light != light
+          and mark.minute == (other.minute + minute) / 2
+          and (old self).has_nothing_between(other.minute, minute)
       }
     }
   }

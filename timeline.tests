@@ -28,6 +28,14 @@ test "a day starts with its coarse times due, and nothing resolved" {
   expect hourly(200).totals() == Totals { sunny: 0, shaded: 0, unresolved: 200 }
 }
 
+test "a long day starts with a sample for each step, and one for its end" {
+  day = Day { length: each(984, 1439, 1440), coarse_step: each(1, 2, 7, 30, 60, 720, 1439, 1440) }
+  var expected = List<Minute>()
+  for minute in 0..day.length by day.coarse_step { expected.push(minute) }
+  _ = expected.push_unique(day.length - 1)
+  expect Timeline.new(day).due_minutes() == expected
+}
+
 test "a polar night needs no samples" {
   expect hourly(0).due_minutes().is_empty()
   expect hourly(0).totals() == Totals { sunny: 0, shaded: 0, unresolved: 0 }
