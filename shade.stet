@@ -277,6 +277,13 @@ export fn Director.update(edit self) -> Update {
     if (old self).is_for_visible_bed(request) { @in_progress.has(request) }
   }
 
+  // A hidden bed only loses its render if a visible bed was waiting, and no place is left free.
+  claim every request in old @in_progress {
+    if (old self).is_awaited(request) and not @in_progress.has(request) {
+      (old self).has_waiting_bed(is_visible: true) and @in_progress.size == @max_renders
+    }
+  }
+
   // **Visible beds first.** One only waits if every render is at work for a visible bed.
   claim if @has_waiting_bed(is_visible: true) {
     @in_progress.size == @max_renders
@@ -320,6 +327,18 @@ export fn Director.update(edit self) -> Update {
     invariant every request in old @in_progress {
       if (old self).is_for_visible_bed(request) {
         @in_progress.has(request) and @is_for_visible_bed(request)
+      }
+    }
+
+    invariant if not (old self).has_waiting_bed(is_visible: true) {
+      not @has_waiting_bed(is_visible: true) and every request in old @in_progress {
+        if (old self).is_awaited(request) { @in_progress.has(request) }
+      }
+    }
+
+    invariant every request in old @in_progress {
+      if (old self).is_awaited(request) {
+        @in_progress.has(request) or @in_progress.size == @max_renders
       }
     }
 
@@ -373,6 +392,10 @@ export fn Director.is_settled(self) -> Bool {
 
 // A request goes on for as long as any of its beds can still count its sample.
 fn Director.cancel_useless_requests(edit self) -> List<RequestId> {
+  claim every request in old @in_progress {
+    if (old self).is_awaited(request) { @in_progress.has(request) }
+  }
+
   canceled = @in_progress.filter(request => not @is_useful(request)).map(request => request.id)
   @in_progress.retain(request => not canceled.has(request.id))
   canceled
