@@ -45,6 +45,7 @@ class Designer {
   const std::map<shade::BedId, shade::Totals> &shown() const { return shown_; }
   std::int64_t requested() const { return requested_; }
   std::int64_t canceled() const { return canceled_; }
+  std::size_t backlog() const { return pool_.backlog(); }
 
  private:
   void follow_update() {

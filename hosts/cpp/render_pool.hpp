@@ -45,6 +45,12 @@ class RenderPool {
     if (job != jobs_.end()) jobs_.erase(job);
   }
 
+  // Returns how many renders are waiting for a thread.
+  std::size_t backlog() const {
+    std::lock_guard lock(mutex_);
+    return jobs_.size();
+  }
+
   Render wait_for_render() {
     std::unique_lock lock(mutex_);
     changed_.wait(lock, [&] { return !finished_.empty(); });
@@ -79,7 +85,7 @@ class RenderPool {
     }
   }
 
-  std::mutex mutex_;
+  mutable std::mutex mutex_;
   std::condition_variable changed_;
   std::deque<Job> jobs_;
   std::deque<Render> finished_;

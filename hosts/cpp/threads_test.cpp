@@ -67,7 +67,19 @@ static void drags_end_in_the_right_totals() {
   }
 }
 
+// Each render looks through a distant forest, so it takes many frames of the drag.
+static void canceled_renders_dont_pile_up() {
+  Garden garden{std::vector(500, Bed{"moss", 0, 0, true}), std::vector(5'000, Tree{0, 900, 5, 2})};
+  Designer designer(garden, 30, 1);
+  for (int frame = 0; frame < 100; frame++) {
+    designer.move_tree(0, frame / 100.0, 0);
+    CHECK(designer.backlog() <= 1);
+  }
+  CHECK(designer.canceled() == 100);
+}
+
 int main() {
+  canceled_renders_dont_pile_up();
   the_hidden_bed_settles_last();
   drags_end_in_the_right_totals();
 }
