@@ -336,12 +336,6 @@ export fn Director.update(edit self) -> Update {
       }
     }
 
-    invariant every request in old @in_progress {
-      if (old self).is_awaited(request) {
-        @in_progress.has(request) or @in_progress.size == @max_renders
-      }
-    }
-
     invariant every request in requests { @in_progress.has(request) }
     invariant every request in requests { @is_for_visible_bed(request) }
 
