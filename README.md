@@ -64,11 +64,14 @@ hosts/cpp/designer.hpp shows the same with threads and cancellations.
 - Render each request from geometry that has every edit you reported before its `update`.
 - Report renders in any order. One that's stale, canceled or repeated is ignored. Every request has
   to be reported unless it's canceled, so if a render fails, try it again.
+- Report each render to the Director that asked for it. Every Director numbers its requests from 1,
+  so if you replace one, as for a new date, discard the old one's renders that are still to come.
 - A reach may be too wide, but never too narrow. If a bed itself moves, report its whole day.
 - A Director has no lock, so call it from one thread or guard it with a mutex.
 - A mistaken call throws `shade::Refused`. Running out of memory ends the process.
 - **A spell of sun or shade that's shorter than `coarse_step` can be missed,** since the minutes
-  between two samples that agree count as the same light. A step of 1 is exact.
+  between two samples that agree count as the same light. Whether it's found depends on the reaches
+  that you reported and their order, so one garden can have different totals. A step of 1 is exact.
 
 ## What's proved
 The proofs are about the Stet library. They stop at its C interface, and take your reaches and your
@@ -82,31 +85,37 @@ lights on trust.
   coarse step. Its real minutes of sun are then always between `sunny` and `sunny + unresolved`.
 - **Visible beds come first.** After an update, a visible bed only waits for a request if all
   `max_renders` are at work for visible beds. No more than that many are ever in progress.
+- **Only changes are refined.** A new bed needs samples at the coarse times and no others. An edit
+  leaves just the coarse times and the middle to sample in its reach. A sample only adds a minute
+  that's halfway to a neighboring sample of the other light.
 - **The most urgent minute is next,** of all that any bed is waiting for. Visible beds go first, and
   within each group the coarse times go from morning to evening, and then the widest gap.
 - **The right renders are canceled.** An update cancels each one that no bed can count, and never one
-  that a visible bed is waiting for.
+  that a visible bed is waiting for. A hidden bed only loses one if a visible bed was waiting for a
+  request, and the update leaves no place free.
 - **The totals only improve.** A resolved minute keeps its light until its bed is edited or removed.
   An update always returns, and leaves a request in progress while any minute is unresolved.
   Reporting a render resolves its minute for every bed that's still waiting for it.
 - **A refused call changes nothing,** and a call is refused exactly when it has bad settings, a
   duplicate or unknown bed, a backward reach, or the wrong number of lights for a request in progress.
+  shade.hpp also refuses a light that's neither sun nor shade, which is only tested.
 - No index or sum goes out of range, apart from counters that would need 2^63 steps.
 
 ## What's only tested
 These are tested by examples and by random sessions against a plain model (tests/sessions.tests):
-- Which minutes need a sample: the coarse times and no others at first, and then the middle of each
-  reach and of each change of light.
+- Which minutes are the coarse times. The proofs only show that they're at most a step apart.
 - A whole study comes to an end. Only the progress of each step is proved.
-- An update lists its requests in the order that they were chosen, and no totals that are unchanged.
-- A hidden bed's render only gives way to a visible bed's, and the newest does so first.
+- An update lists its requests once each, in the order that they were chosen. It lists no totals that
+  are unchanged, and cancels nothing that wasn't in progress.
+- No more of the hidden beds' renders give way than the visible beds need, and the newest does so first.
 - The count that `report_render` returns.
 
 Which reason a refusal gives is tested by examples alone.
 
 Nothing in C++ is proved. test/hosts.sh tests that shade.hpp passes on each call, refusal and bed's
-visibility, and frees all that the library returns. It also runs a design program with four rendering
-threads, a Director that several threads share under a mutex, and studies of up to 5,000 beds.
+visibility, frees all that the library returns, and never carries on with a request lost for lack of
+memory. It also runs a design program with four rendering threads, a Director that several threads
+share under a mutex, and studies of up to 5,000 beds.
 
 The library's work grows with the number of beds. For a 24-hour day with a step of 30, a render's
 report and update take about 0.05 ms with 100 beds, and 0.6 ms with 1,000.
