@@ -317,3 +317,51 @@ test "long sessions agree with the model, and then settle" {
   for _ in 0..300 { session.play(random_step(edit rng)) }
   session.settle()
 }
+
+// A drag never reaches this bed.
+const spared = 0
+
+// Up to four frames, each with reaches of its own. Only the last is sure to see a render finish.
+fn random_drag(edit rng: random.Rng) -> List<Step> {
+  var steps = List<Step>()
+  for _ in 0..1 + rng.below(4) {
+    for _ in 0..1 + rng.below(3) {
+      light = if rng.below(2) == 0 { Light.sun } else { :shade }
+      steps.push(:relight(1 + rng.below(2), rng.below(44) - 2, rng.below(44) - 2, light))
+    }
+
+    steps.push(:update)
+    if rng.below(3) == 0 { steps.push(:finish(u8(rng.below(256)))) }
+  }
+
+  steps + [:finish(0)]
+}
+
+test "a visible bed that a drag doesn't reach is resolved while the drag goes on" {
+  var rng = random.new(each(0..200))
+  settings = Settings {
+    day_length: 1 + rng.below(40),
+    coarse_step: 1 + rng.below(16),
+    max_renders: 1 + rng.below(3),
+  }
+
+  // The drag begins anywhere in a study, so earlier edits may have reached the spared bed.
+  var session = Session.new(settings)
+  for _ in 0..rng.below(60) { session.play(random_step(edit rng)) }
+  for id in 0..3 {
+    if not session.beds.has(id) { session.add_or_remove(id) }
+    is_visible = id == spared or rng.below(4) > 0
+    if session.beds[id].is_visible != is_visible { session.flip_visibility(id) }
+  }
+
+  // That's time to give every minute of every bed a render, with a wasted one between each two, and
+  // for each of the spared bed's renders to finish last.
+  enough_rounds = (2 * session.beds.size + settings.max_renders) * settings.day_length
+  drag = random_drag(edit rng)
+  for _ in 0..enough_rounds {
+    for step in drag { session.play(step) }
+    if session.director.totals(spared).unresolved == 0 { break }
+  }
+
+  expect session.director.totals(spared).unresolved == 0
+}
