@@ -1,10 +1,7 @@
 # Notes
 
 ## Open questions about the spec
-- **Should visible beds take turns during a drag?** We say no. If each frame's reach has at least as
-  many coarse times as get rendered in a frame, the earliest are rendered again and again. An unfinished
-  bed that the drag doesn't touch may then not improve until it ends. Taking turns would slow the beds
-  that the designer is changing.
+None.
 
 ## Rules that must always hold
 1. I never see sunlight from before my edit: a sample isn't counted after an edit whose reach
@@ -16,12 +13,22 @@
 5. While I leave the garden alone, a bed's sunny and shaded minutes never go down, and in the end
    none is unresolved.
 6. A call that's refused changes nothing.
+7. If my renders keep being reported, a visible bed that my drag doesn't reach gets fully resolved,
+   however long I go on dragging.
+8. A long drag doesn't make the library ever slower or larger.
 
 ## Other rules
 - A Director studies one day, of 0 to 1440 minutes. Another date or place needs another Director.
-- The coarse times are each multiple of the coarse step, and the day's last minute. They're asked for
-  from morning to evening. After them, the widest unresolved gap is refined first, whichever bed
-  it's on. Of two that are equally wide, the earlier goes first.
+- The coarse times are each multiple of the coarse step, and the day's last minute. In the usual order,
+  they're asked for from morning to evening. After them, the widest unresolved gap is refined first,
+  whichever bed it's on. Of two that are equally wide, the earlier goes first.
+- A Director counts the requests that it chooses for visible beds, over its whole life, even those that
+  are later canceled. The odd ones follow the usual order. The even ones go to the minute that has been
+  left alone longest, of all that visible beds are waiting to have requested, and the usual order
+  breaks a tie. Requests that are chosen for hidden beds follow the usual order, and aren't counted.
+- A minute on a bed is left alone from the last reach that covered it there, even if the bed was
+  hidden. One that no reach has covered since its bed was added has been left alone longest of all.
+  The reaches between two updates count as made at the same moment.
 - All the work for visible beds goes before a hidden bed's coarse times.
 - A hidden bed shares a visible bed's render if it needs the same minute. If it loses its own render,
   it doesn't join a request that the same update has already made, which may cost a repeat.

@@ -4,7 +4,9 @@ A library for C++ that chooses which sun positions to render next while a design
 Your program owns the geometry and the rendering threads, and reports edits and finished renders. The
 library asks for coarse times of day first, and then bisects each change between sun and shade down to
 the minute. It returns the renders to cancel, the renders to start, and each bed's sunny, shaded and
-unresolved minutes. An edit only drops the samples that it reaches.
+unresolved minutes. An edit only drops the samples that it reaches. Every second request for the
+visible beds goes to the minute that edits have left alone longest, so the beds that a drag doesn't
+reach keep improving.
 
 ## Build it and run the demo
 
@@ -89,7 +91,8 @@ lights on trust.
   leaves just the coarse times and the middle to sample in its reach. A sample only adds a minute
   that's halfway to a neighboring sample of the other light.
 - **The most urgent minute is next,** of all that any bed is waiting for. Visible beds go first, and
-  within each group the coarse times go from morning to evening, and then the widest gap.
+  within each group the coarse times go from morning to evening, and then the widest gap. For every
+  second request for the visible beds, that only decides among the minutes left alone longest.
 - **The right renders are canceled.** An update cancels each one that no bed can count, and never one
   that a visible bed is waiting for. A hidden bed only loses one if a visible bed was waiting for a
   request, and the update leaves no place free.

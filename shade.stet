@@ -9,7 +9,7 @@ must only panic explicitly
 part terms, proofs/shade
 
 import ./timeline {
-  Day, DayLength, Light, Mark, Minute, Need, Positive, RequestId, Timeline, Totals,
+  Batch, Day, DayLength, Light, Mark, Minute, Need, Positive, Priority, RequestId, Timeline, Totals,
 }
 
 // The design program's own number for a planting bed.
@@ -49,7 +49,7 @@ pub data BedTotals { bed: BedId, totals: Totals }
 pub data Update {
   // The renders to stop. Each one's place is already given to a new request, if one was waiting.
   canceled: List<RequestId>,
-  // The renders to start, most urgent first.
+  // The renders to start, in the order that they were chosen.
   requests: List<Request>,
   // The beds that are new since the last update, or whose totals have changed.
   totals: List<BedTotals>,
@@ -64,6 +64,10 @@ pub type Director {
   beds: Map<BedId, Bed> = Map(),
   in_progress: List<Request> = [],
   next_request: RequestId = 1,
+  // How many requests have been chosen for visible beds, including those that were canceled.
+  visible_requests: Int = 0,
+  // The batch that a reach is in if it's reported now.
+  batch: Batch = 1,
 }
   claim every _, bed in @beds { bed.timeline.day == @day }
   claim every method { @day == old @day and @max_renders == old @max_renders }
@@ -178,7 +182,7 @@ export fn Director.report_edit(edit self, reach: Reach) fails Problem {
 
   first = max(reach.first, 0)
   last = min(reach.last, @day.length - 1)
-  if first <= last { bed.timeline.forget(first, last) }
+  if first <= last { bed.timeline.forget(first, last, @batch) }
 }
 
 // Reports a finished render, with one light for each of the request's beds, in the same order.
@@ -305,6 +309,7 @@ export fn Director.update(edit self) -> Update {
     if @beds.has(id) { has_told(old self, self, result.totals, id) }
   }
 
+  @batch += 1
   var canceled = @cancel_useless_requests()
   var requests = List<Request>()
 
@@ -347,7 +352,7 @@ export fn Director.update(edit self) -> Update {
 
     // Naming the need keeps this proof quick.
     proof most_urgent_is_next(self, need, is_visible: true)
-    requests.push(@start_request(need.minute))
+    requests.push(@start_request(need.minute, is_visible: true))
   }
 
   while @in_progress.size < @max_renders {
@@ -358,7 +363,7 @@ export fn Director.update(edit self) -> Update {
     }
 
     need = @most_urgent_need(is_visible: false) else break
-    requests.push(@start_request(need.minute))
+    requests.push(@start_request(need.minute, is_visible: false))
   }
 
   totals = @collect_changed_totals()
@@ -409,18 +414,25 @@ fn Director.serves_visible_bed(self, request: Request) -> Bool {
 
 fn Bed.awaits(self, request: Request) -> Bool { @timeline.awaits(request.minute, request.id) }
 
+// A drag makes the same coarse times due on each frame, and they could take every render. So every
+// second request for the visible beds goes to the minute that has been left alone longest.
+fn Director.priority(self, is_visible: Bool) -> Priority {
+  if is_visible and @visible_requests % 2 != 0 { :oldest_first } else { :coarse_first }
+}
+
 fn Director.most_urgent_need(self, is_visible: Bool) -> Need? {
   claim (result is not none) == @has_waiting_bed(is_visible)
   claim if result is some(need) { @is_due_for(need.minute, is_visible) }
   claim if result is some(need) { @is_most_urgent(need, is_visible) }
 
+  priority = @priority(is_visible)
   var best: Need? = none
   for _, bed in @beds {
     // No bed that has been looked at has a more urgent need than the best so far.
     invariant every id, done in @beds {
       every other: Need {
         if not _rest.has(id) and done.is_visible == is_visible and done.timeline.needs(other) {
-          best is some(need) and not other.goes_before(need)
+          best is some(need) and not other.goes_before(need, priority)
         }
       }
     }
@@ -429,21 +441,24 @@ fn Director.most_urgent_need(self, is_visible: Bool) -> Need? {
     invariant if best is some(need) { @needs(need, is_visible) }
 
     if bed.is_visible != is_visible { continue }
-    need = bed.timeline.most_urgent_need() else continue
-    if need.outranks(best) { best = need }
+    need = bed.timeline.most_urgent_need(priority) else continue
+    if need.outranks(best, priority) { best = need }
   }
 
   best
 }
 
-// One render serves every bed that needs its minute, whether it's visible or not.
-fn Director.start_request(edit self, minute: Minute) -> Request {
+// `is_visible` says which beds the minute was chosen for. The render serves every bed that needs
+// it.
+fn Director.start_request(edit self, minute: Minute, is_visible: Bool) -> Request {
   // **The most urgent minute is asked for first,** whichever bed needs it.
   proved require @is_next_in_line(minute)
-  proved require @is_due_for(minute, is_visible: true) or @is_due_for(minute, is_visible: false)
+  proved require is_visible == @has_waiting_bed(is_visible: true)
+    and @is_due_for(minute, is_visible)
   proved require @in_progress.size < @max_renders
   claim result.id == old @next_request and result.minute == minute
   claim @next_request == old @next_request + 1
+  claim @visible_requests == old @visible_requests + if is_visible { 1 } else { 0 }
   claim @in_progress == old @in_progress + [result]
   claim spares_visible_beds(old self, self)
   claim if (old self).is_due_for(minute, is_visible: true) { @is_for_visible_bed(result) }
@@ -458,6 +473,7 @@ fn Director.start_request(edit self, minute: Minute) -> Request {
 
   id = @next_request
   @next_request += 1
+  if is_visible { @visible_requests += 1 }
 
   var beds = List<BedId>()
   for bed_id, edit bed in @beds {

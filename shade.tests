@@ -165,8 +165,11 @@ test "a stale render isn't counted, even before an update has canceled it" {
   director.report_edit(Reach { bed: rose, first: 0, last: 0 })
   expect director.report_render(stale.id, [:sun]) == 0
 
+  // It's asked for again once a minute that was left alone has had its turn.
   update = director.update()
-  expect update.canceled.is_empty() and minutes(update) == [0]
+  expect update.canceled.is_empty() and minutes(update) == [60]
+  director.answer(update.requests, :sun)
+  expect minutes(director.update()) == [0]
 }
 
 test "a shared render goes on for the bed that an edit didn't reach" {

@@ -136,7 +136,7 @@ spec fn Director.needs(self, need: Need, is_visible: Bool) -> Bool {
 spec fn Director.is_most_urgent(self, need: Need, is_visible: Bool) -> Bool {
   opaque
   @needs(need, is_visible) and every other: Need {
-    if @needs(other, is_visible) { not other.goes_before(need) }
+    if @needs(other, is_visible) { not other.goes_before(need, @priority(is_visible)) }
   }
 }
 

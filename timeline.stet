@@ -13,6 +13,12 @@ pub type Minute = Int where 0 <= it < minutes_per_day
 pub type Positive = Int where it >= 1
 pub type RequestId = Int
 
+// The reports between two updates are one batch. Batches are numbered from 1.
+pub type Batch = Int
+
+// The last reach of a minute that none has covered.
+pub const never_reached = 0
+
 // How a bed is lit at one time of day.
 pub type Light = sun | shade
 
@@ -33,7 +39,13 @@ pub data Mark { minute: Minute, stage: Stage }
 
 // The marks are in order of time. The minutes between two marks are resolved only if both were seen
 // in the same light.
-pub type Timeline { pub readonly day: Day, pub readonly marks: List<Mark> }
+pub type Timeline {
+  pub readonly day: Day,
+  pub readonly marks: List<Mark>,
+  // Each minute's last reach, or empty until there's been one. A mark can't hold this, since a
+  // minute may only get its mark long after the reach.
+  pub readonly last_reaches: List<Batch> = [],
+}
   claim is_in_order(@marks)
   claim every mark in @marks { mark.minute < @day.length }
   claim if @day.length > 0 {
@@ -45,6 +57,7 @@ pub type Timeline { pub readonly day: Day, pub readonly marks: List<Mark> }
     skips_no_coarse_time(@day, @marks[at - 1].minute, @marks[at].minute)
   }
   claim every method except [forget] { keeps_resolved(old self, self) }
+  claim every method except [forget] { @last_reaches == old @last_reaches }
 
 spec fn is_in_order(marks: [Mark]) -> Bool {
   every later in 0..marks.size {
@@ -121,7 +134,7 @@ pub spec fn is_restaged(before: Timeline, after: Timeline, changed: Mark) -> Boo
 }
 
 pub fn Timeline.new(day: Day) -> Timeline {
-  claim result.day == day
+  claim result.day == day and result.last_reaches.is_empty()
   claim every mark in result.marks { mark.stage is :due and day.is_coarse(mark.minute) }
 
   var marks = List<Mark>()
@@ -136,10 +149,15 @@ pub fn Timeline.new(day: Day) -> Timeline {
   Timeline { day, marks }
 }
 
+// Returns the batch of the last reach that covered this minute.
+pub fn Timeline.last_reach(self, minute: Minute) -> Batch {
+  @last_reaches.get(minute) else never_reached
+}
+
 // Drops the samples and requests from `first` to `last`, and makes the coarse times there due
 // again. The middle is due too. Otherwise a new shadow that falls between two sunny samples would
 // never be looked for, and its minutes would still count as sunny.
-pub fn Timeline.forget(edit self, first: Minute, last: Minute) {
+pub fn Timeline.forget(edit self, first: Minute, last: Minute, batch: Batch) {
   proved require first <= last < @day.length
   claim @day == old @day
   claim every mark in @marks {
@@ -157,6 +175,11 @@ pub fn Timeline.forget(edit self, first: Minute, last: Minute) {
   claim every minute in first..last + 1 { not @is_resolved(minute) }
   claim every mark: Mark {
     if not first <= mark.minute <= last { @has(mark) == (old self).has(mark) }
+  }
+
+  claim every minute: Minute {
+    @last_reach(minute)
+      == if first <= minute <= last { batch } else { (old self).last_reach(minute) }
   }
 
   middle = (first + last) / 2
@@ -185,6 +208,9 @@ pub fn Timeline.forget(edit self, first: Minute, last: Minute) {
 
   marks.extend(@marks[@position(last + 1)..])
   @marks = marks
+
+  @last_reaches.grow_to(@day.length, never_reached)
+  @last_reaches[first..last + 1].fill(batch)
 }
 
 // Returns where the mark for this minute is, or would go.
@@ -205,12 +231,16 @@ fn Timeline.find(self, mark: Mark) -> Size? {
 
 // A minute that's due. `gap` is the distance between the marks on either side of it, and is 0 for a
 // coarse time.
-pub data Need { minute: Minute, is_coarse: Bool, gap: Int }
+pub data Need { minute: Minute, is_coarse: Bool, gap: Int, last_reach: Batch }
+
+// The oldest need is the one whose minute has been left alone longest.
+pub type Priority = coarse_first | oldest_first
 
 // The mark at this position is due, and `need` describes it truly.
 pub spec fn Timeline.needs_at(self, at: Int, need: Need) -> Bool {
   0 <= at < @marks.size
     and @marks[at] == Mark { minute: need.minute, stage: :due }
+    and need.last_reach == @last_reach(need.minute)
     and need.is_coarse == @day.is_coarse(need.minute)
     and if need.is_coarse {
       need.gap == 0
@@ -223,39 +253,59 @@ pub spec fn Timeline.needs(self, need: Need) -> Bool {
   any at in 0..@marks.size { @needs_at(at, need) }
 }
 
-pub spec fn Need.goes_before(self, other: Need) -> Bool {
+pub spec fn Need.goes_before(self, other: Need, priority: Priority) -> Bool {
+  match priority {
+    :coarse_first => @is_coarser_than(other)
+    :oldest_first => @last_reach < other.last_reach
+      or (@last_reach == other.last_reach and @is_coarser_than(other))
+  }
+}
+
+spec fn Need.is_coarser_than(self, other: Need) -> Bool {
   (@is_coarse and not other.is_coarse)
     or (@is_coarse == other.is_coarse and @gap > other.gap)
     or (@is_coarse == other.is_coarse and @gap == other.gap and @minute < other.minute)
 }
 
 // Coarse times go first, from morning to evening. After them the widest gap goes first, since its
-// sample resolves the most minutes.
-pub fn Need.outranks(self, rival: Need?) -> Bool {
-  claim result == if rival is some(other) { @goes_before(other) } else { true }
+// sample resolves the most minutes. With `oldest_first`, that only decides between equally old
+// needs.
+pub fn Need.outranks(self, rival: Need?, priority: Priority) -> Bool {
+  claim result == if rival is some(other) { @goes_before(other, priority) } else { true }
 
   other = rival else return true
+  if priority is :oldest_first and @last_reach != other.last_reach {
+    return @last_reach < other.last_reach
+  }
+
   if @is_coarse != other.is_coarse { return @is_coarse }
   if @gap != other.gap { return @gap > other.gap }
   @minute < other.minute
 }
 
-pub fn Timeline.most_urgent_need(self) -> Need? {
+pub fn Timeline.most_urgent_need(self, priority: Priority) -> Need? {
   claim (result is none) == every mark in @marks { mark.stage is not :due }
   claim if result is some(need) { @has(Mark { minute: need.minute, stage: :due }) }
   claim if result is some(need) { @needs(need) }
   claim every other: Need {
-    if @needs(other) { result is some(need) and not other.goes_before(need) }
+    if @needs(other) {
+      result is some(need) and not other.goes_before(need, priority)
+    }
   }
 
   var best: Need? = none
   for at, mark in @marks {
     if mark.stage is not :due { continue }
-    if @day.is_coarse(mark.minute) { return Need { minute: mark.minute, is_coarse: true, gap: 0 } }
 
-    gap = @marks[at + 1].minute - @marks[at - 1].minute
-    need = Need { minute: mark.minute, is_coarse: false, gap }
-    if need.outranks(best) { best = need }
+    // Later in the day, only an older need can outrank a coarse time.
+    last_reach = @last_reach(mark.minute)
+    if best is some(rival) and rival.is_coarse and rival.last_reach <= last_reach { continue }
+
+    is_coarse = @day.is_coarse(mark.minute)
+    gap = if is_coarse { 0 } else { @marks[at + 1].minute - @marks[at - 1].minute }
+    need = Need { minute: mark.minute, is_coarse, gap, last_reach }
+    if is_coarse and (priority is :coarse_first or @last_reaches.is_empty()) { return need }
+    if need.outranks(best, priority) { best = need }
   }
 
   best

@@ -21,7 +21,20 @@ type Step =
 
 type Entry { truth: Light = :sun, sample: Light? = none, is_wanted: Bool, request: Int? = none }
 
-type PlainBed { is_visible: Bool, entries: List<Entry>, shown: Totals? = none }
+// A reach, and how many updates came before it.
+type PastReach { reach: Reach, moment: Int }
+
+type PlainBed {
+  is_visible: Bool,
+  entries: List<Entry>,
+  reaches: List<PastReach> = [],
+  shown: Totals? = none,
+}
+
+// It's -1, which is before every moment, if no reach has covered the minute.
+fn PlainBed.left_alone_since(self, minute: Int) -> Int {
+  @reaches.last_where(past => past.reach.first <= minute <= past.reach.last)?.moment else -1
+}
 
 // Returns the first entry from `start` on, in one direction, that has a sample or wants one.
 fn PlainBed.nearest(self, start: Int, direction: Int) -> Int? {
@@ -76,6 +89,8 @@ type Session {
   beds: Map<Int, PlainBed> = Map(),
   running: List<Render> = [],
   ended: List<Render> = [],
+  updates: Int = 0,
+  chosen_for_visible: Int = 0,
 }
 
 fn Session.new(settings: Settings) -> Session {
@@ -109,6 +124,7 @@ fn Session.flip_visibility(edit self, id: Int) {
 fn Session.relight(edit self, reach: Reach, truth: Light) {
   edit bed = @beds.get(reach.bed) else return
   @director.report_edit(reach)
+  bed.reaches.push(PastReach { reach, moment: @updates })
 
   all_minutes = List.filled_by(bed.entries.size, minute => minute)
   touched = all_minutes.filter(minute => reach.first <= minute <= reach.last)
@@ -149,18 +165,21 @@ fn Session.has_waiting_bed(self, is_visible: Bool) -> Bool {
 }
 
 // Visible beds go first, then coarse times, then the widest gap, and then the earliest minute.
+// For the visible beds' even requests, being left alone longest outranks being coarse.
 fn Session.next_minute(self) -> Int? {
-  var queue = List<(Bool, Bool, Int, Int)>()
+  is_even = (@chosen_for_visible + 1) % 2 == 0
+  var queue = List<(Bool, Int, Bool, Int, Int)>()
   for _, bed in @beds {
     for minute, entry in bed.entries {
       if not entry.is_waiting() { continue }
       is_fine = not is_coarse(@settings, minute)
       gap = if is_fine { bed.gap_around(minute) } else { 0 }
-      queue.push((not bed.is_visible, is_fine, -gap, minute))
+      since = if bed.is_visible and is_even { bed.left_alone_since(minute) } else { 0 }
+      queue.push((not bed.is_visible, since, is_fine, -gap, minute))
     }
   }
 
-  queue.min()?.3
+  queue.min()?.4
 }
 
 fn Session.serves(self, request: Request, is_visible: Bool) -> Bool {
@@ -186,6 +205,7 @@ fn Session.start(edit self, request: Request, displaced: [Request]) {
   expect (@running + @ended).all(render => render.request.id != request.id)
   is_for_visible = @has_waiting_bed(is_visible: true)
   expect @next_minute() == request.minute
+  if is_for_visible { @chosen_for_visible += 1 }
 
   var lights = List<Light>()
   for id in request.beds {
@@ -209,6 +229,7 @@ fn Session.start(edit self, request: Request, displaced: [Request]) {
 
 fn Session.update(edit self) {
   update = @director.update()
+  @updates += 1
   displaced = @running
     .map(render => render.request)
     .filter(request => update.canceled.has(request.id) and @serves(request, is_visible: false))
