@@ -10,6 +10,7 @@ part terms, proofs/shade
 
 import ./timeline {
   Batch, Day, DayLength, Light, Mark, Minute, Need, Positive, Priority, RequestId, Timeline, Totals,
+  never_reached,
 }
 
 // The design program's own number for a planting bed.
@@ -88,6 +89,12 @@ pub type Director {
   claim every method except [report_edit, remove_bed] { gains_no_sample(self, old self) }
   // **The totals only improve** between edits.
   claim every method except [report_edit, remove_bed] { keeps_resolved(old self, self) }
+  // **A minute is left alone until a reach covers it,** and a reach is newer than all those that
+  // came before the last update.
+  claim every method except [report_edit, remove_bed] { keeps_last_reaches(old self, self) }
+  claim every method except [update] { @batch == old @batch }
+  claim never_reached < @batch
+  claim every _, bed in @beds { none_is_after(bed.timeline.last_reaches, @batch) }
   // Only an update changes what the caller was last told of a bed.
   claim every method except [update, collect_changed_totals, add_bed, remove_bed] {
     every id: BedId { @last_reported(id) == (old self).last_reported(id) }
@@ -177,6 +184,15 @@ export fn Director.report_edit(edit self, reach: Reach) fails Problem {
     }
   }
 
+  claim if succeeds {
+    every id: BedId {
+      every minute in 0..@day.length {
+        @last_reach(id, minute)
+          == if reach.touches(id, minute) { @batch } else { (old self).last_reach(id, minute) }
+      }
+    }
+  }
+
   if reach.first > reach.last { fail :backward_reach }
   edit bed = @beds.get(reach.bed) else fail :unknown_bed
 
@@ -261,6 +277,7 @@ export fn Director.report_render(edit self, id: RequestId, lights: [Light]) -> I
 // Returns what to do about all that has been reported since the last update.
 export fn Director.update(edit self) -> Update {
   claim terminates
+  claim @batch == old @batch + 1
   claim every request in result.requests { old @next_request <= request.id < @next_request }
 
   // The requests in progress are the ones that the caller has been told to run.
@@ -391,6 +408,7 @@ export fn Director.is_settled(self) -> Bool {
 
 // A request goes on for as long as any of its beds can still count its sample.
 fn Director.cancel_useless_requests(edit self) -> List<RequestId> {
+  claim every request in @in_progress { @is_awaited(request) }
   claim every request in old @in_progress {
     if (old self).is_awaited(request) { @in_progress.has(request) }
   }

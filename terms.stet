@@ -68,9 +68,27 @@ spec fn keeps_resolved(before: Director, after: Director) -> Bool {
   }
 }
 
+spec fn Director.last_reach(self, id: BedId, minute: Minute) -> Batch {
+  if @beds.get(id) is some(bed) { bed.timeline.last_reach(minute) } else { never_reached }
+}
+
+spec fn Director.last_reaches(self, id: BedId) -> [Batch] {
+  if @beds.get(id) is some(bed) { bed.timeline.last_reaches } else { [] }
+}
+
+spec fn keeps_last_reaches(before: Director, after: Director) -> Bool {
+  every id: BedId { after.last_reaches(id) == before.last_reaches(id) }
+}
+
+spec fn none_is_after(batches: [Batch], latest: Batch) -> Bool {
+  opaque
+  every batch in batches { batch <= latest }
+}
+
 // Requests may have been made or withdrawn, but all that's known of each bed is as it was.
 spec fn only_reschedules(before: Director, after: Director) -> Bool {
   keeps_resolved(before, after)
+    and keeps_last_reaches(before, after)
     and asks_only_anew(before, after)
     and gains_no_sample(before, after)
     and gains_no_sample(after, before)

@@ -57,6 +57,8 @@ pub type Timeline {
     skips_no_coarse_time(@day, @marks[at - 1].minute, @marks[at].minute)
   }
   claim every method except [forget] { keeps_resolved(old self, self) }
+  // However many reaches there are, they take the same room.
+  claim @last_reaches.is_empty() or @last_reaches.size == @day.length
   claim every method except [forget] { @last_reaches == old @last_reaches }
 
 spec fn is_in_order(marks: [Mark]) -> Bool {
