@@ -76,6 +76,8 @@ pub type Director {
     every id: BedId { @beds.get(id)?.is_visible == (old @beds).get(id)?.is_visible }
   }
   claim @in_progress.size <= @max_renders
+  claim @visible_requests >= 0
+  claim every method except [update, start_request] { @visible_requests == old @visible_requests }
   // **A refused call changes nothing.**
   claim every method {
     if fails { identical(self, old self) }
@@ -313,6 +315,16 @@ export fn Director.update(edit self) -> Update {
 
   claim if @has_waiting_bed(is_visible: false) { @in_progress.size == @max_renders }
 
+  // **A drag can't starve a bed.** While a visible bed waits for a minute, no two requests in a row
+  // go to minutes that were reached more recently, whether they're in one update or two.
+  claim if @has_waiting_bed(is_visible: true) {
+    @visible_requests == old @visible_requests + result.requests.size
+  }
+
+  claim if @visible_requests / 2 > old @visible_requests / 2 {
+    serves_backlog(old self, self, result.requests)
+  }
+
   // It never stops asking while any minute is unresolved.
   claim if @in_progress.is_empty() {
     every _, bed in @beds { bed.timeline.is_fully_seen() }
@@ -360,6 +372,10 @@ export fn Director.update(edit self) -> Update {
 
     invariant every request in requests { @in_progress.has(request) }
     invariant every request in requests { @is_for_visible_bed(request) }
+    invariant @visible_requests == old @visible_requests + requests.size
+    invariant if @visible_requests / 2 > old @visible_requests / 2 {
+      serves_backlog(old self, self, requests)
+    }
 
     if @in_progress.size == @max_renders {
       // The newest request has the least work to lose.
@@ -377,6 +393,14 @@ export fn Director.update(edit self) -> Update {
     invariant if @has_waiting_bed(is_visible: true) {
       @in_progress.size == @max_renders
         and every request in @in_progress { @is_for_visible_bed(request) }
+    }
+
+    invariant if @has_waiting_bed(is_visible: true) {
+      @visible_requests == old @visible_requests + requests.size
+    }
+
+    invariant if @visible_requests / 2 > old @visible_requests / 2 {
+      serves_backlog(old self, self, requests)
     }
 
     need = @most_urgent_need(is_visible: false) else break
@@ -484,6 +508,13 @@ fn Director.start_request(edit self, minute: Minute, is_visible: Bool) -> Reques
     result.beds.has(bed) == (old self).has(bed, Mark { minute, stage: :due })
   }
 
+  claim gains_no_backlog(old self, self)
+  claim every since: Batch {
+    if is_visible and old @visible_requests % 2 == 1 and (old self).has_backlog(since) {
+      (old self).is_for_backlog(result, since)
+    }
+  }
+
   claim @is_awaited(result)
   claim every request: Request {
     if (old self).is_awaited(request) { @is_awaited(request) }
@@ -516,12 +547,15 @@ fn Director.start_request(edit self, minute: Minute, is_visible: Bool) -> Reques
 
   request = Request { id, minute, beds }
   @in_progress.push(request)
+  proof oldest_is_next(old self, request)
+  proof backlog_only_shrinks(old self, self)
   request
 }
 
 fn Director.withdraw_request(edit self, at: Size) -> RequestId {
   proved require at < @in_progress.size and not @is_for_visible_bed(@in_progress[at])
   claim result == old @in_progress[at].id
+  claim gains_no_backlog(old self, self)
   claim @next_request == old @next_request
   claim @in_progress == old @in_progress[..at] + old @in_progress[at + 1..]
   claim every minute: Minute {
@@ -568,6 +602,7 @@ fn Director.collect_changed_totals(edit self) -> List<BedTotals> {
   }
 
   claim identical(self, Director { ..old self, beds: @beds })
+  claim gains_no_backlog(old self, self)
   claim spares_visible_beds(old self, self)
   claim every request: Request { @is_awaited(request) == (old self).is_awaited(request) }
   claim @has_waiting_bed(is_visible: false) == (old self).has_waiting_bed(is_visible: false)

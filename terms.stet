@@ -125,6 +125,40 @@ spec fn Director.is_due_for(self, minute: Minute, is_visible: Bool) -> Bool {
   }
 }
 
+// A visible bed is waiting for a minute that has been left alone since this batch, or longer.
+spec fn Director.has_backlog(self, since: Batch) -> Bool {
+  opaque
+  any _, bed in @beds {
+    bed.is_visible and any mark in bed.timeline.marks {
+      mark.stage is :due and bed.timeline.last_reach(mark.minute) <= since
+    }
+  }
+}
+
+// The request is for a visible bed on which its minute has been left alone for that long.
+spec fn Director.is_for_backlog(self, request: Request, since: Batch) -> Bool {
+  opaque
+  any id in request.beds {
+    @beds.get(id)?.is_visible == true and @last_reach(id, request.minute) <= since
+  }
+}
+
+spec fn gains_no_backlog(before: Director, after: Director) -> Bool {
+  every since: Batch {
+    if after.has_backlog(since) { before.has_backlog(since) }
+  }
+}
+
+// Whatever a visible bed still waits for, one of the requests is for a minute that's at least as
+// old.
+spec fn serves_backlog(before: Director, after: Director, requests: [Request]) -> Bool {
+  every since: Batch {
+    if after.has_backlog(since) {
+      any request in requests { before.is_for_backlog(request, since) }
+    }
+  }
+}
+
 // No visible bed has lost a request, or has started to wait for one.
 spec fn spares_visible_beds(before: Director, after: Director) -> Bool {
   (before.has_waiting_bed(is_visible: true) or not after.has_waiting_bed(is_visible: true))

@@ -15,3 +15,61 @@ proof fn most_urgent_is_next(director: Director, need: Need, is_visible: Bool) {
   require director.has_waiting_bed(is_visible: true) == is_visible
   claim director.is_next_in_line(need.minute)
 }
+
+proof fn oldest_is_next(director: Director, request: Request) {
+  require director.is_next_in_line(request.minute)
+  require every id: BedId {
+    request.beds.has(id) == director.has(id, Mark { minute: request.minute, stage: :due })
+  }
+
+  claim every since: Batch {
+    if director.visible_requests % 2 == 1 and director.has_backlog(since) {
+      director.is_for_backlog(request, since)
+    }
+  }
+
+  prove every since: Batch {
+    if director.has_backlog(since) {
+      director.has_waiting_bed(is_visible: true) and any need: Need {
+        director.needs(need, is_visible: true) and need.last_reach <= since
+      }
+    }
+  } by {
+    backlog_is_needed(director, since)
+  }
+}
+
+proof fn backlog_is_needed(director: Director, since: Batch) {
+  require director.has_backlog(since)
+  claim director.has_waiting_bed(is_visible: true)
+  claim any need: Need {
+    director.needs(need, is_visible: true) and need.last_reach <= since
+  }
+
+  prove every _, bed in director.beds {
+    every at, mark in bed.timeline.marks {
+      if mark.stage is :due {
+        any need: Need {
+          bed.timeline.needs(need) and need.last_reach == bed.timeline.last_reach(mark.minute)
+        }
+      }
+    }
+  } by {
+    timeline.due_is_needed(bed.timeline, at)
+  }
+}
+
+proof fn backlog_only_shrinks(before: Director, after: Director) {
+  require keeps_last_reaches(before, after)
+  require every id: BedId {
+    after.beds.get(id)?.is_visible == before.beds.get(id)?.is_visible
+  }
+
+  require every id: BedId {
+    every mark: Mark {
+      if mark.stage is :due and after.has(id, mark) { before.has(id, mark) }
+    }
+  }
+
+  claim gains_no_backlog(before, after)
+}

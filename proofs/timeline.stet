@@ -73,3 +73,25 @@ proof fn counts_are_within_truth(timeline: Timeline, truth: [Light], end: Int) {
 
   if end > 0 { counts_are_within_truth(timeline, truth, end - 1) }
 }
+
+pub proof fn due_is_needed(timeline: Timeline, at: Int) {
+  require 0 <= at < timeline.marks.size and timeline.marks[at].stage is :due
+  claim any need: Need {
+    timeline.needs(need) and need.last_reach == timeline.last_reach(timeline.marks[at].minute)
+  }
+
+  spec minute = timeline.marks[at].minute
+  spec is_coarse = timeline.day.is_coarse(minute)
+  spec gap = if is_coarse {
+    0
+  } else {
+    timeline.marks[at + 1].minute - timeline.marks[at - 1].minute
+  }
+
+  prove timeline.needs_at(at, Need {
+    minute,
+    is_coarse,
+    gap,
+    last_reach: timeline.last_reach(minute),
+  })
+}
