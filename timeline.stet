@@ -297,6 +297,23 @@ pub fn Timeline.most_urgent_need(self, priority: Priority) -> Need? {
 
   var best: Need? = none
   for at, mark in @marks {
+    // No earlier mark has a more urgent need than the best so far, which is one of theirs.
+    invariant every earlier in 0..at {
+      every other: Need {
+        if @needs_at(earlier, other) {
+          best is some(need) and not other.goes_before(need, priority)
+        }
+      }
+    }
+
+    invariant if best is some(need) {
+      any earlier in 0..at { @needs_at(earlier, need) }
+    }
+
+    invariant if best is some(need) and need.is_coarse {
+      priority is :oldest_first and not @last_reaches.is_empty()
+    }
+
     if mark.stage is not :due { continue }
 
     // Later in the day, only an older need can outrank a coarse time.
