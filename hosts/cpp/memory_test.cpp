@@ -72,6 +72,24 @@ static void a_long_drag_leaks_nothing() {
   CHECK(bytes_held() == early);
 }
 
+// The reaches wander, so that each leaves some of the earlier ones' minutes alone.
+static std::size_t bytes_after_a_drag(std::int64_t frames) {
+  shade::Director director({1440, 60, 1});
+  director.add_bed(rose, true);
+  for (std::int64_t frame = 0; frame < frames; frame++) {
+    std::int64_t first = frame * 7 % 1440;
+    director.report_edit({rose, first, first + frame % 101});
+    director.report_render(director.update().requests.at(0).id, {Light::sun});
+  }
+  return bytes_held();
+}
+
+// The number of samples varies, but there's at most one for each minute.
+static void old_reaches_dont_pile_up() {
+  constexpr std::size_t room_for_samples = 1440 * 32;
+  CHECK(bytes_after_a_drag(100'000) <= bytes_after_a_drag(1) + room_for_samples);
+}
+
 static void a_refusal_that_ends_the_study_leaks_nothing() {
   try {
     shade::Director director({121, 60, 1});
@@ -88,6 +106,8 @@ int main() {
   shade_use_allocator(&counting);
 
   a_long_drag_leaks_nothing();
+  CHECK(blocks.empty());
+  old_reaches_dont_pile_up();
   CHECK(blocks.empty());
   a_refusal_that_ends_the_study_leaks_nothing();
   CHECK(blocks.empty());
