@@ -124,6 +124,7 @@ export fn Director.new(settings: Settings) -> Director fails Problem {
   claim if succeeds { result.day.length == settings.day_length }
   claim if succeeds { result.day.coarse_step == settings.coarse_step }
   claim if succeeds { result.max_renders == settings.max_renders }
+  claim if succeeds { result.visible_requests == 0 }
 
   length = DayLength.of(settings.day_length) else fail :bad_day_length
   coarse_step = Positive.of(settings.coarse_step) else fail :bad_coarse_step
@@ -315,8 +316,8 @@ export fn Director.update(edit self) -> Update {
 
   claim if @has_waiting_bed(is_visible: false) { @in_progress.size == @max_renders }
 
-  // **A drag can't starve a bed.** While a visible bed waits for a minute, no two requests in a row
-  // go to minutes that were reached more recently, whether they're in one update or two.
+  // **A drag can't take every render.** While a visible bed waits for a minute, no two requests in
+  // a row go to minutes that were reached more recently, whether they're in one update or two.
   claim if @has_waiting_bed(is_visible: true) {
     @visible_requests == old @visible_requests + result.requests.size
   }
@@ -459,6 +460,8 @@ fn Bed.awaits(self, request: Request) -> Bool { @timeline.awaits(request.minute,
 // A drag makes the same coarse times due on each frame, and they could take every render. So every
 // second request for the visible beds goes to the minute that has been left alone longest.
 fn Director.priority(self, is_visible: Bool) -> Priority {
+  claim (result is :oldest_first) == (is_visible and (@visible_requests + 1) % 2 == 0)
+
   if is_visible and @visible_requests % 2 != 0 { :oldest_first } else { :coarse_first }
 }
 
@@ -490,8 +493,7 @@ fn Director.most_urgent_need(self, is_visible: Bool) -> Need? {
   best
 }
 
-// `is_visible` says which beds the minute was chosen for. The render serves every bed that needs
-// it.
+// `is_visible` says which beds the minute was chosen for. Any bed that needs it shares the render.
 fn Director.start_request(edit self, minute: Minute, is_visible: Bool) -> Request {
   // **The most urgent minute is asked for first,** whichever bed needs it.
   proved require @is_next_in_line(minute)

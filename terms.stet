@@ -149,8 +149,7 @@ spec fn gains_no_backlog(before: Director, after: Director) -> Bool {
   }
 }
 
-// Whatever a visible bed still waits for, one of the requests is for a minute that's at least as
-// old.
+// Whatever a visible bed still waits for, one of the requests is for a minute at least as old.
 spec fn serves_backlog(before: Director, after: Director, requests: [Request]) -> Bool {
   every since: Batch {
     if after.has_backlog(since) {

@@ -270,8 +270,7 @@ spec fn Need.is_coarser_than(self, other: Need) -> Bool {
 }
 
 // Coarse times go first, from morning to evening. After them the widest gap goes first, since its
-// sample resolves the most minutes. With `oldest_first`, that only decides between equally old
-// needs.
+// sample resolves the most minutes. With `oldest_first`, that only breaks a tie.
 pub fn Need.outranks(self, rival: Need?, priority: Priority) -> Bool {
   claim result == if rival is some(other) { @goes_before(other, priority) } else { true }
 
