@@ -1,7 +1,11 @@
 # Notes
 
 ## Open questions about the spec
-None.
+- **Should adding a bed count as a reach?** We say no, since a minute that no reach has covered has
+  been left alone longest of all. So a program that drags a bed by removing and adding it on each frame
+  can still take every render from the other beds. Reporting a reach of that bed's whole day avoids
+  this. Counting the add as one would too, but would change the order of a study with no edits, if its
+  beds were added in different updates.
 
 ## Rules that must always hold
 1. I never see sunlight from before my edit: a sample isn't counted after an edit whose reach

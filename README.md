@@ -16,11 +16,11 @@ reach keep improving.
 
 The demo drags a tree while four threads render, and prints the totals as they improve:
 
-    30 renders later (137 renders requested so far, 32 canceled)
-      roses     ####################################??.. 15.2 h of sun, 43 min unresolved
-      herbs     ################################????.... 13.4 h of sun, 87 min unresolved
-      tomatoes  ########################??.............. 10.0 h of sun, 58 min unresolved
-      ferns     ################???????.................  6.7 h of sun, 178 min unresolved (hidden)
+    30 renders later (137 renders requested so far, 15 canceled)
+      roses     #####################################?.. 15.5 h of sun, 23 min unresolved
+      herbs     #################################?...... 13.7 h of sun, 28 min unresolved
+      tomatoes  #########################............... 10.3 h of sun, 14 min unresolved
+      ferns     ################????????................  6.7 h of sun, 208 min unresolved (hidden)
 
 ## Use it
 Include hosts/cpp/shade.hpp and link out/libshade.a. Times are whole minutes after sunrise.
@@ -69,6 +69,8 @@ hosts/cpp/designer.hpp shows the same with threads and cancellations.
 - Report each render to the Director that asked for it. Every Director numbers its requests from 1,
   so if you replace one, as for a new date, discard the old one's renders that are still to come.
 - A reach may be too wide, but never too narrow. If a bed itself moves, report its whole day.
+  Don't just remove and add it on each frame. A new bed counts as left alone longest, so it could take
+  every render from the others.
 - A Director has no lock, so call it from one thread or guard it with a mutex.
 - A mistaken call throws `shade::Refused`. Running out of memory ends the process.
 - **A spell of sun or shade that's shorter than `coarse_step` can be missed,** since the minutes
@@ -93,6 +95,10 @@ lights on trust.
 - **The most urgent minute is next,** of all that any bed is waiting for. Visible beds go first, and
   within each group the coarse times go from morning to evening, and then the widest gap. For every
   second request for the visible beds, that only decides among the minutes left alone longest.
+- **A drag can't take every render.** While a visible bed waits to have a minute requested, at least one
+  of any two requests in a row is for a visible bed's minute that has been left alone as long or longer.
+  A minute is left alone from the last reach that covered it on that bed, and a bed keeps at most one
+  number for each minute to track that.
 - **The right renders are canceled.** An update cancels each one that no bed can count, and never one
   that a visible bed is waiting for. A hidden bed only loses one if a visible bed was waiting for a
   request, and the update leaves no place free.
@@ -107,7 +113,9 @@ lights on trust.
 ## What's only tested
 These are tested by examples and by random sessions against a plain model (tests/sessions.tests):
 - Which minutes are the coarse times. The proofs only show that they're at most a step apart.
-- A whole study comes to an end. Only the progress of each step is proved.
+- A whole study comes to an end, and a visible bed that a drag doesn't reach is fully resolved while the
+  drag goes on. Only the progress of each step is proved.
+- The count of the visible beds' requests carries on across the times when none of them is waiting.
 - An update lists its requests once each, in the order that they were chosen. It lists no totals that
   are unchanged, and cancels nothing that wasn't in progress.
 - No more of the hidden beds' renders give way than the visible beds need, and the newest does so first.
@@ -118,7 +126,10 @@ Which reason a refusal gives is tested by examples alone.
 Nothing in C++ is proved. test/hosts.sh tests that shade.hpp passes on each call, refusal and bed's
 visibility, frees all that the library returns, and never carries on with a request lost for lack of
 memory. It also runs a design program with four rendering threads, a Director that several threads
-share under a mutex, and studies of up to 5,000 beds.
+share under a mutex, studies of up to 5,000 beds, drags in gardens of up to 1,000, and a drag of 100,000
+frames whose memory has to stay bounded.
 
 The library's work grows with the number of beds. For a 24-hour day with a step of 30, a render's
-report and update take about 0.05 ms with 100 beds, and 0.6 ms with 1,000.
+report and update take about 0.05 ms with 100 beds, and 0.6 ms with 1,000. It's up to twice that after
+every bed has been edited. A bed's first reach takes 8 bytes for each minute of the day, and later ones
+reuse them.
