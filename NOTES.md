@@ -1,38 +1,58 @@
 # Notes
 
 ## Open questions about the spec
-- **Should adding a bed count as a reach?** We say no, since a minute that no reach has covered has
-  been left alone longest of all. So a program that drags a bed by removing and adding it on each frame
-  can still take every render from the other beds. Reporting a reach of that bed's whole day avoids
-  this. Counting the add as one would too, but would change the order of a study with no edits, if its
-  beds were added in different updates.
+None.
 
 ## Rules that must always hold
 1. I never see sunlight from before my edit: a sample isn't counted after an edit whose reach
    touches that bed at that time, even if it was still being rendered.
 2. An edit doesn't throw away samples that it couldn't have affected.
-3. Each bed's sunny, shaded and unresolved minutes add up to the day's length.
+3. On each date, a bed's sunny, shaded and unresolved minutes add up to the day's length.
 4. The beds that I can see are refined before the hidden ones, and never wait behind work that only
-   hidden beds need.
-5. While I leave the garden alone, a bed's sunny and shaded minutes never go down, and in the end
-   none is unresolved.
+   hidden beds need, on any date.
+5. While I leave the garden and the dates alone, a bed's sunny and shaded minutes never go down, on a
+   date or in its season, and in the end none is unresolved.
 6. A call that's refused changes nothing.
 7. If my renders keep being reported, a visible bed that my drag doesn't reach gets fully resolved,
    however long I go on dragging.
 8. A long drag doesn't make the library ever slower or larger.
+9. A sample only counts for the date that it was requested for, and never once that date was removed
+   or an edit reached it there.
+10. A bed's season always agrees with its dates, and adds up to the season's length.
 
 ## Other rules
-- A Director studies one day, of 0 to 1440 minutes. Another date or place needs another Director.
-- The coarse times are each multiple of the coarse step, and the day's last minute. In the usual order,
-  they're asked for from morning to evening. After them, the widest unresolved gap is refined first,
-  whichever bed it's on. Of two that are equally wide, the earlier goes first.
-- A Director counts the requests that it chooses for visible beds, over its whole life, even those that
-  are later canceled. The odd ones follow the usual order. The even ones go to the minute that has been
-  left alone longest, of all that visible beds are waiting to have requested, and the usual order
-  breaks a tie. Requests that are chosen for hidden beds follow the usual order, and aren't counted.
-- A minute on a bed is left alone from the last reach that covered it there, even if the bed was
-  hidden. One that no reach has covered since its bed was added has been left alone longest of all.
-  The reaches between two updates count as made at the same moment.
+- A date has a number from 0 to 365, a day length of 0 to 1440 minutes, and the 0 to 366 days of the
+  season that it stands for. A new Director has date 0, which has the settings' day length, stands for
+  one day and is shown. Another place needs another Director.
+- A call that names no date means date 0, so it's refused while there's no date 0. A design program
+  that was written before there were dates still builds, and gets the same answers about as fast.
+- Adding a date is refused if a value is out of range or its number is in use. Any other call is
+  refused if its date is unknown, and so is removing the shown date.
+- Showing a date or changing its days drops no sample and cancels nothing.
+- Removing a date drops its samples, and the next update cancels its renders. A date that's added
+  with the same number is a new one.
+- Every bed is studied on every date, even one that stands for no days, and the Director is only
+  settled when all are resolved. The dates share the coarse step, the render limit, the request numbers
+  and each bed's visibility. Beds only share a render on the same date.
+- A bed's season is each date's totals times its days, summed over the dates.
+- An update lists a bed's totals on each date where they're new or changed, and separately each bed
+  whose season is new or changed, for any reason. Changed means different from what was last listed.
+  A removed bed or date isn't listed.
+- The coarse times are each multiple of the coarse step, and the day's last minute.
+- The usual order, among the visible beds and among the hidden ones, is:
+  1. The shown date's coarse times, from morning to evening. After them, its widest unresolved gap,
+     whichever bed it's on. Of two that are equally wide, the earlier goes first.
+  2. The other dates' coarse times, lowest date number first, and from morning to evening.
+  3. The other dates' widest gap. A tie goes to the lower date number, and then the earlier minute.
+- A Director has one count of the requests that it chooses for visible beds, over its whole life, even
+  those that are later canceled. The odd ones follow the usual order. The even ones go to the minute
+  that has been left alone longest, of all that visible beds are waiting to have requested on any date,
+  and the usual order breaks a tie. Requests that are chosen for hidden beds follow the usual order,
+  and aren't counted.
+- A minute is left alone from the last reach that covered it on that bed and date, even if the bed was
+  hidden. One that no reach has covered since its bed and date were added has been left alone longest
+  of all. The reaches between two updates count as made at the same moment.
+- Adding a bed isn't a reach, and nor is adding a date.
 - All the work for visible beds goes before a hidden bed's coarse times.
 - A hidden bed shares a visible bed's render if it needs the same minute. If it loses its own render,
   it doesn't join a request that the same update has already made, which may cost a repeat.
@@ -42,8 +62,8 @@
   for. A later reach that covers that minute replaces it with its own middle.
 - The minutes beside a reach are unresolved, as far as the nearest kept sample, until the reach has
   been sampled again.
-- The part of a reach that's outside the day is ignored. A reach that ends before it begins is
-  refused, and so is one on an unknown bed.
+- A reach is for one bed on one date, and the part that's outside that date's day is ignored. A reach
+  that ends before it begins is refused, and so is one on an unknown bed.
 - A render is canceled when none of its beds can still count it. If some can, it goes on, and the
   others get a new request for that minute.
 - When all renders are taken and a visible bed is waiting, the newest render that only hidden beds
