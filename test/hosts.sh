@@ -18,6 +18,7 @@ run() {
 cc -O2 -c $out/shade_rt.c -o $out/shade_rt.o
 
 run interface_test
+run one_day_test
 run memory_test $out/shade_rt.o
 run no_memory_test
 run threads_test

@@ -1,0 +1,52 @@
+// A design program that knows nothing of dates. It uses shade.hpp in the ways that a new field or a
+// new overload would break, and has to go on building without a warning.
+#include <functional>
+
+#include "check.hpp"
+#include "shade.hpp"
+
+constexpr shade::BedId rose = 7;
+
+static void results_can_be_taken_apart() {
+  shade::Director director({121, 60, 1});
+  director.add_bed(rose, true);
+
+  auto [canceled, requests, changes] = director.update();
+  CHECK(canceled.empty() && requests.size() == 1 && changes.size() == 1);
+  for (const auto &[id, minute, beds] : requests) CHECK(id == 1 && minute == 0 && beds == std::vector{rose});
+  for (auto [bed, totals] : changes) {
+    auto [sunny, shaded, unresolved] = totals;
+    CHECK(bed == rose && sunny == 0 && shaded == 0 && unresolved == 121);
+  }
+
+  // A name that's bound by reference is the field itself.
+  auto &[id, minute, beds] = requests[0];
+  beds.clear();
+  CHECK(&id == &requests[0].id && &minute == &requests[0].minute && requests[0].beds.empty());
+}
+
+static void values_can_be_built_by_position() {
+  shade::Update update{{4}, {{5, 60, {rose}}}, {{rose, {1, 2, 3}}}};
+  CHECK(update.canceled[0] == 4 && update.requests[0].minute == 60 && update.requests[0].beds[0] == rose);
+  CHECK(update.totals[0].bed == rose && update.totals[0].totals.unresolved == 3);
+
+  auto [day_length, coarse_step, max_renders] = shade::Settings{121, 60, 1};
+  auto [bed, first, last] = shade::Reach{rose, 10, 20};
+  CHECK(day_length == 121 && coarse_step == 60 && max_renders == 1 && bed == rose && first == 10 && last == 20);
+}
+
+static void methods_can_be_passed_by_name() {
+  shade::Director director({121, 60, 1});
+  director.add_bed(rose, true);
+  std::invoke(&shade::Director::report_edit, director, shade::Reach{rose, 0, 120});
+  CHECK(std::invoke(&shade::Director::totals, director, rose).unresolved == 121);
+}
+
+// A program may have stored these.
+static_assert(shade_Problem_bad_day_length == 0 && shade_Problem_bad_light == 7);
+
+int main() {
+  results_can_be_taken_apart();
+  values_can_be_built_by_position();
+  methods_can_be_passed_by_name();
+}
