@@ -6,7 +6,7 @@
 // A panic would end the design program.
 must only panic explicitly
 
-part terms, proofs/shade
+part bed, terms, proofs/shade
 
 import ./timeline {
   Batch, Day, DayLength, Light, Mark, Minute, Need, Positive, Priority, RequestId, Timeline, Totals,
@@ -16,8 +16,14 @@ import ./timeline {
 // The design program's own number for a planting bed.
 pub type BedId = Int
 
+// The design program's own number for a date.
+pub type DateId = Int
+
+// A new Director has this date, and a call that names no date means it.
+const default_date = 0
+
 pub data Settings {
-  // Minutes from sunrise to sunset, from 0 to 1440.
+  // Minutes from sunrise to sunset on date 0, from 0 to 1440.
   day_length: Int,
   // Minutes between coarse samples. A spell of sun or shade that's shorter than this may be missed.
   coarse_step: Int,
@@ -42,9 +48,9 @@ pub type Problem =
 pub data Reach { bed: BedId, first: Int, last: Int }
 
 // One sun position to render, and the beds to measure in it.
-pub data Request { id: RequestId, minute: Minute, beds: List<BedId> }
+pub data Request { id: RequestId, minute: Minute, beds: List<BedId>, date: DateId = default_date }
 
-pub data BedTotals { bed: BedId, totals: Totals }
+pub data BedTotals { bed: BedId, totals: Totals, date: DateId = default_date }
 
 // What the design program should do next.
 pub data Update {
@@ -52,16 +58,17 @@ pub data Update {
   canceled: List<RequestId>,
   // The renders to start, in the order that they were chosen.
   requests: List<Request>,
-  // The beds that are new since the last update, or whose totals have changed.
+  // Each bed's totals on each date where they're new since the last update, or have changed.
   totals: List<BedTotals>,
 }
 
-type Bed { timeline: Timeline, is_visible: Bool, reported: Totals? = none }
+type Date { day: Day }
 
 // The study of one day in one garden.
 pub type Director {
-  day: Day,
+  coarse_step: Positive,
   max_renders: Positive,
+  dates: Map<DateId, Date>,
   beds: Map<BedId, Bed> = Map(),
   in_progress: List<Request> = [],
   next_request: RequestId = 1,
@@ -70,8 +77,14 @@ pub type Director {
   // The batch that a reach is in if it's reported now.
   batch: Batch = 1,
 }
-  claim every _, bed in @beds { bed.timeline.day == @day }
-  claim every method { @day == old @day and @max_renders == old @max_renders }
+  // **Every bed is studied on every date.**
+  claim every _, bed in @beds { bed.follows(@dates) }
+  claim every _, date in @dates { date.day.coarse_step == @coarse_step }
+  claim @dates.has(default_date)
+  claim every method {
+    @coarse_step == old @coarse_step and @max_renders == old @max_renders
+  }
+  claim every method { identical(@dates, old @dates) }
   claim every method except [add_bed, remove_bed, set_visible] {
     every id: BedId { @beds.get(id)?.is_visible == (old @beds).get(id)?.is_visible }
   }
@@ -96,10 +109,12 @@ pub type Director {
   claim every method except [report_edit, remove_bed] { keeps_last_reaches(old self, self) }
   claim every method except [update] { @batch == old @batch }
   claim never_reached < @batch
-  claim every _, bed in @beds { none_is_after(bed.timeline.last_reaches, @batch) }
+  claim every _, bed in @beds {
+    every _, study in bed.studies { none_is_after(study.timeline.last_reaches, @batch) }
+  }
   // Only an update changes what the caller was last told of a bed.
   claim every method except [update, collect_changed_totals, add_bed, remove_bed] {
-    every id: BedId { @last_reported(id) == (old self).last_reported(id) }
+    keeps_last_reported(old self, self)
   }
   // **No work is lost.** Whatever a bed is waiting for is in progress, and a request only starts or
   // ends when the caller hears of it.
@@ -108,9 +123,11 @@ pub type Director {
     every earlier in 0..later { @in_progress[earlier].id < request.id }
   }
   claim every id: BedId {
-    every mark: Mark {
-      if mark.stage is :asked(_) and @has(id, mark) {
-        any request in @in_progress { request.will_answer(id, mark) }
+    every date: DateId {
+      every mark: Mark {
+        if mark.stage is :asked(_) and @has(id, date, mark) {
+          any request in @in_progress { request.will_answer(id, date, mark) }
+        }
       }
     }
   }
@@ -121,28 +138,31 @@ export fn Director.new(settings: Settings) -> Director fails Problem {
       and settings.coarse_step >= 1
       and settings.max_renders >= 1)
 
-  claim if succeeds { result.day.length == settings.day_length }
-  claim if succeeds { result.day.coarse_step == settings.coarse_step }
+  claim if succeeds { result.dates.keys() == [default_date] }
+  claim if succeeds { result.dates[default_date].day.length == settings.day_length }
+  claim if succeeds { result.coarse_step == settings.coarse_step }
   claim if succeeds { result.max_renders == settings.max_renders }
   claim if succeeds { result.visible_requests == 0 }
 
   length = DayLength.of(settings.day_length) else fail :bad_day_length
   coarse_step = Positive.of(settings.coarse_step) else fail :bad_coarse_step
   max_renders = Positive.of(settings.max_renders) else fail :bad_max_renders
-  Director { day: Day { length, coarse_step }, max_renders }
+  var dates = Map<DateId, Date>()
+  dates[default_date] = Date { day: Day { length, coarse_step } }
+  Director { coarse_step, max_renders, dates }
 }
 
-// Starts to study a bed, whose whole day is unresolved at first.
+// Starts to study a bed, whose whole day is unresolved at first on every date.
 export fn Director.add_bed(edit self, id: BedId, is_visible: Bool) fails Problem {
   claim fails == (old @beds).has(id)
   claim if succeeds {
-    @beds[id].is_visible == is_visible and @last_reported(id) is none
+    @beds[id].is_visible == is_visible and every _, study in @beds[id].studies { study.is_new() }
   }
 
   claim changes_only(old self, self, id)
 
   if @beds.has(id) { fail :duplicate_bed }
-  @beds[id] = Bed { timeline: Timeline.new(@day), is_visible }
+  @beds[id] = Bed.new(@dates, is_visible)
 }
 
 // Stops studying a bed. A request that lists it still needs a light for it, which isn't counted.
@@ -168,40 +188,15 @@ export fn Director.set_visible(edit self, id: BedId, is_visible: Bool) fails Pro
 export fn Director.report_edit(edit self, reach: Reach) fails Problem {
   claim fails == (reach.first > reach.last or not (old @beds).has(reach.bed))
 
-  // Nothing that the reach touches is counted or awaited, and all else is kept.
-  claim if succeeds {
-    every id: BedId {
-      every mark: Mark {
-        if reach.touches(id, mark.minute) {
-          mark.stage is :due or not @has(id, mark)
-        } else {
-          @has(id, mark) == (old self).has(id, mark)
-        }
-      }
-    }
-  }
-
-  claim if succeeds {
-    every minute in 0..@day.length {
-      if reach.touches(reach.bed, minute) { not @beds[reach.bed].timeline.is_resolved(minute) }
-    }
-  }
-
-  claim if succeeds {
-    every id: BedId {
-      every minute in 0..@day.length {
-        @last_reach(id, minute)
-          == if reach.touches(id, minute) { @batch } else { (old self).last_reach(id, minute) }
-      }
-    }
-  }
+  claim if succeeds { applies_reach(old self, self, default_date, reach) }
 
   if reach.first > reach.last { fail :backward_reach }
   edit bed = @beds.get(reach.bed) else fail :unknown_bed
+  edit timeline = bed.studies[default_date].timeline
 
   first = max(reach.first, 0)
-  last = min(reach.last, @day.length - 1)
-  if first <= last { bed.timeline.forget(first, last, @batch) }
+  last = min(reach.last, timeline.day.length - 1)
+  if first <= last { timeline.forget(first, last, @batch) }
 }
 
 // Reports a finished render, with one light for each of the request's beds, in the same order.
@@ -218,23 +213,28 @@ export fn Director.report_render(edit self, id: RequestId, lights: [Light]) -> I
 
   // **The study moves on.** Each bed that was waiting for this render gains its minute.
   claim every bed: BedId {
-    every minute: Minute {
-      if succeeds and (old self).has(bed, Mark { minute, stage: :asked(id) }) {
-        @has_sample(bed, minute)
-          and @beds[bed].timeline.is_resolved(minute)
-          and not (old @beds)[bed].timeline.is_resolved(minute)
+    every date: DateId {
+      every minute: Minute {
+        if succeeds and (old self).has(bed, date, Mark { minute, stage: :asked(id) }) {
+          @has_sample(bed, date, minute)
+            and @is_resolved(bed, date, minute)
+            and not (old self).is_resolved(bed, date, minute)
+        }
       }
     }
   }
 
-  // A new sample is the light that was reported for its bed, which was still waiting for it.
+  // **A sample only counts for its request's date.** It's the light that was reported for its bed,
+  // which was still waiting for it.
   claim every bed: BedId {
-    every mark: Mark {
-      if mark.stage is :seen(light) and @has(bed, mark) and not (old self).has(bed, mark) {
-        (old self).has(bed, Mark { minute: mark.minute, stage: :asked(id) })
-          and any request in old @in_progress {
-            request.id == id and reports(request, lights, bed, light)
-          }
+    every date: DateId {
+      every mark: Mark {
+        if mark.stage is :seen(light) and is_gained(old self, self, bed, date, mark) {
+          (old self).has(bed, date, Mark { minute: mark.minute, stage: :asked(id) })
+            and any request in old @in_progress {
+              request.id == id and request.date == date and reports(request, lights, bed, light)
+            }
+        }
       }
     }
   }
@@ -246,32 +246,40 @@ export fn Director.report_render(edit self, id: RequestId, lights: [Light]) -> I
   spec awaited = Mark { minute: request.minute, stage: :asked(id) }
   var counted = 0
   for index, bed_id in request.beds {
-    invariant every done in request.beds[..index] { not @has(done, awaited) }
+    invariant every done in request.beds[..index] { not @has(done, request.date, awaited) }
 
     invariant every bed: BedId {
-      every mark: Mark {
-        if mark.stage is :seen(light) and @has(bed, mark) and not (old self).has(bed, mark) {
-          (old self).has(bed, Mark { minute: mark.minute, stage: :asked(id) })
-            and reports(request, lights, bed, light)
+      every date: DateId {
+        every mark: Mark {
+          if mark.stage is :seen(light) and is_gained(old self, self, bed, date, mark) {
+            (old self).has(bed, date, Mark { minute: mark.minute, stage: :asked(id) })
+              and date == request.date
+              and reports(request, lights, bed, light)
+          }
         }
       }
     }
 
     invariant every bed: BedId {
-      every mark: Mark {
-        if mark.stage is :asked(_) and @has(bed, mark) { (old self).has(bed, mark) }
+      every date: DateId {
+        every mark: Mark {
+          if mark.stage is :asked(_) { not is_gained(old self, self, bed, date, mark) }
+        }
       }
     }
 
     invariant every bed: BedId {
-      if (old self).has(bed, awaited) { @has(bed, awaited) or @has_sample(bed, request.minute) }
+      if (old self).has(bed, request.date, awaited) {
+        @has(bed, request.date, awaited) or @has_sample(bed, request.date, request.minute)
+      }
     }
 
     // Recording one sample never drops another.
     invariant gains_no_sample(self, old self)
 
     edit bed = @beds.get(bed_id) else continue
-    if bed.timeline.record(request.minute, id, lights[index]) { counted += 1 }
+    edit study = bed.studies.get(request.date) else continue
+    if study.timeline.record(request.minute, id, lights[index]) { counted += 1 }
   }
 
   counted
@@ -328,23 +336,21 @@ export fn Director.update(edit self) -> Update {
 
   // It never stops asking while any minute is unresolved.
   claim if @in_progress.is_empty() {
-    every _, bed in @beds { bed.timeline.is_fully_seen() }
+    every _, bed in @beds { bed.is_fully_seen() }
   }
 
   // **The totals add up.**
-  claim every entry in result.totals { @has_totals(entry.bed, entry.totals) }
+  claim every entry in result.totals { @has_totals(entry.bed, entry.date, entry.totals) }
 
   // A caller that keeps the totals that it's sent is never left with old ones.
-  claim every id: BedId {
-    if @beds.has(id) { has_told(old self, self, result.totals, id) }
-  }
+  claim has_told_totals(old self, self, result.totals)
 
   @batch += 1
   var canceled = @cancel_useless_requests()
   var requests = List<Request>()
 
   // A visible bed doesn't wait behind a render that only hidden beds need.
-  while @most_urgent_need(is_visible: true) is some(need) {
+  while @most_urgent_need(is_visible: true) is some(next) {
     decreases @max_renders - requests.size
     invariant requests.size <= @in_progress.size
     invariant every at in @in_progress.size - requests.size..@in_progress.size {
@@ -385,8 +391,8 @@ export fn Director.update(edit self) -> Update {
     }
 
     // Naming the need keeps this proof quick.
-    proof most_urgent_is_next(self, need, is_visible: true)
-    requests.push(@start_request(need.minute, is_visible: true))
+    proof most_urgent_is_next(self, next, is_visible: true)
+    requests.push(@start_request(next.date, next.need.minute, is_visible: true))
   }
 
   while @in_progress.size < @max_renders {
@@ -404,8 +410,8 @@ export fn Director.update(edit self) -> Update {
       serves_backlog(old self, self, requests)
     }
 
-    need = @most_urgent_need(is_visible: false) else break
-    requests.push(@start_request(need.minute, is_visible: false))
+    next = @most_urgent_need(is_visible: false) else break
+    requests.push(@start_request(next.date, next.need.minute, is_visible: false))
   }
 
   totals = @collect_changed_totals()
@@ -415,20 +421,17 @@ export fn Director.update(edit self) -> Update {
 
 export fn Director.totals(self, id: BedId) -> Totals fails Problem {
   claim fails == not @beds.has(id)
-  claim if succeeds { @beds[id].timeline.has_totals(result) }
-  claim if succeeds {
-    result.sunny + result.shaded + result.unresolved == @day.length
-  }
+  claim if succeeds { @has_totals(id, default_date, result) }
 
   bed = @beds.get(id) else fail :unknown_bed
-  bed.timeline.totals()
+  bed.studies[default_date].timeline.totals()
 }
 
-// Returns whether every minute of every bed is resolved.
+// Returns whether every minute of every bed is resolved, on every date.
 export fn Director.is_settled(self) -> Bool {
-  claim result == every _, bed in @beds { bed.timeline.is_fully_seen() }
+  claim result == every _, bed in @beds { bed.is_fully_seen() }
 
-  @beds.all((_, bed) => bed.timeline.totals().unresolved == 0)
+  @beds.all((_, bed) => bed.studies.all((_, study) => study.timeline.totals().unresolved == 0))
 }
 
 // A request goes on for as long as any of its beds can still count its sample.
@@ -455,8 +458,6 @@ fn Director.serves_visible_bed(self, request: Request) -> Bool {
   request.beds.any(id => @beds.get(id) is some(bed) and bed.is_visible and bed.awaits(request))
 }
 
-fn Bed.awaits(self, request: Request) -> Bool { @timeline.awaits(request.minute, request.id) }
-
 // A drag makes the same coarse times due on each frame, and they could take every render. So every
 // second request for the visible beds goes to the minute that has been left alone longest.
 fn Director.priority(self, is_visible: Bool) -> Priority {
@@ -465,18 +466,18 @@ fn Director.priority(self, is_visible: Bool) -> Priority {
   if is_visible and @visible_requests % 2 != 0 { :oldest_first } else { :coarse_first }
 }
 
-fn Director.most_urgent_need(self, is_visible: Bool) -> Need? {
+fn Director.most_urgent_need(self, is_visible: Bool) -> DatedNeed? {
   claim (result is not none) == @has_waiting_bed(is_visible)
-  claim if result is some(need) { @is_due_for(need.minute, is_visible) }
-  claim if result is some(need) { @is_most_urgent(need, is_visible) }
+  claim if result is some(next) { @is_due_for(next.date, next.need.minute, is_visible) }
+  claim if result is some(next) { @is_most_urgent(next, is_visible) }
 
   priority = @priority(is_visible)
-  var best: Need? = none
+  var best: DatedNeed? = none
   for _, bed in @beds {
     // No bed that has been looked at has a more urgent need than the best so far.
     invariant every id, done in @beds {
-      every other: Need {
-        if not _rest.has(id) and done.is_visible == is_visible and done.timeline.needs(other) {
+      every other: DatedNeed {
+        if not _rest.has(id) and done.is_visible == is_visible and done.needs(other) {
           best is some(need) and not other.goes_before(need, priority)
         }
       }
@@ -486,28 +487,29 @@ fn Director.most_urgent_need(self, is_visible: Bool) -> Need? {
     invariant if best is some(need) { @needs(need, is_visible) }
 
     if bed.is_visible != is_visible { continue }
-    need = bed.timeline.most_urgent_need(priority) else continue
+    need = bed.most_urgent_need(priority) else continue
     if need.outranks(best, priority) { best = need }
   }
 
   best
 }
 
-// `is_visible` says which beds the minute was chosen for. Any bed that needs it shares the render.
-fn Director.start_request(edit self, minute: Minute, is_visible: Bool) -> Request {
+// `is_visible` says which beds the minute was chosen for. Any bed that needs it on that date
+// shares the render.
+fn Director.start_request(edit self, date: DateId, minute: Minute, is_visible: Bool) -> Request {
   // **The most urgent minute is asked for first,** whichever bed needs it.
-  proved require @is_next_in_line(minute)
+  proved require @is_next_in_line(date, minute)
   proved require is_visible == @has_waiting_bed(is_visible: true)
-    and @is_due_for(minute, is_visible)
+    and @is_due_for(date, minute, is_visible)
   proved require @in_progress.size < @max_renders
-  claim result.id == old @next_request and result.minute == minute
+  claim result.id == old @next_request and result.date == date and result.minute == minute
   claim @next_request == old @next_request + 1
   claim @visible_requests == old @visible_requests + if is_visible { 1 } else { 0 }
   claim @in_progress == old @in_progress + [result]
   claim spares_visible_beds(old self, self)
-  claim if (old self).is_due_for(minute, is_visible: true) { @is_for_visible_bed(result) }
+  claim if (old self).is_due_for(date, minute, is_visible: true) { @is_for_visible_bed(result) }
   claim every bed: BedId {
-    result.beds.has(bed) == (old self).has(bed, Mark { minute, stage: :due })
+    result.beds.has(bed) == (old self).has(bed, date, Mark { minute, stage: :due })
   }
 
   claim gains_no_backlog(old self, self)
@@ -530,24 +532,26 @@ fn Director.start_request(edit self, minute: Minute, is_visible: Bool) -> Reques
   for bed_id, edit bed in @beds {
     invariant every other: BedId {
       beds.has(other)
-        == (not _rest.has(other) and (old self).has(other, Mark { minute, stage: :due }))
+        == (not _rest.has(other) and (old self).has(other, date, Mark { minute, stage: :due }))
     }
 
     invariant every other: BedId {
-      every mark: Mark {
-        @has(other, mark)
-          == if beds.has(other) and mark.minute == minute {
-            mark.stage == :asked(id)
-          } else {
-            (old self).has(other, mark)
-          }
+      every on: DateId {
+        every mark: Mark {
+          @has(other, on, mark)
+            == if beds.has(other) and on == date and mark.minute == minute {
+              mark.stage == :asked(id)
+            } else {
+              (old self).has(other, on, mark)
+            }
+        }
       }
     }
 
-    if bed.timeline.ask(minute, id) { beds.push(bed_id) }
+    if bed.studies[date].timeline.ask(minute, id) { beds.push(bed_id) }
   }
 
-  request = Request { id, minute, beds }
+  request = Request { id, minute, beds, date }
   @in_progress.push(request)
   proof oldest_is_next(old self, request)
   proof backlog_only_shrinks(old self, self)
@@ -560,11 +564,15 @@ fn Director.withdraw_request(edit self, at: Size) -> RequestId {
   claim gains_no_backlog(old self, self)
   claim @next_request == old @next_request
   claim @in_progress == old @in_progress[..at] + old @in_progress[at + 1..]
-  claim every minute: Minute {
-    if (old self).is_due_for(minute, is_visible: true) { @is_due_for(minute, is_visible: true) }
+  claim every date: DateId {
+    every minute: Minute {
+      if (old self).is_due_for(date, minute, is_visible: true) {
+        @is_due_for(date, minute, is_visible: true)
+      }
+    }
   }
 
-  claim every need: Need {
+  claim every need: DatedNeed {
     if (old self).is_most_urgent(need, is_visible: true) { @is_most_urgent(need, is_visible: true) }
   }
 
@@ -576,33 +584,33 @@ fn Director.withdraw_request(edit self, at: Size) -> RequestId {
   request = @in_progress.remove(at)
   for index, bed_id in request.beds {
     invariant every done in request.beds[..index] {
-      not @has(done, Mark { minute: request.minute, stage: :asked(request.id) })
+      not @has(done, request.date, Mark { minute: request.minute, stage: :asked(request.id) })
     }
 
     invariant every id: BedId {
-      every mark: Mark {
-        if mark.stage is not :due and @has(id, mark) { (old self).has(id, mark) }
+      every date: DateId {
+        every mark: Mark {
+          if mark.stage is not :due { not is_gained(old self, self, id, date, mark) }
+        }
       }
     }
 
     invariant every id: BedId { @beds.get(id)?.is_visible == (old @beds).get(id)?.is_visible }
     invariant every id, bed in @beds {
-      if bed.is_visible { bed.timeline == (old @beds)[id].timeline }
+      if bed.is_visible { identical(bed, (old @beds)[id]) }
     }
 
     edit bed = @beds.get(bed_id) else continue
-    bed.timeline.withdraw(request.minute, request.id)
+    edit study = bed.studies.get(request.date) else continue
+    study.timeline.withdraw(request.minute, request.id)
   }
 
   request.id
 }
 
 fn Director.collect_changed_totals(edit self) -> List<BedTotals> {
-  claim every entry in result { @has_totals(entry.bed, entry.totals) }
-  claim every id: BedId {
-    if @beds.has(id) { has_told(old self, self, result, id) }
-  }
-
+  claim every entry in result { @has_totals(entry.bed, entry.date, entry.totals) }
+  claim has_told_totals(old self, self, result)
   claim identical(self, Director { ..old self, beds: @beds })
   claim gains_no_backlog(old self, self)
   claim spares_visible_beds(old self, self)
@@ -616,13 +624,14 @@ fn Director.collect_changed_totals(edit self) -> List<BedTotals> {
     }
 
     invariant every other: BedId {
-      if @beds.has(other) and not _rest.has(other) { has_told(old self, self, changed, other) }
+      every date, _ in @dates {
+        if @beds.has(other) and not _rest.has(other) {
+          has_told(old self, self, changed, other, date)
+        }
+      }
     }
 
-    totals = bed.timeline.totals()
-    if bed.reported == totals { continue }
-    bed.reported = totals
-    changed.push(BedTotals { bed: id, totals })
+    bed.collect_changed_totals(id, edit changed)
   }
 
   changed

@@ -2,34 +2,90 @@
 
 part of shade
 
-spec fn Director.has(self, id: BedId, mark: Mark) -> Bool {
-  @beds.get(id) is some(bed) and bed.timeline.has(mark)
+// The bed has a study of each date's day, and no others.
+spec fn Bed.follows(self, dates: Map<DateId, Date>) -> Bool {
+  every date: DateId { @studies.get(date)?.timeline.day == dates.get(date)?.day }
 }
 
-spec fn Director.has_sample(self, id: BedId, minute: Minute) -> Bool {
-  @has(id, Mark { minute, stage: :seen(:sun) }) or @has(id, Mark { minute, stage: :seen(:shade) })
+// Only the coarse times are due. Nothing has been asked, seen, reached or reported.
+spec fn Study.is_new(self) -> Bool {
+  @reported is none and @timeline.last_reaches.is_empty() and every mark in @timeline.marks {
+    mark.stage is :due and @timeline.day.is_coarse(mark.minute)
+  }
 }
 
-spec fn Director.counts_as(self, id: BedId, minute: Minute, light: Light) -> Bool {
+spec fn Director.study(self, id: BedId, date: DateId) -> Study? {
+  if @beds.get(id) is some(bed) { bed.studies.get(date) } else { none }
+}
+
+spec fn Bed.has(self, date: DateId, mark: Mark) -> Bool {
+  @studies.get(date) is some(study) and study.timeline.has(mark)
+}
+
+spec fn Director.has(self, id: BedId, date: DateId, mark: Mark) -> Bool {
+  @beds.get(id) is some(bed) and bed.has(date, mark)
+}
+
+spec fn is_gained(before: Director, after: Director, id: BedId, date: DateId, mark: Mark) -> Bool {
+  after.has(id, date, mark) and not before.has(id, date, mark)
+}
+
+spec fn Director.has_sample(self, id: BedId, date: DateId, minute: Minute) -> Bool {
+  @has(id, date, Mark { minute, stage: :seen(:sun) })
+    or @has(id, date, Mark { minute, stage: :seen(:shade) })
+}
+
+spec fn Director.counts_as(self, id: BedId, date: DateId, minute: Minute, light: Light) -> Bool {
   opaque
-  @beds.get(id) is some(bed) and bed.timeline.counts_as(minute, light)
+  @study(id, date) is some(study) and study.timeline.counts_as(minute, light)
 }
 
-spec fn Director.has_totals(self, id: BedId, totals: Totals) -> Bool {
-  @beds.get(id) is some(bed)
-    and bed.timeline.has_totals(totals)
-    and totals.sunny + totals.shaded + totals.unresolved == @day.length
+spec fn Director.is_resolved(self, id: BedId, date: DateId, minute: Minute) -> Bool {
+  @study(id, date) is some(study) and study.timeline.is_resolved(minute)
 }
 
-spec fn Director.last_reported(self, id: BedId) -> Totals? {
-  if @beds.get(id) is some(bed) { bed.reported } else { none }
+spec fn Bed.is_fully_seen(self) -> Bool {
+  every _, study in @studies { study.timeline.is_fully_seen() }
 }
 
-// The bed's true totals are among those sent, or else are the last ones that were.
-spec fn has_told(before: Director, after: Director, sent: [BedTotals], id: BedId) -> Bool {
-  after.last_reported(id) is some(totals)
-    and after.has_totals(id, totals)
-    and (before.last_reported(id) == totals or sent.has(BedTotals { bed: id, totals }))
+spec fn Director.has_totals(self, id: BedId, date: DateId, totals: Totals) -> Bool {
+  @study(id, date) is some(study)
+    and study.timeline.has_totals(totals)
+    and @dates.get(date) is some(studied)
+    and totals.sunny + totals.shaded + totals.unresolved == studied.day.length
+}
+
+spec fn Director.last_reported(self, id: BedId, date: DateId) -> Totals? {
+  if @study(id, date) is some(study) { study.reported } else { none }
+}
+
+spec fn keeps_last_reported(before: Director, after: Director) -> Bool {
+  every id: BedId {
+    every date: DateId {
+      after.last_reported(id, date) == before.last_reported(id, date)
+    }
+  }
+}
+
+// The bed's true totals on that date are among those sent, or else are the last ones that were.
+spec fn has_told(
+  before: Director,
+  after: Director,
+  sent: [BedTotals],
+  id: BedId,
+  date: DateId,
+) -> Bool {
+  after.last_reported(id, date) is some(totals)
+    and after.has_totals(id, date, totals)
+    and (before.last_reported(id, date) == totals or sent.has(BedTotals { bed: id, totals, date }))
+}
+
+spec fn has_told_totals(before: Director, after: Director, sent: [BedTotals]) -> Bool {
+  every id: BedId {
+    every date: DateId {
+      if after.beds.has(id) and after.dates.has(date) { has_told(before, after, sent, id, date) }
+    }
+  }
 }
 
 spec fn changes_only(before: Director, after: Director, bed: BedId) -> Bool {
@@ -38,12 +94,40 @@ spec fn changes_only(before: Director, after: Director, bed: BedId) -> Bool {
   }
 }
 
+// Nothing that the reach touches on that date is counted or awaited, and all else is kept. Just the
+// minutes that it touches have it as their last reach.
+spec fn applies_reach(before: Director, after: Director, on: DateId, reach: Reach) -> Bool {
+  every id: BedId {
+    every date: DateId {
+      (every mark: Mark {
+        if date == on and reach.touches(id, mark.minute) {
+          mark.stage is :due or not after.has(id, date, mark)
+        } else {
+          after.has(id, date, mark) == before.has(id, date, mark)
+        }
+      })
+        and every minute in 0..before.day_length(date) {
+          if date == on and reach.touches(id, minute) {
+            not after.is_resolved(id, date, minute)
+              and after.last_reach(id, date, minute) == before.batch
+          } else {
+            after.last_reach(id, date, minute) == before.last_reach(id, date, minute)
+          }
+        }
+    }
+  }
+}
+
+spec fn Director.day_length(self, date: DateId) -> DayLength { @dates.get(date)?.day.length else 0 }
+
 // Whatever has newly been asked for has a request id that was never used before.
 spec fn asks_only_anew(before: Director, after: Director) -> Bool {
   before.next_request <= after.next_request and every id: BedId {
-    every mark: Mark {
-      if mark.stage is :asked(request) and after.has(id, mark) {
-        before.has(id, mark) or request >= before.next_request
+    every date: DateId {
+      every mark: Mark {
+        if mark.stage is :asked(request) and after.has(id, date, mark) {
+          before.has(id, date, mark) or request >= before.next_request
+        }
       }
     }
   }
@@ -51,8 +135,10 @@ spec fn asks_only_anew(before: Director, after: Director) -> Bool {
 
 spec fn gains_no_sample(before: Director, after: Director) -> Bool {
   every id: BedId {
-    every mark: Mark {
-      if mark.stage is :seen(_) and after.has(id, mark) { before.has(id, mark) }
+    every date: DateId {
+      every mark: Mark {
+        if mark.stage is :seen(_) and after.has(id, date, mark) { before.has(id, date, mark) }
+      }
     }
   }
 }
@@ -60,24 +146,30 @@ spec fn gains_no_sample(before: Director, after: Director) -> Bool {
 // Every minute that was resolved still is, and in the same light.
 spec fn keeps_resolved(before: Director, after: Director) -> Bool {
   every id: BedId {
-    every minute: Minute {
-      every light: Light {
-        if before.counts_as(id, minute, light) { after.counts_as(id, minute, light) }
+    every date: DateId {
+      every minute: Minute {
+        every light: Light {
+          if before.counts_as(id, date, minute, light) { after.counts_as(id, date, minute, light) }
+        }
       }
     }
   }
 }
 
-spec fn Director.last_reach(self, id: BedId, minute: Minute) -> Batch {
-  if @beds.get(id) is some(bed) { bed.timeline.last_reach(minute) } else { never_reached }
+spec fn Director.last_reach(self, id: BedId, date: DateId, minute: Minute) -> Batch {
+  if @study(id, date) is some(study) { study.timeline.last_reach(minute) } else { never_reached }
 }
 
-spec fn Director.last_reaches(self, id: BedId) -> [Batch] {
-  if @beds.get(id) is some(bed) { bed.timeline.last_reaches } else { [] }
+spec fn Director.last_reaches(self, id: BedId, date: DateId) -> [Batch] {
+  if @study(id, date) is some(study) { study.timeline.last_reaches } else { [] }
 }
 
 spec fn keeps_last_reaches(before: Director, after: Director) -> Bool {
-  every id: BedId { after.last_reaches(id) == before.last_reaches(id) }
+  every id: BedId {
+    every date: DateId {
+      after.last_reaches(id, date) == before.last_reaches(id, date)
+    }
+  }
 }
 
 spec fn none_is_after(batches: [Batch], latest: Batch) -> Bool {
@@ -92,22 +184,26 @@ spec fn only_reschedules(before: Director, after: Director) -> Bool {
     and asks_only_anew(before, after)
     and gains_no_sample(before, after)
     and gains_no_sample(after, before)
+    and keeps_last_reported(before, after)
     and every id: BedId {
-      after.last_reported(id) == before.last_reported(id)
-        and after.beds.get(id)?.is_visible == before.beds.get(id)?.is_visible
+      after.beds.get(id)?.is_visible == before.beds.get(id)?.is_visible
     }
 }
 
-// A bed is waiting if it needs a sample that no request has been made for.
-spec fn Director.has_waiting_bed(self, is_visible: Bool) -> Bool {
-  any _, bed in @beds {
-    bed.is_visible == is_visible and any mark in bed.timeline.marks { mark.stage is :due }
+// A bed is waiting if it needs a sample, on any date, that no request has been made for.
+spec fn Bed.is_waiting(self) -> Bool {
+  any _, study in @studies {
+    any mark in study.timeline.marks { mark.stage is :due }
   }
+}
+
+spec fn Director.has_waiting_bed(self, is_visible: Bool) -> Bool {
+  any _, bed in @beds { bed.is_visible == is_visible and bed.is_waiting() }
 }
 
 spec fn Director.is_awaited(self, request: Request) -> Bool {
   any id in request.beds {
-    @has(id, Mark { minute: request.minute, stage: :asked(request.id) })
+    @has(id, request.date, Mark { minute: request.minute, stage: :asked(request.id) })
   }
 }
 
@@ -115,13 +211,13 @@ spec fn Director.is_for_visible_bed(self, request: Request) -> Bool {
   any id in request.beds {
     @beds.get(id) is some(bed)
       and bed.is_visible
-      and bed.timeline.has(Mark { minute: request.minute, stage: :asked(request.id) })
+      and bed.has(request.date, Mark { minute: request.minute, stage: :asked(request.id) })
   }
 }
 
-spec fn Director.is_due_for(self, minute: Minute, is_visible: Bool) -> Bool {
+spec fn Director.is_due_for(self, date: DateId, minute: Minute, is_visible: Bool) -> Bool {
   any _, bed in @beds {
-    bed.is_visible == is_visible and bed.timeline.has(Mark { minute, stage: :due })
+    bed.is_visible == is_visible and bed.has(date, Mark { minute, stage: :due })
   }
 }
 
@@ -129,8 +225,10 @@ spec fn Director.is_due_for(self, minute: Minute, is_visible: Bool) -> Bool {
 spec fn Director.has_backlog(self, since: Batch) -> Bool {
   opaque
   any _, bed in @beds {
-    bed.is_visible and any mark in bed.timeline.marks {
-      mark.stage is :due and bed.timeline.last_reach(mark.minute) <= since
+    bed.is_visible and any _, study in bed.studies {
+      any mark in study.timeline.marks {
+        mark.stage is :due and study.timeline.last_reach(mark.minute) <= since
+      }
     }
   }
 }
@@ -139,7 +237,7 @@ spec fn Director.has_backlog(self, since: Batch) -> Bool {
 spec fn Director.is_for_backlog(self, request: Request, since: Batch) -> Bool {
   opaque
   any id in request.beds {
-    @beds.get(id)?.is_visible == true and @last_reach(id, request.minute) <= since
+    @beds.get(id)?.is_visible == true and @last_reach(id, request.date, request.minute) <= since
   }
 }
 
@@ -170,31 +268,41 @@ spec fn reports(request: Request, lights: [Light], bed: BedId, light: Light) -> 
   any index, id in request.beds { id == bed and lights.get(index) == light }
 }
 
-spec fn Request.will_answer(self, bed: BedId, mark: Mark) -> Bool {
-  mark.minute == @minute and mark.stage == :asked(@id) and @beds.has(bed)
+spec fn Request.will_answer(self, bed: BedId, date: DateId, mark: Mark) -> Bool {
+  date == @date and mark.minute == @minute and mark.stage == :asked(@id) and @beds.has(bed)
 }
 
 spec fn Reach.touches(self, bed: BedId, minute: Int) -> Bool {
   bed == @bed and @first <= minute <= @last
 }
 
-spec fn Director.needs(self, need: Need, is_visible: Bool) -> Bool {
+spec fn DatedNeed.goes_before(self, other: DatedNeed, priority: Priority) -> Bool {
+  @need.goes_before(other.need, priority)
+}
+
+spec fn Bed.needs(self, dated: DatedNeed) -> Bool {
+  @studies.get(dated.date) is some(study) and study.timeline.needs(dated.need)
+}
+
+spec fn Director.needs(self, need: DatedNeed, is_visible: Bool) -> Bool {
   opaque
-  any _, bed in @beds { bed.is_visible == is_visible and bed.timeline.needs(need) }
+  any _, bed in @beds { bed.is_visible == is_visible and bed.needs(need) }
 }
 
 // One of the visible beds, or one of the hidden ones, needs this, and none has a more urgent need.
-spec fn Director.is_most_urgent(self, need: Need, is_visible: Bool) -> Bool {
+spec fn Director.is_most_urgent(self, need: DatedNeed, is_visible: Bool) -> Bool {
   opaque
-  @needs(need, is_visible) and every other: Need {
+  @needs(need, is_visible) and every other: DatedNeed {
     if @needs(other, is_visible) { not other.goes_before(need, @priority(is_visible)) }
   }
 }
 
 // The hidden beds only get a turn when no visible one is waiting.
-spec fn Director.is_next_in_line(self, minute: Minute) -> Bool {
+spec fn Director.is_next_in_line(self, date: DateId, minute: Minute) -> Bool {
   opaque
-  any need: Need {
-    need.minute == minute and @is_most_urgent(need, is_visible: @has_waiting_bed(is_visible: true))
+  any next: DatedNeed {
+    next.date == date
+      and next.need.minute == minute
+      and @is_most_urgent(next, is_visible: @has_waiting_bed(is_visible: true))
   }
 }

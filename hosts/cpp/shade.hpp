@@ -5,7 +5,9 @@
 #include <cstdint>
 #include <memory>
 #include <stdexcept>
+#include <tuple>
 #include <type_traits>
+#include <utility>
 #include <vector>
 
 // The C types are hidden by default, and GCC then warns about every class that holds one.
@@ -17,11 +19,11 @@
 namespace shade {
 
 using BedId = std::int64_t;
+using DateId = std::int64_t;
 using RequestId = std::int64_t;
-using Settings = shade_Settings;    // day_length, coarse_step, max_renders
-using Reach = shade_Reach;          // bed, first, last
-using Totals = shade_Totals;        // sunny, shaded, unresolved
-using BedTotals = shade_BedTotals;  // bed, totals
+using Settings = shade_Settings;  // day_length, coarse_step, max_renders
+using Reach = shade_Reach;        // bed, first, last
+using Totals = shade_Totals;      // sunny, shaded, unresolved
 
 enum class Light : shade_Light { sun = shade_Light_sun, shade = shade_Light_shade };
 
@@ -29,6 +31,13 @@ struct Request {
   RequestId id;
   std::int64_t minute;
   std::vector<BedId> beds;
+  DateId date = 0;
+};
+
+struct BedTotals {
+  BedId bed;
+  Totals totals;
+  DateId date = 0;
 };
 
 struct Update {
@@ -36,6 +45,39 @@ struct Update {
   std::vector<Request> requests;
   std::vector<BedTotals> totals;
 };
+
+// A design program from before there were dates may say `auto [bed, totals] = changed`. So a
+// structured binding only takes the fields that are listed here, and the others are read by name.
+template <class T>
+inline constexpr std::nullptr_t bound_fields{};
+template <>
+inline constexpr auto bound_fields<Request> = std::tuple{&Request::id, &Request::minute, &Request::beds};
+template <>
+inline constexpr auto bound_fields<BedTotals> = std::tuple{&BedTotals::bed, &BedTotals::totals};
+
+template <std::size_t at, class T, auto field = std::get<at>(bound_fields<std::decay_t<T>>)>
+constexpr auto &&get(T &&value) {
+  return std::forward<T>(value).*field;
+}
+
+template <class T>
+using BoundSize = std::tuple_size<decltype(bound_fields<T>)>;
+
+template <std::size_t at, class T>
+using BoundField = std::remove_reference<decltype(get<at>(std::declval<T &>()))>;
+
+}  // namespace shade
+
+template <>
+struct std::tuple_size<shade::Request> : shade::BoundSize<shade::Request> {};
+template <std::size_t at>
+struct std::tuple_element<at, shade::Request> : shade::BoundField<at, shade::Request> {};
+template <>
+struct std::tuple_size<shade::BedTotals> : shade::BoundSize<shade::BedTotals> {};
+template <std::size_t at>
+struct std::tuple_element<at, shade::BedTotals> : shade::BoundField<at, shade::BedTotals> {};
+
+namespace shade {
 
 // A call that throws this has changed nothing.
 struct Refused : std::invalid_argument {
@@ -91,9 +133,12 @@ class Director {
     shade_Update raw = shade_Director_update(&handle_);
     std::unique_ptr<shade_Update, void (*)(shade_Update *)> owner(&raw, shade_drop_Update);
 
-    Update result{to_vector(raw.canceled), {}, to_vector(raw.totals)};
+    Update result{to_vector(raw.canceled), {}, {}};
     for (const shade_Request &request : to_vector(raw.requests)) {
-      result.requests.push_back({request.id, request.minute, to_vector(request.beds)});
+      result.requests.push_back({request.id, request.minute, to_vector(request.beds), request.date});
+    }
+    for (const shade_BedTotals &changed : to_vector(raw.totals)) {
+      result.totals.push_back({changed.bed, changed.totals, changed.date});
     }
     return result;
   }

@@ -1,0 +1,65 @@
+// One bed, with a study of its day on each date.
+
+part of shade
+
+type Study { timeline: Timeline, reported: Totals? = none }
+
+type Bed { studies: Map<DateId, Study>, is_visible: Bool }
+
+fn Study.new(day: Day) -> Study { Study { timeline: Timeline.new(day) } }
+
+fn Bed.new(dates: Map<DateId, Date>, is_visible: Bool) -> Bed {
+  claim result.is_visible == is_visible and result.follows(dates)
+  claim every _, study in result.studies { study.is_new() }
+
+  var studies = Map<DateId, Study>()
+  for id, date in dates { studies[id] = Study.new(date.day) }
+  Bed { studies, is_visible }
+}
+
+fn Bed.awaits(self, request: Request) -> Bool {
+  claim result == @has(request.date, Mark { minute: request.minute, stage: :asked(request.id) })
+
+  @studies.get(request.date) is some(study) and study.timeline.awaits(request.minute, request.id)
+}
+
+// A minute that's due on a date.
+data DatedNeed { date: DateId, need: Need }
+
+fn DatedNeed.outranks(self, rival: DatedNeed?, priority: Priority) -> Bool {
+  claim result == if rival is some(other) { @goes_before(other, priority) } else { true }
+
+  @need.outranks(rival?.need, priority)
+}
+
+fn Bed.most_urgent_need(self, priority: Priority) -> DatedNeed? {
+  claim (result is not none) == @is_waiting()
+  claim if result is some(best) {
+    @needs(best) and @has(best.date, Mark { minute: best.need.minute, stage: :due })
+  }
+
+  claim every other: DatedNeed {
+    if @needs(other) {
+      result is some(best) and not other.goes_before(best, priority)
+    }
+  }
+
+  var best: DatedNeed? = none
+  for date, study in @studies {
+    need = study.timeline.most_urgent_need(priority) else continue
+    dated = DatedNeed { date, need }
+    if dated.outranks(best, priority) { best = dated }
+  }
+
+  best
+}
+
+// Adds the totals that are new or have changed to the list, as those of bed `id`.
+fn Bed.collect_changed_totals(edit self, id: BedId, edit changed: List<BedTotals>) {
+  for date, edit study in @studies {
+    totals = study.timeline.totals()
+    if study.reported == totals { continue }
+    study.reported = totals
+    changed.push(BedTotals { bed: id, totals, date })
+  }
+}
