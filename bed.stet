@@ -26,13 +26,24 @@ fn Bed.awaits(self, request: Request) -> Bool {
 // A minute that's due on a date.
 data DatedNeed { date: DateId, need: Need }
 
-fn DatedNeed.outranks(self, rival: DatedNeed?, priority: Priority) -> Bool {
-  claim result == if rival is some(other) { @goes_before(other, priority) } else { true }
+// All of the shown date's work goes first. Then come the other dates' coarse times, a date at a
+// time, and then their widest gap. With `oldest_first`, that only breaks a tie.
+fn DatedNeed.outranks(self, rival: DatedNeed?, priority: Priority, shown: DateId) -> Bool {
+  claim result == if rival is some(other) { @goes_before(other, priority, shown) } else { true }
 
-  @need.outranks(rival?.need, priority)
+  other = rival else return true
+  if @date == other.date { return @need.outranks(other.need, priority) }
+  if priority is :oldest_first and @need.last_reach != other.need.last_reach {
+    return @need.last_reach < other.need.last_reach
+  }
+
+  if @date == shown or other.date == shown { return @date == shown }
+  if @need.is_coarse != other.need.is_coarse { return @need.is_coarse }
+  if @need.gap != other.need.gap { return @need.gap > other.need.gap }
+  @date < other.date
 }
 
-fn Bed.most_urgent_need(self, priority: Priority) -> DatedNeed? {
+fn Bed.most_urgent_need(self, priority: Priority, shown: DateId) -> DatedNeed? {
   claim (result is not none) == @is_waiting()
   claim if result is some(best) {
     @needs(best) and @has(best.date, Mark { minute: best.need.minute, stage: :due })
@@ -40,7 +51,7 @@ fn Bed.most_urgent_need(self, priority: Priority) -> DatedNeed? {
 
   claim every other: DatedNeed {
     if @needs(other) {
-      result is some(best) and not other.goes_before(best, priority)
+      result is some(best) and not other.goes_before(best, priority, shown)
     }
   }
 
@@ -48,7 +59,7 @@ fn Bed.most_urgent_need(self, priority: Priority) -> DatedNeed? {
   for date, study in @studies {
     need = study.timeline.most_urgent_need(priority) else continue
     dated = DatedNeed { date, need }
-    if dated.outranks(best, priority) { best = dated }
+    if dated.outranks(best, priority, shown) { best = dated }
   }
 
   best

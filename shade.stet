@@ -16,8 +16,10 @@ import ./timeline {
 // The design program's own number for a planting bed.
 pub type BedId = Int
 
-// The design program's own number for a date.
+// The design program's own number for a date, from 0 to 365.
 pub type DateId = Int
+
+const days_per_year = 366
 
 // A new Director has this date, and a call that names no date means it.
 const default_date = 0
@@ -42,6 +44,11 @@ pub type Problem =
   | wrong_light_count
   // Only shade.hpp gives this, since a Light in C++ can be any byte.
   | bad_light
+  // C sees each case as its position, so new ones go last.
+  | bad_date
+  | bad_day_count
+  | duplicate_date
+  | unknown_date
 
 // The times at which an edit may have changed the light on a bed, in minutes after sunrise. It
 // includes both `first` and `last`, and may extend outside the day.
@@ -62,13 +69,17 @@ pub data Update {
   totals: List<BedTotals>,
 }
 
-type Date { day: Day }
+type DayCount = Int where 0 <= it <= days_per_year
 
-// The study of one day in one garden.
+// `days` is how many days of the season the date stands for.
+type Date { day: Day, days: DayCount }
+
+// The study of one garden, on each of its dates.
 pub type Director {
   coarse_step: Positive,
   max_renders: Positive,
   dates: Map<DateId, Date>,
+  shown: DateId = default_date,
   beds: Map<BedId, Bed> = Map(),
   in_progress: List<Request> = [],
   next_request: RequestId = 1,
@@ -79,12 +90,15 @@ pub type Director {
 }
   // **Every bed is studied on every date.**
   claim every _, bed in @beds { bed.follows(@dates) }
-  claim every _, date in @dates { date.day.coarse_step == @coarse_step }
-  claim @dates.has(default_date)
+  claim every id, date in @dates {
+    0 <= id < days_per_year and date.day.coarse_step == @coarse_step
+  }
+  claim @dates.has(@shown)
   claim every method {
     @coarse_step == old @coarse_step and @max_renders == old @max_renders
   }
-  claim every method { identical(@dates, old @dates) }
+  claim every method except [add_date] { identical(@dates, old @dates) }
+  claim every method except [show_date] { @shown == old @shown }
   claim every method except [add_bed, remove_bed, set_visible] {
     every id: BedId { @beds.get(id)?.is_visible == (old @beds).get(id)?.is_visible }
   }
@@ -101,12 +115,18 @@ pub type Director {
   claim every method { asks_only_anew(old self, self) }
   claim every method except [report_render] { gains_no_sample(old self, self) }
   // **Samples are kept,** unless an edit reaches them or their bed is removed.
-  claim every method except [report_edit, remove_bed] { gains_no_sample(self, old self) }
+  claim every method except [report_edit, report_edit_on, remove_bed] {
+    gains_no_sample(self, old self)
+  }
   // **The totals only improve** between edits.
-  claim every method except [report_edit, remove_bed] { keeps_resolved(old self, self) }
+  claim every method except [report_edit, report_edit_on, remove_bed] {
+    keeps_resolved(old self, self)
+  }
   // **A minute is left alone until a reach covers it,** and a reach is newer than all those that
   // came before the last update.
-  claim every method except [report_edit, remove_bed] { keeps_last_reaches(old self, self) }
+  claim every method except [report_edit, report_edit_on, remove_bed] {
+    keeps_last_reaches(old self, self)
+  }
   claim every method except [update] { @batch == old @batch }
   claim never_reached < @batch
   claim every _, bed in @beds {
@@ -138,8 +158,11 @@ export fn Director.new(settings: Settings) -> Director fails Problem {
       and settings.coarse_step >= 1
       and settings.max_renders >= 1)
 
-  claim if succeeds { result.dates.keys() == [default_date] }
-  claim if succeeds { result.dates[default_date].day.length == settings.day_length }
+  claim if succeeds {
+    result.dates.keys() == [0] and result.shown == 0 and result.dates[0].days == 1
+  }
+
+  claim if succeeds { result.dates[0].day.length == settings.day_length }
   claim if succeeds { result.coarse_step == settings.coarse_step }
   claim if succeeds { result.max_renders == settings.max_renders }
   claim if succeeds { result.visible_requests == 0 }
@@ -148,7 +171,7 @@ export fn Director.new(settings: Settings) -> Director fails Problem {
   coarse_step = Positive.of(settings.coarse_step) else fail :bad_coarse_step
   max_renders = Positive.of(settings.max_renders) else fail :bad_max_renders
   var dates = Map<DateId, Date>()
-  dates[default_date] = Date { day: Day { length, coarse_step } }
+  dates[default_date] = Date { day: Day { length, coarse_step }, days: 1 }
   Director { coarse_step, max_renders, dates }
 }
 
@@ -183,20 +206,66 @@ export fn Director.set_visible(edit self, id: BedId, is_visible: Bool) fails Pro
   bed.is_visible = is_visible
 }
 
-// Reports where an edit's shadow reaches. Call it for each bed and span of time that the edit may
-// have affected, which covers where the shadow was as well as where it is now.
-export fn Director.report_edit(edit self, reach: Reach) fails Problem {
-  claim fails == (reach.first > reach.last or not (old @beds).has(reach.bed))
+// Starts to study every bed on another date, which has `day_length` minutes from sunrise to sunset
+// and stands for `days` days of the season.
+export fn Director.add_date(edit self, id: DateId, day_length: Int, days: Int) fails Problem {
+  claim succeeds
+    == (0 <= id <= 365
+      and 0 <= day_length <= 1440
+      and 0 <= days <= 366
+      and not (old @dates).has(id))
 
-  claim if succeeds { applies_reach(old self, self, default_date, reach) }
+  claim if succeeds {
+    @dates[id].day.length == day_length and @dates[id].days == days
+  }
+
+  claim if succeeds {
+    every _, bed in @beds { bed.studies.get(id) is some(study) and study.is_new() }
+  }
+
+  claim changes_only_date(old self, self, id)
+
+  if not 0 <= id < days_per_year { fail :bad_date }
+  length = DayLength.of(day_length) else fail :bad_day_length
+  day_count = DayCount.of(days) else fail :bad_day_count
+  if @dates.has(id) { fail :duplicate_date }
+
+  day = Day { length, coarse_step: @coarse_step }
+  @dates[id] = Date { day, days: day_count }
+  for _, edit bed in @beds { bed.studies[id] = Study.new(day) }
+}
+
+// Says which date the designer is looking at, so that its work goes before the other dates'.
+export fn Director.show_date(edit self, id: DateId) fails Problem {
+  claim fails == not @dates.has(id)
+  claim if succeeds { identical(self, Director { ..old self, shown: id }) }
+
+  if not @dates.has(id) { fail :unknown_date }
+  @shown = id
+}
+
+// The same as `report_edit_on`, for date 0.
+export fn Director.report_edit(edit self, reach: Reach) fails Problem {
+  claim fails == (reach.first > reach.last or not (old @beds).has(reach.bed) or not @dates.has(0))
+  claim if succeeds { applies_reach(old self, self, 0, reach) }
+
+  @report_edit_on(default_date, reach)
+}
+
+// Reports where an edit's shadow reaches. Call it for each date, bed and span of time that the edit
+// may have affected, which covers where the shadow was as well as where it is now.
+export fn Director.report_edit_on(edit self, date: DateId, reach: Reach) fails Problem {
+  claim fails
+    == (reach.first > reach.last or not (old @beds).has(reach.bed) or not @dates.has(date))
+  claim if succeeds { applies_reach(old self, self, date, reach) }
 
   if reach.first > reach.last { fail :backward_reach }
   edit bed = @beds.get(reach.bed) else fail :unknown_bed
-  edit timeline = bed.studies[default_date].timeline
+  edit study = bed.studies.get(date) else fail :unknown_date
 
   first = max(reach.first, 0)
-  last = min(reach.last, timeline.day.length - 1)
-  if first <= last { timeline.forget(first, last, @batch) }
+  last = min(reach.last, study.timeline.day.length - 1)
+  if first <= last { study.timeline.forget(first, last, @batch) }
 }
 
 // Reports a finished render, with one light for each of the request's beds, in the same order.
@@ -419,12 +488,21 @@ export fn Director.update(edit self) -> Update {
   Update { canceled, requests, totals }
 }
 
+// The same as `totals_on`, for date 0.
 export fn Director.totals(self, id: BedId) -> Totals fails Problem {
-  claim fails == not @beds.has(id)
-  claim if succeeds { @has_totals(id, default_date, result) }
+  claim succeeds == (@beds.has(id) and @dates.has(0))
+  claim if succeeds { @has_totals(id, 0, result) }
+
+  @totals_on(default_date, id)
+}
+
+export fn Director.totals_on(self, date: DateId, id: BedId) -> Totals fails Problem {
+  claim succeeds == (@beds.has(id) and @dates.has(date))
+  claim if succeeds { @has_totals(id, date, result) }
 
   bed = @beds.get(id) else fail :unknown_bed
-  bed.studies[default_date].timeline.totals()
+  study = bed.studies.get(date) else fail :unknown_date
+  study.timeline.totals()
 }
 
 // Returns whether every minute of every bed is resolved, on every date.
@@ -478,7 +556,7 @@ fn Director.most_urgent_need(self, is_visible: Bool) -> DatedNeed? {
     invariant every id, done in @beds {
       every other: DatedNeed {
         if not _rest.has(id) and done.is_visible == is_visible and done.needs(other) {
-          best is some(need) and not other.goes_before(need, priority)
+          best is some(need) and not other.goes_before(need, priority, @shown)
         }
       }
     }
@@ -487,8 +565,8 @@ fn Director.most_urgent_need(self, is_visible: Bool) -> DatedNeed? {
     invariant if best is some(need) { @needs(need, is_visible) }
 
     if bed.is_visible != is_visible { continue }
-    need = bed.most_urgent_need(priority) else continue
-    if need.outranks(best, priority) { best = need }
+    need = bed.most_urgent_need(priority, @shown) else continue
+    if need.outranks(best, priority, @shown) { best = need }
   }
 
   best

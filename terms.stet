@@ -94,6 +94,14 @@ spec fn changes_only(before: Director, after: Director, bed: BedId) -> Bool {
   }
 }
 
+spec fn changes_only_date(before: Director, after: Director, date: DateId) -> Bool {
+  every other: DateId {
+    other == date
+      or (after.dates.get(other) == before.dates.get(other)
+        and every id: BedId { after.study(id, other) == before.study(id, other) })
+  }
+}
+
 // Nothing that the reach touches on that date is counted or awaited, and all else is kept. Just the
 // minutes that it touches have it as their last reach.
 spec fn applies_reach(before: Director, after: Director, on: DateId, reach: Reach) -> Bool {
@@ -276,8 +284,28 @@ spec fn Reach.touches(self, bed: BedId, minute: Int) -> Bool {
   bed == @bed and @first <= minute <= @last
 }
 
-spec fn DatedNeed.goes_before(self, other: DatedNeed, priority: Priority) -> Bool {
-  @need.goes_before(other.need, priority)
+spec fn DatedNeed.goes_before(self, other: DatedNeed, priority: Priority, shown: DateId) -> Bool {
+  if priority is :oldest_first and @need.last_reach != other.need.last_reach {
+    @need.last_reach < other.need.last_reach
+  } else if @tier(shown) != other.tier(shown) {
+    @tier(shown) < other.tier(shown)
+  } else if @need.gap != other.need.gap {
+    @need.gap > other.need.gap
+  } else if @date != other.date {
+    @date < other.date
+  } else {
+    @need.minute < other.need.minute
+  }
+}
+
+// The usual order has four parts. In those of the coarse times, every gap is 0.
+spec fn DatedNeed.tier(self, shown: DateId) -> Int {
+  match (@date == shown, @need.is_coarse) {
+    (true, true) => 1
+    (true, false) => 2
+    (false, true) => 3
+    (false, false) => 4
+  }
 }
 
 spec fn Bed.needs(self, dated: DatedNeed) -> Bool {
@@ -293,7 +321,7 @@ spec fn Director.needs(self, need: DatedNeed, is_visible: Bool) -> Bool {
 spec fn Director.is_most_urgent(self, need: DatedNeed, is_visible: Bool) -> Bool {
   opaque
   @needs(need, is_visible) and every other: DatedNeed {
-    if @needs(other, is_visible) { not other.goes_before(need, @priority(is_visible)) }
+    if @needs(other, is_visible) { not other.goes_before(need, @priority(is_visible), @shown) }
   }
 }
 

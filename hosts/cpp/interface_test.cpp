@@ -106,6 +106,36 @@ static void mistakes_are_refused() {
   CHECK(director.report_render(id, {Light::sun}) == 1);
 }
 
+static void each_date_is_studied() {
+  shade::Director director(short_day);
+  director.add_bed(rose, true);
+  director.add_date(5, 61, 30);
+  director.show_date(5);
+
+  shade::Update update = director.update();
+  CHECK(update.requests[0].date == 5 && update.requests[1].date == 5 && update.requests[2].date == 0);
+  CHECK(update.totals.size() == 2 && update.totals[0].date == 0 && update.totals[1].date == 5);
+  for (const shade::Request &request : update.requests) director.report_render(request.id, {Light::shade});
+  CHECK(same(director.totals_on(5, rose), {0, 61, 0}));
+
+  director.report_edit_on(5, {rose, 0, 0});
+  CHECK(same(director.totals_on(5, rose), {0, 1, 60}) && same(director.totals(rose), {0, 1, 120}));
+}
+
+static void mistakes_about_dates_are_refused() {
+  shade::Director director(short_day);
+  director.add_bed(rose, true);
+  for (std::int64_t number : {INT64_MIN, INT64_MAX}) {
+    CHECK(is_refused(shade_Problem_bad_date, [&] { director.add_date(number, 61, 1); }));
+    CHECK(is_refused(shade_Problem_bad_day_length, [&] { director.add_date(5, number, 1); }));
+    CHECK(is_refused(shade_Problem_bad_day_count, [&] { director.add_date(5, 61, number); }));
+    CHECK(is_refused(shade_Problem_unknown_date, [&] { director.show_date(number); }));
+    CHECK(is_refused(shade_Problem_unknown_date, [&] { director.totals_on(number, rose); }));
+    CHECK(is_refused(shade_Problem_unknown_date, [&] { director.report_edit_on(number, {rose, 0, 1}); }));
+  }
+  CHECK(is_refused(shade_Problem_duplicate_date, [&] { director.add_date(0, 61, 1); }));
+}
+
 // The C interface would end the process for a Light that has no name.
 static void any_byte_is_a_light_or_is_refused(std::uint8_t byte, std::size_t position) {
   shade::Director director(short_day);
@@ -154,6 +184,8 @@ int main() {
     a_bed_that_comes_into_view_goes_first(visible, hidden);
   }
   mistakes_are_refused();
+  each_date_is_studied();
+  mistakes_about_dates_are_refused();
   for (int byte = 0; byte < 256; byte++) {
     for (std::size_t position : {0, 1}) any_byte_is_a_light_or_is_refused(byte, position);
   }

@@ -96,6 +96,10 @@ struct Refused : std::invalid_argument {
       case shade_Problem_backward_reach: return "the reach ends before it begins";
       case shade_Problem_wrong_light_count: return "a render needs one light for each of its beds";
       case shade_Problem_bad_light: return "a light has to be sun or shade";
+      case shade_Problem_bad_date: return "a date's number has to be from 0 to 365";
+      case shade_Problem_bad_day_count: return "a date has to stand for 0 to 366 days";
+      case shade_Problem_duplicate_date: return "that date was already added";
+      case shade_Problem_unknown_date: return "there's no such date";
     }
     return "the call was refused";
   }
@@ -115,7 +119,17 @@ class Director {
   void set_visible(BedId bed, bool is_visible) {
     check(shade_Director_set_visible(&handle_, bed, is_visible));
   }
+
+  void add_date(DateId date, std::int64_t day_length, std::int64_t days) {
+    check(shade_Director_add_date(&handle_, date, day_length, days));
+  }
+  void show_date(DateId date) { check(shade_Director_show_date(&handle_, date)); }
+
+  // The calls that name a date aren't overloads, which would break `&Director::report_edit`.
   void report_edit(const Reach &reach) { check(shade_Director_report_edit(&handle_, &reach)); }
+  void report_edit_on(DateId date, const Reach &reach) {
+    check(shade_Director_report_edit_on(&handle_, date, &reach));
+  }
 
   // Returns how many of the samples were counted.
   std::int64_t report_render(RequestId id, const std::vector<Light> &lights) {
@@ -145,6 +159,9 @@ class Director {
 
   Totals totals(BedId bed) const {
     return checked(shade_Director_totals(&handle_, bed), shade_TotalsOrProblem_failed).ok;
+  }
+  Totals totals_on(DateId date, BedId bed) const {
+    return checked(shade_Director_totals_on(&handle_, date, bed), shade_TotalsOrProblem_failed).ok;
   }
   bool is_settled() const { return shade_Director_is_settled(&handle_); }
 

@@ -1,0 +1,174 @@
+// Studies of several dates. The coarse step is always an hour.
+
+import /shade { BedTotals, DateId, Director, Reach, Request, Settings, Update }
+import /timeline { Light, Minute, Totals }
+
+const rose = 1
+const herb = 2
+
+fn totals(sunny: Int, shaded: Int, unresolved: Int) -> Totals {
+  Totals { sunny, shaded, unresolved }
+}
+
+fn rose_on(date: DateId, totals: Totals) -> BedTotals { BedTotals { bed: rose, totals, date } }
+
+fn light_at(date: DateId, minute: Minute) -> Light {
+  match date {
+    5 if minute >= 30 => :shade
+    3 | 9 if minute > 0 => :shade
+    else => :sun
+  }
+}
+
+// Reports each request, and returns their times, in which 5:30 is minute 30 of date 5.
+fn answer(edit director: Director, requests: [Request]) -> List<Text> {
+  for request in requests {
+    light = light_at(request.date, request.minute)
+    _ = director.report_render(request.id, request.beds.map(_ => light))
+  }
+
+  requests.map(request => "{request.date}:{request.minute}")
+}
+
+fn render(edit director: Director) -> List<Text> {
+  answer(edit director, director.update().requests)
+}
+
+// Ends with an update that has nothing to ask for.
+fn settle(edit director: Director) -> Text {
+  var times = List<Text>()
+  while not director.is_settled() { times.append(render(edit director)) }
+  expect director.update().requests.is_empty()
+  times.join(" ")
+}
+
+fn one_day(day_length: Int, max_renders: Int = 1) -> Director {
+  Director.new(Settings { day_length, coarse_step: 60, max_renders })
+}
+
+fn small_garden() -> Director {
+  var director = one_day(121)
+  director.add_date(5, day_length: 61, days: 30)
+  director.add_bed(rose, is_visible: true)
+  director
+}
+
+fn settled_garden() -> Director {
+  var director = small_garden()
+  _ = settle(edit director)
+  director
+}
+
+test "a bed is studied on each date, beginning with the shown one" {
+  var director = small_garden()
+  first = director.update()
+  expect first.totals == [rose_on(0, totals(0, 0, 121)), rose_on(5, totals(0, 0, 61))]
+  expect answer(edit director, first.requests) == ["0:0"]
+  expect settle(edit director) == "0:60 0:120 5:0 5:60 5:30 5:15 5:22 5:26 5:28 5:29"
+  expect director.totals(rose) == totals(121, 0, 0)
+  expect director.totals_on(0, rose) == totals(121, 0, 0)
+  expect director.totals_on(5, rose) == totals(30, 31, 0)
+}
+
+test "a reach only touches its own date" {
+  var director = settled_garden()
+  director.report_edit_on(5, Reach { bed: rose, first: 50, last: 100 })
+  expect director.totals_on(0, rose) == totals(121, 0, 0)
+  expect director.totals_on(5, rose) == totals(30, 1, 30)
+  expect settle(edit director) == "5:60 5:55"
+}
+
+test "the other dates' coarse times go by date number, and then their gaps go by width" {
+  var director = one_day(61)
+  director.add_date(9, day_length: 61, days: 1)
+  director.add_date(3, day_length: 41, days: 1)
+  director.add_date(7, day_length: 61, days: 0)
+  director.show_date(7)
+  director.add_bed(rose, is_visible: true)
+  expect settle(edit director)
+    == "7:0 7:60 0:0 0:60 3:0 3:40 9:0 9:60 9:30 3:20 9:15 3:10 9:7 3:5 9:3 3:2 9:1 3:1"
+}
+
+test "the shown date is refined before another date's coarse times" {
+  var director = one_day(121)
+  director.add_date(5, day_length: 61, days: 30)
+  director.show_date(5)
+  director.add_bed(rose, is_visible: each(true, false))
+  expect settle(edit director) == "5:0 5:60 5:30 5:15 5:22 5:26 5:28 5:29 0:0 0:60 0:120"
+}
+
+test "showing another date cancels nothing, and only changes what's asked for next" {
+  var director = small_garden()
+  running = director.update().requests
+  director.show_date(5)
+  update = director.update()
+  expect update.canceled.is_empty() and update.requests.is_empty() and update.totals.is_empty()
+  expect director.report_render(running[0].id, [:sun]) == 1
+  expect render(edit director) == ["5:0"]
+}
+
+test "a visible bed on any date takes a hidden bed's render on the shown one" {
+  var director = one_day(121, max_renders: 2)
+  director.add_bed(rose, is_visible: true)
+  _ = settle(edit director)
+  director.add_bed(herb, is_visible: false)
+  expect director.update().requests
+    == [Request { id: 4, minute: 0, beds: [herb] }, Request { id: 5, minute: 60, beds: [herb] }]
+
+  director.add_date(5, day_length: 61, days: 30)
+  update = director.update()
+  expect update.canceled == [5, 4]
+  expect update.requests.map(request => (request.date, request.minute, request.beds))
+    == [(5, 0, [rose, herb]), (5, 60, [rose, herb])]
+
+  var requests = update.requests, rest = List<(DateId, Minute, List<Int>)>()
+  while not requests.is_empty() {
+    for request in requests {
+      _ = director.report_render(request.id, request.beds.map(_ => :sun))
+    }
+
+    requests = director.update().requests
+    rest.append(requests.map(request => (request.date, request.minute, request.beds)))
+  }
+
+  expect rest == [(0, 0, [herb]), (0, 60, [herb]), (0, 120, [herb])]
+}
+
+test "a drag on the shown date doesn't stop another from improving" {
+  var director = small_garden()
+  var times = List<Text>()
+  for _ in 0..16 {
+    director.report_edit_on(0, Reach { bed: rose, first: 0, last: 120 })
+    times.append(render(edit director))
+  }
+
+  expect times.join(" ") == "0:0 5:0 0:0 5:60 0:0 5:30 0:0 5:15 0:0 5:22 0:0 5:26 0:0 5:28 0:0 5:29"
+  expect director.totals_on(5, rose) == totals(30, 31, 0)
+}
+
+test "adding a date isn't a reach" {
+  var director = one_day(121)
+  director.add_bed(rose, is_visible: true)
+  director.report_edit(Reach { bed: rose, first: 0, last: 120 })
+  expect render(edit director) == ["0:0"]
+  director.add_date(7, day_length: 61, days: 1)
+  expect settle(edit director) == "7:0 0:60 7:60 0:120"
+}
+
+test "a mistake about a date is refused, and changes nothing" {
+  var director = settled_garden()
+  expect director.add_date(5, day_length: 61, days: 30) fails :duplicate_date
+  expect director.add_date(each(-1, 366), day_length: 61, days: 30) fails :bad_date
+  expect director.add_date(6, day_length: each(-1, 1441), days: 30) fails :bad_day_length
+  expect director.add_date(6, day_length: 61, days: each(-1, 367)) fails :bad_day_count
+  expect director.show_date(6) fails :unknown_date
+  expect director.totals_on(6, rose) fails :unknown_date
+  expect director.report_edit_on(6, Reach { bed: rose, first: 0, last: 60 }) fails :unknown_date
+  expect director.update() == Update { canceled: [], requests: [], totals: [] }
+
+  director.add_date(365, day_length: 0, days: 366)
+  expect director.update()
+    == Update { canceled: [], requests: [], totals: [rose_on(365, totals(0, 0, 0))] }
+
+  expect director.is_settled()
+}
