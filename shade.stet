@@ -49,6 +49,7 @@ pub type Problem =
   | bad_day_count
   | duplicate_date
   | unknown_date
+  | date_is_shown
 
 // The times at which an edit may have changed the light on a bed, in minutes after sunrise. It
 // includes both `first` and `last`, and may extend outside the day.
@@ -97,7 +98,7 @@ pub type Director {
   claim every method {
     @coarse_step == old @coarse_step and @max_renders == old @max_renders
   }
-  claim every method except [add_date] { identical(@dates, old @dates) }
+  claim every method except [add_date, remove_date] { identical(@dates, old @dates) }
   claim every method except [show_date] { @shown == old @shown }
   claim every method except [add_bed, remove_bed, set_visible] {
     every id: BedId { @beds.get(id)?.is_visible == (old @beds).get(id)?.is_visible }
@@ -114,17 +115,17 @@ pub type Director {
   claim every request in @in_progress { request.id < @next_request }
   claim every method { asks_only_anew(old self, self) }
   claim every method except [report_render] { gains_no_sample(old self, self) }
-  // **Samples are kept,** unless an edit reaches them or their bed is removed.
-  claim every method except [report_edit, report_edit_on, remove_bed] {
+  // **Samples are kept,** unless an edit reaches them or their bed or date is removed.
+  claim every method except [report_edit, report_edit_on, remove_bed, remove_date] {
     gains_no_sample(self, old self)
   }
   // **The totals only improve** between edits.
-  claim every method except [report_edit, report_edit_on, remove_bed] {
+  claim every method except [report_edit, report_edit_on, remove_bed, remove_date] {
     keeps_resolved(old self, self)
   }
   // **A minute is left alone until a reach covers it,** and a reach is newer than all those that
   // came before the last update.
-  claim every method except [report_edit, report_edit_on, remove_bed] {
+  claim every method except [report_edit, report_edit_on, remove_bed, remove_date] {
     keeps_last_reaches(old self, self)
   }
   claim every method except [update] { @batch == old @batch }
@@ -133,7 +134,7 @@ pub type Director {
     every _, study in bed.studies { none_is_after(study.timeline.last_reaches, @batch) }
   }
   // Only an update changes what the caller was last told of a bed.
-  claim every method except [update, collect_changed_totals, add_bed, remove_bed] {
+  claim every method except [update, collect_changed_totals, add_bed, remove_bed, remove_date] {
     keeps_last_reported(old self, self)
   }
   // **No work is lost.** Whatever a bed is waiting for is in progress, and a request only starts or
@@ -233,6 +234,18 @@ export fn Director.add_date(edit self, id: DateId, day_length: Int, days: Int) f
   day = Day { length, coarse_step: @coarse_step }
   @dates[id] = Date { day, days: day_count }
   for _, edit bed in @beds { bed.studies[id] = Study.new(day) }
+}
+
+// Stops studying a date, and drops its samples. The next update cancels its renders, and one that's
+// reported before then isn't counted. The shown date can't be removed.
+export fn Director.remove_date(edit self, id: DateId) fails Problem {
+  claim fails == (id == @shown or not (old @dates).has(id))
+  claim if succeeds { not @dates.has(id) }
+  claim changes_only_date(old self, self, id)
+
+  if id == @shown { fail :date_is_shown }
+  _ = @dates.swap_remove(id) else fail :unknown_date
+  for _, edit bed in @beds { bed.studies.swap_remove(id) }
 }
 
 // Says which date the designer is looking at, so that its work goes before the other dates'.

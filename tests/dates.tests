@@ -134,6 +134,48 @@ test "a visible bed on any date takes a hidden bed's render on the shown one" {
   expect rest == [(0, 0, [herb]), (0, 60, [herb]), (0, 120, [herb])]
 }
 
+test "date 0 can be removed once it isn't shown, and then a call has to name its date" {
+  var director = settled_garden()
+  expect director.remove_date(0) fails :date_is_shown
+  director.show_date(5)
+  director.remove_date(0)
+  expect director.update() == Update { canceled: [], requests: [], totals: [] }
+  expect director.report_edit(Reach { bed: rose, first: 0, last: 60 }) fails :unknown_date
+  expect director.totals(rose) fails :unknown_date
+  expect director.totals_on(5, rose) == totals(30, 31, 0)
+}
+
+// Date 0 is settled, and minute 0 of date 5 is being rendered, as request 4.
+fn garden_busy_with_new_date() -> Director {
+  var director = one_day(121)
+  director.add_bed(rose, is_visible: true)
+  _ = settle(edit director)
+  director.add_date(5, day_length: 61, days: 30)
+  expect director.update().requests == [Request { id: 4, minute: 0, beds: [rose], date: 5 }]
+  director
+}
+
+test "a removed date's renders are canceled, even if its number is added again" {
+  var director = garden_busy_with_new_date()
+  director.remove_date(5)
+  expect director.is_settled()
+  if each(false, true) { director.add_date(5, day_length: 61, days: 30) }
+  expect director.update().canceled == [4]
+  expect director.report_render(4, [:sun]) == 0
+}
+
+test "a new date doesn't get the samples of a removed one that had its number" {
+  var director = garden_busy_with_new_date()
+  director.remove_date(5)
+  director.add_date(5, day_length: 31, days: 2)
+  expect director.report_render(4, [:sun]) == 0
+  expect director.update() == Update {
+    canceled: [],
+    requests: [Request { id: 5, minute: 0, beds: [rose], date: 5 }],
+    totals: [rose_on(5, totals(0, 0, 31))],
+  }
+}
+
 test "a drag on the shown date doesn't stop another from improving" {
   var director = small_garden()
   var times = List<Text>()
@@ -162,6 +204,7 @@ test "a mistake about a date is refused, and changes nothing" {
   expect director.add_date(6, day_length: each(-1, 1441), days: 30) fails :bad_day_length
   expect director.add_date(6, day_length: 61, days: each(-1, 367)) fails :bad_day_count
   expect director.show_date(6) fails :unknown_date
+  expect director.remove_date(6) fails :unknown_date
   expect director.totals_on(6, rose) fails :unknown_date
   expect director.report_edit_on(6, Reach { bed: rose, first: 0, last: 60 }) fails :unknown_date
   expect director.update() == Update { canceled: [], requests: [], totals: [] }

@@ -120,6 +120,10 @@ static void each_date_is_studied() {
 
   director.report_edit_on(5, {rose, 0, 0});
   CHECK(same(director.totals_on(5, rose), {0, 1, 60}) && same(director.totals(rose), {0, 1, 120}));
+
+  CHECK(is_refused(shade_Problem_date_is_shown, [&] { director.remove_date(5); }));
+  director.remove_date(0);
+  CHECK(is_refused(shade_Problem_unknown_date, [&] { director.totals(rose); }));
 }
 
 static void mistakes_about_dates_are_refused() {
@@ -130,6 +134,7 @@ static void mistakes_about_dates_are_refused() {
     CHECK(is_refused(shade_Problem_bad_day_length, [&] { director.add_date(5, number, 1); }));
     CHECK(is_refused(shade_Problem_bad_day_count, [&] { director.add_date(5, 61, number); }));
     CHECK(is_refused(shade_Problem_unknown_date, [&] { director.show_date(number); }));
+    CHECK(is_refused(shade_Problem_unknown_date, [&] { director.remove_date(number); }));
     CHECK(is_refused(shade_Problem_unknown_date, [&] { director.totals_on(number, rose); }));
     CHECK(is_refused(shade_Problem_unknown_date, [&] { director.report_edit_on(number, {rose, 0, 1}); }));
   }

@@ -100,6 +100,7 @@ struct Refused : std::invalid_argument {
       case shade_Problem_bad_day_count: return "a date has to stand for 0 to 366 days";
       case shade_Problem_duplicate_date: return "that date was already added";
       case shade_Problem_unknown_date: return "there's no such date";
+      case shade_Problem_date_is_shown: return "the shown date can't be removed";
     }
     return "the call was refused";
   }
@@ -123,6 +124,7 @@ class Director {
   void add_date(DateId date, std::int64_t day_length, std::int64_t days) {
     check(shade_Director_add_date(&handle_, date, day_length, days));
   }
+  void remove_date(DateId date) { check(shade_Director_remove_date(&handle_, date)); }
   void show_date(DateId date) { check(shade_Director_show_date(&handle_, date)); }
 
   // The calls that name a date aren't overloads, which would break `&Director::report_edit`.
