@@ -4,12 +4,12 @@ part of shade
 
 type Study { timeline: Timeline, reported: Totals? = none }
 
-type Bed { studies: Map<DateId, Study>, is_visible: Bool }
+type Bed { studies: Map<DateId, Study>, is_visible: Bool, reported_season: Totals? = none }
 
 fn Study.new(day: Day) -> Study { Study { timeline: Timeline.new(day) } }
 
 fn Bed.new(dates: Map<DateId, Date>, is_visible: Bool) -> Bed {
-  claim result.is_visible == is_visible and result.follows(dates)
+  claim result.is_visible == is_visible and result.follows(dates) and result.reported_season is none
   claim every _, study in result.studies { study.is_new() }
 
   var studies = Map<DateId, Study>()
@@ -73,4 +73,16 @@ fn Bed.collect_changed_totals(edit self, id: BedId, edit changed: List<BedTotals
     study.reported = totals
     changed.push(BedTotals { bed: id, totals, date })
   }
+}
+
+fn Bed.season(self, dates: Map<DateId, Date>, totals_of: fn(Study) -> Totals) -> Totals {
+  var season = Totals { sunny: 0, shaded: 0, unresolved: 0 }
+  for id, date in dates {
+    totals = totals_of(@studies[id])
+    season.sunny += totals.sunny * date.days
+    season.shaded += totals.shaded * date.days
+    season.unresolved += totals.unresolved * date.days
+  }
+
+  season
 }

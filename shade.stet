@@ -60,6 +60,9 @@ pub data Request { id: RequestId, minute: Minute, beds: List<BedId>, date: DateI
 
 pub data BedTotals { bed: BedId, totals: Totals, date: DateId = default_date }
 
+// A bed's totals on each date, times the days that the date stands for, summed over the dates.
+pub data BedSeason { bed: BedId, totals: Totals }
+
 // What the design program should do next.
 pub data Update {
   // The renders to stop. Each one's place is already given to a new request, if one was waiting.
@@ -68,6 +71,8 @@ pub data Update {
   requests: List<Request>,
   // Each bed's totals on each date where they're new since the last update, or have changed.
   totals: List<BedTotals>,
+  // The beds whose seasons are new since the last update, or have changed.
+  seasons: List<BedSeason> = [],
 }
 
 type DayCount = Int where 0 <= it <= days_per_year
@@ -98,7 +103,7 @@ pub type Director {
   claim every method {
     @coarse_step == old @coarse_step and @max_renders == old @max_renders
   }
-  claim every method except [add_date, remove_date] { identical(@dates, old @dates) }
+  claim every method except [add_date, remove_date, set_days] { identical(@dates, old @dates) }
   claim every method except [show_date] { @shown == old @shown }
   claim every method except [add_bed, remove_bed, set_visible] {
     every id: BedId { @beds.get(id)?.is_visible == (old @beds).get(id)?.is_visible }
@@ -136,6 +141,9 @@ pub type Director {
   // Only an update changes what the caller was last told of a bed.
   claim every method except [update, collect_changed_totals, add_bed, remove_bed, remove_date] {
     keeps_last_reported(old self, self)
+  }
+  claim every method except [update, collect_changed_seasons, add_bed, remove_bed] {
+    every id: BedId { @last_season(id) == (old self).last_season(id) }
   }
   // **No work is lost.** Whatever a bed is waiting for is in progress, and a request only starts or
   // ends when the caller hears of it.
@@ -180,7 +188,9 @@ export fn Director.new(settings: Settings) -> Director fails Problem {
 export fn Director.add_bed(edit self, id: BedId, is_visible: Bool) fails Problem {
   claim fails == (old @beds).has(id)
   claim if succeeds {
-    @beds[id].is_visible == is_visible and every _, study in @beds[id].studies { study.is_new() }
+    @beds[id].is_visible == is_visible
+      and @last_season(id) is none
+      and every _, study in @beds[id].studies { study.is_new() }
   }
 
   claim changes_only(old self, self, id)
@@ -246,6 +256,18 @@ export fn Director.remove_date(edit self, id: DateId) fails Problem {
   if id == @shown { fail :date_is_shown }
   _ = @dates.swap_remove(id) else fail :unknown_date
   for _, edit bed in @beds { bed.studies.swap_remove(id) }
+}
+
+// Changes how many days of the season a date stands for. It's studied even if that's none.
+export fn Director.set_days(edit self, id: DateId, days: Int) fails Problem {
+  claim succeeds == (0 <= days <= 366 and (old @dates).has(id))
+  claim if succeeds { @dates.get(id)?.days == days }
+  claim identical(self, Director { ..old self, dates: @dates })
+  claim changes_only_date(old self, self, id) and @dates.get(id)?.day == (old @dates).get(id)?.day
+
+  day_count = DayCount.of(days) else fail :bad_day_count
+  edit date = @dates.get(id) else fail :unknown_date
+  date.days = day_count
 }
 
 // Says which date the designer is looking at, so that its work goes before the other dates'.
@@ -423,9 +445,13 @@ export fn Director.update(edit self) -> Update {
 
   // **The totals add up.**
   claim every entry in result.totals { @has_totals(entry.bed, entry.date, entry.totals) }
+  claim every entry in result.seasons { @has_season(entry.bed, entry.totals) }
 
   // A caller that keeps the totals that it's sent is never left with old ones.
   claim has_told_totals(old self, self, result.totals)
+  claim every id: BedId {
+    if @beds.has(id) { has_told_season(old self, self, result.seasons, id) }
+  }
 
   @batch += 1
   var canceled = @cancel_useless_requests()
@@ -497,8 +523,9 @@ export fn Director.update(edit self) -> Update {
   }
 
   totals = @collect_changed_totals()
+  seasons = @collect_changed_seasons()
   proof idle_is_fully_seen(self)
-  Update { canceled, requests, totals }
+  Update { canceled, requests, totals, seasons }
 }
 
 // The same as `totals_on`, for date 0.
@@ -516,6 +543,17 @@ export fn Director.totals_on(self, date: DateId, id: BedId) -> Totals fails Prob
   bed = @beds.get(id) else fail :unknown_bed
   study = bed.studies.get(date) else fail :unknown_date
   study.timeline.totals()
+}
+
+// Returns a bed's totals on each date, times the days that it stands for, summed over the dates.
+export fn Director.season(self, id: BedId) -> Totals fails Problem {
+  claim succeeds == @beds.has(id)
+
+  // **A season agrees with its dates,** and adds up to the season's length.
+  claim if succeeds { @has_season(id, result) }
+
+  bed = @beds.get(id) else fail :unknown_bed
+  bed.season(@dates, study => study.timeline.totals())
 }
 
 // Returns whether every minute of every bed is resolved, on every date.
@@ -723,6 +761,29 @@ fn Director.collect_changed_totals(edit self) -> List<BedTotals> {
     }
 
     bed.collect_changed_totals(id, edit changed)
+  }
+
+  changed
+}
+
+// This follows `collect_changed_totals`, and reuses its totals, since counting them is most of an
+// update's work.
+fn Director.collect_changed_seasons(edit self) -> List<BedSeason> {
+  proved require every _, bed in @beds { bed.is_reported() }
+  claim every entry in result { @has_season(entry.bed, entry.totals) }
+  claim every id: BedId {
+    if @beds.has(id) { has_told_season(old self, self, result, id) }
+  }
+
+  claim identical(self, Director { ..old self, beds: @beds })
+
+  var changed = List<BedSeason>()
+  for id, edit bed in @beds {
+    totals =
+      bed.season(@dates, study => study.reported else panic("the totals were just collected"))
+    if bed.reported_season == totals { continue }
+    bed.reported_season = totals
+    changed.push(BedSeason { bed: id, totals })
   }
 
   changed

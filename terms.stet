@@ -88,6 +88,48 @@ spec fn has_told_totals(before: Director, after: Director, sent: [BedTotals]) ->
   }
 }
 
+// Each of the season's totals is every date's minutes of that kind, times its days.
+spec fn Bed.has_season(self, dates: Map<DateId, Date>, season: Totals) -> Bool {
+  all = dates.entry_list()
+  season.sunny == all.sum(date => @minutes_in(date.key, :sun) * date.value.days)
+    and season.shaded == all.sum(date => @minutes_in(date.key, :shade) * date.value.days)
+    and season.unresolved == all.sum(date => @minutes_unresolved(date.key) * date.value.days)
+    and season.sunny + season.shaded + season.unresolved
+      == all.sum(date => date.value.day.length * date.value.days)
+}
+
+spec fn Bed.minutes_in(self, date: DateId, light: Light) -> Int {
+  study = @studies.get(date) else return 0
+  study.timeline.count_before(study.timeline.day.length, light)
+}
+
+spec fn Bed.minutes_unresolved(self, date: DateId) -> Int {
+  study = @studies.get(date) else return 0
+  study.timeline.count_unresolved()
+}
+
+spec fn Director.has_season(self, id: BedId, season: Totals) -> Bool {
+  @beds.get(id) is some(bed) and bed.has_season(@dates, season)
+}
+
+// What the caller was last told of each date is true.
+spec fn Bed.is_reported(self) -> Bool {
+  every _, study in @studies {
+    study.reported is some(totals) and study.timeline.has_totals(totals)
+  }
+}
+
+spec fn Director.last_season(self, id: BedId) -> Totals? {
+  if @beds.get(id) is some(bed) { bed.reported_season } else { none }
+}
+
+// The bed's true season is among those sent, or else is the last one that was.
+spec fn has_told_season(before: Director, after: Director, sent: [BedSeason], id: BedId) -> Bool {
+  after.last_season(id) is some(totals)
+    and after.has_season(id, totals)
+    and (before.last_season(id) == totals or sent.has(BedSeason { bed: id, totals }))
+}
+
 spec fn changes_only(before: Director, after: Director, bed: BedId) -> Bool {
   every other: BedId {
     other == bed or after.beds.get(other) == before.beds.get(other)

@@ -120,10 +120,14 @@ pub spec fn keeps_resolved(before: Timeline, after: Timeline) -> Bool {
 pub spec fn Timeline.has_totals(self, totals: Totals) -> Bool {
   totals.sunny == @count_before(@day.length, :sun)
     and totals.shaded == @count_before(@day.length, :shade)
-    and totals.unresolved == range_list(0, @day.length).count(minute => not @is_resolved(minute))
+    and totals.unresolved == @count_unresolved()
 }
 
-spec fn Timeline.count_before(self, end: Int, light: Light) -> Int {
+pub spec fn Timeline.count_unresolved(self) -> Int {
+  range_list(0, @day.length).count(minute => not @is_resolved(minute))
+}
+
+pub spec fn Timeline.count_before(self, end: Int, light: Light) -> Int {
   range_list(0, end).count(minute => @counts_as(minute, light))
 }
 

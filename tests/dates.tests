@@ -1,6 +1,6 @@
 // Studies of several dates. The coarse step is always an hour.
 
-import /shade { BedTotals, DateId, Director, Reach, Request, Settings, Update }
+import /shade { BedSeason, BedTotals, DateId, Director, Reach, Request, Settings, Update }
 import /timeline { Light, Minute, Totals }
 
 const rose = 1
@@ -11,6 +11,12 @@ fn totals(sunny: Int, shaded: Int, unresolved: Int) -> Totals {
 }
 
 fn rose_on(date: DateId, totals: Totals) -> BedTotals { BedTotals { bed: rose, totals, date } }
+
+fn rose_season(totals: Totals) -> List<BedSeason> { [BedSeason { bed: rose, totals }] }
+
+fn only_season(totals: Totals) -> Update {
+  Update { canceled: [], requests: [], totals: [], seasons: rose_season(totals) }
+}
 
 fn light_at(date: DateId, minute: Minute) -> Light {
   match date {
@@ -63,11 +69,13 @@ test "a bed is studied on each date, beginning with the shown one" {
   var director = small_garden()
   first = director.update()
   expect first.totals == [rose_on(0, totals(0, 0, 121)), rose_on(5, totals(0, 0, 61))]
+  expect first.seasons == rose_season(totals(0, 0, 1951))
   expect answer(edit director, first.requests) == ["0:0"]
   expect settle(edit director) == "0:60 0:120 5:0 5:60 5:30 5:15 5:22 5:26 5:28 5:29"
   expect director.totals(rose) == totals(121, 0, 0)
   expect director.totals_on(0, rose) == totals(121, 0, 0)
   expect director.totals_on(5, rose) == totals(30, 31, 0)
+  expect director.season(rose) == totals(1021, 930, 0)
 }
 
 test "a reach only touches its own date" {
@@ -75,7 +83,9 @@ test "a reach only touches its own date" {
   director.report_edit_on(5, Reach { bed: rose, first: 50, last: 100 })
   expect director.totals_on(0, rose) == totals(121, 0, 0)
   expect director.totals_on(5, rose) == totals(30, 1, 30)
+  expect director.season(rose) == totals(1021, 30, 900)
   expect settle(edit director) == "5:60 5:55"
+  expect director.season(rose) == totals(1021, 930, 0)
 }
 
 test "the other dates' coarse times go by date number, and then their gaps go by width" {
@@ -87,6 +97,8 @@ test "the other dates' coarse times go by date number, and then their gaps go by
   director.add_bed(rose, is_visible: true)
   expect settle(edit director)
     == "7:0 7:60 0:0 0:60 3:0 3:40 9:0 9:60 9:30 3:20 9:15 3:10 9:7 3:5 9:3 3:2 9:1 3:1"
+
+  expect director.season(rose) == totals(63, 100, 0)
 }
 
 test "the shown date is refined before another date's coarse times" {
@@ -134,12 +146,15 @@ test "a visible bed on any date takes a hidden bed's render on the shown one" {
   expect rest == [(0, 0, [herb]), (0, 60, [herb]), (0, 120, [herb])]
 }
 
-test "date 0 can be removed once it isn't shown, and then a call has to name its date" {
+test "the season follows the dates, and without date 0 a call has to name its date" {
   var director = settled_garden()
+  director.set_days(0, 10)
+  expect director.update() == only_season(totals(2110, 930, 0))
+
   expect director.remove_date(0) fails :date_is_shown
   director.show_date(5)
   director.remove_date(0)
-  expect director.update() == Update { canceled: [], requests: [], totals: [] }
+  expect director.update() == only_season(totals(900, 930, 0))
   expect director.report_edit(Reach { bed: rose, first: 0, last: 60 }) fails :unknown_date
   expect director.totals(rose) fails :unknown_date
   expect director.totals_on(5, rose) == totals(30, 31, 0)
@@ -173,6 +188,7 @@ test "a new date doesn't get the samples of a removed one that had its number" {
     canceled: [],
     requests: [Request { id: 5, minute: 0, beds: [rose], date: 5 }],
     totals: [rose_on(5, totals(0, 0, 31))],
+    seasons: rose_season(totals(121, 0, 62)),
   }
 }
 
@@ -203,6 +219,8 @@ test "a mistake about a date is refused, and changes nothing" {
   expect director.add_date(each(-1, 366), day_length: 61, days: 30) fails :bad_date
   expect director.add_date(6, day_length: each(-1, 1441), days: 30) fails :bad_day_length
   expect director.add_date(6, day_length: 61, days: each(-1, 367)) fails :bad_day_count
+  expect director.set_days(5, each(-1, 367)) fails :bad_day_count
+  expect director.set_days(6, 1) fails :unknown_date
   expect director.show_date(6) fails :unknown_date
   expect director.remove_date(6) fails :unknown_date
   expect director.totals_on(6, rose) fails :unknown_date
@@ -214,4 +232,28 @@ test "a mistake about a date is refused, and changes nothing" {
     == Update { canceled: [], requests: [], totals: [rose_on(365, totals(0, 0, 0))] }
 
   expect director.is_settled()
+}
+
+test "a season is only listed if it differs from the last one that was" {
+  var director = settled_garden()
+  director.set_days(5, 0)
+  director.set_days(5, 30)
+  director.add_date(6, day_length: 61, days: 0)
+  expect director.update().seasons.is_empty() and not director.is_settled()
+}
+
+test "a new bed's season is listed, even if it has no length" {
+  var director = one_day(121)
+  director.set_days(0, 0)
+  expect director.season(rose) fails :unknown_bed
+  director.add_bed(rose, is_visible: true)
+  expect director.update().seasons == rose_season(totals(0, 0, 0))
+}
+
+test "the longest season adds up" {
+  var director = one_day(1440)
+  director.set_days(0, 366)
+  director.add_bed(rose, is_visible: true)
+  for date in 1..=365 { director.add_date(date, day_length: 1440, days: 366) }
+  expect director.season(rose) == totals(0, 0, 366 * 366 * 1440)
 }

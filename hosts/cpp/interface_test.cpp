@@ -99,6 +99,7 @@ static void mistakes_are_refused() {
   shade::RequestId id = director.update().requests[0].id;
   CHECK(is_refused(shade_Problem_duplicate_bed, [&] { director.add_bed(rose, true); }));
   CHECK(is_refused(shade_Problem_unknown_bed, [&] { director.totals(herb); }));
+  CHECK(is_refused(shade_Problem_unknown_bed, [&] { director.season(herb); }));
   CHECK(is_refused(shade_Problem_unknown_bed, [&] { director.remove_bed(herb); }));
   CHECK(is_refused(shade_Problem_unknown_bed, [&] { director.set_visible(herb, true); }));
   CHECK(is_refused(shade_Problem_backward_reach, [&] { director.report_edit({rose, 1, 0}); }));
@@ -121,6 +122,11 @@ static void each_date_is_studied() {
   director.report_edit_on(5, {rose, 0, 0});
   CHECK(same(director.totals_on(5, rose), {0, 1, 60}) && same(director.totals(rose), {0, 1, 120}));
 
+  director.set_days(0, 10);
+  update = director.update();
+  CHECK(update.seasons.size() == 1 && update.seasons[0].bed == rose);
+  CHECK(same(update.seasons[0].totals, {0, 40, 3000}) && same(director.season(rose), {0, 40, 3000}));
+
   CHECK(is_refused(shade_Problem_date_is_shown, [&] { director.remove_date(5); }));
   director.remove_date(0);
   CHECK(is_refused(shade_Problem_unknown_date, [&] { director.totals(rose); }));
@@ -134,6 +140,8 @@ static void mistakes_about_dates_are_refused() {
     CHECK(is_refused(shade_Problem_bad_day_length, [&] { director.add_date(5, number, 1); }));
     CHECK(is_refused(shade_Problem_bad_day_count, [&] { director.add_date(5, 61, number); }));
     CHECK(is_refused(shade_Problem_unknown_date, [&] { director.show_date(number); }));
+    CHECK(is_refused(shade_Problem_bad_day_count, [&] { director.set_days(0, number); }));
+    CHECK(is_refused(shade_Problem_unknown_date, [&] { director.set_days(number, 1); }));
     CHECK(is_refused(shade_Problem_unknown_date, [&] { director.remove_date(number); }));
     CHECK(is_refused(shade_Problem_unknown_date, [&] { director.totals_on(number, rose); }));
     CHECK(is_refused(shade_Problem_unknown_date, [&] { director.report_edit_on(number, {rose, 0, 1}); }));

@@ -55,6 +55,7 @@ static void drag_for_a_frame(shade::Director &director, shade::RequestId &runnin
   CHECK(update.canceled == std::vector{running});
   CHECK(update.requests.size() == 1 && update.requests[0].beds == std::vector{rose, herb});
   CHECK(update.totals.back().bed == herb && update.totals.back().totals.unresolved == 121);
+  CHECK(update.seasons.back().bed == herb && update.seasons.back().totals.unresolved == 121);
   CHECK(director.report_render(update.requests[0].id, {Light::sun, Light::shade}) == 2);
   running = director.update().requests.at(0).id;
 }

@@ -21,9 +21,10 @@ namespace shade {
 using BedId = std::int64_t;
 using DateId = std::int64_t;
 using RequestId = std::int64_t;
-using Settings = shade_Settings;  // day_length, coarse_step, max_renders
-using Reach = shade_Reach;        // bed, first, last
-using Totals = shade_Totals;      // sunny, shaded, unresolved
+using Settings = shade_Settings;    // day_length, coarse_step, max_renders
+using Reach = shade_Reach;          // bed, first, last
+using Totals = shade_Totals;        // sunny, shaded, unresolved
+using BedSeason = shade_BedSeason;  // bed, totals
 
 enum class Light : shade_Light { sun = shade_Light_sun, shade = shade_Light_shade };
 
@@ -44,6 +45,7 @@ struct Update {
   std::vector<RequestId> canceled;
   std::vector<Request> requests;
   std::vector<BedTotals> totals;
+  std::vector<BedSeason> seasons = {};
 };
 
 // A design program from before there were dates may say `auto [bed, totals] = changed`. So a
@@ -54,6 +56,8 @@ template <>
 inline constexpr auto bound_fields<Request> = std::tuple{&Request::id, &Request::minute, &Request::beds};
 template <>
 inline constexpr auto bound_fields<BedTotals> = std::tuple{&BedTotals::bed, &BedTotals::totals};
+template <>
+inline constexpr auto bound_fields<Update> = std::tuple{&Update::canceled, &Update::requests, &Update::totals};
 
 template <std::size_t at, class T, auto field = std::get<at>(bound_fields<std::decay_t<T>>)>
 constexpr auto &&get(T &&value) {
@@ -76,6 +80,10 @@ template <>
 struct std::tuple_size<shade::BedTotals> : shade::BoundSize<shade::BedTotals> {};
 template <std::size_t at>
 struct std::tuple_element<at, shade::BedTotals> : shade::BoundField<at, shade::BedTotals> {};
+template <>
+struct std::tuple_size<shade::Update> : shade::BoundSize<shade::Update> {};
+template <std::size_t at>
+struct std::tuple_element<at, shade::Update> : shade::BoundField<at, shade::Update> {};
 
 namespace shade {
 
@@ -125,6 +133,7 @@ class Director {
     check(shade_Director_add_date(&handle_, date, day_length, days));
   }
   void remove_date(DateId date) { check(shade_Director_remove_date(&handle_, date)); }
+  void set_days(DateId date, std::int64_t days) { check(shade_Director_set_days(&handle_, date, days)); }
   void show_date(DateId date) { check(shade_Director_show_date(&handle_, date)); }
 
   // The calls that name a date aren't overloads, which would break `&Director::report_edit`.
@@ -149,7 +158,7 @@ class Director {
     shade_Update raw = shade_Director_update(&handle_);
     std::unique_ptr<shade_Update, void (*)(shade_Update *)> owner(&raw, shade_drop_Update);
 
-    Update result{to_vector(raw.canceled), {}, {}};
+    Update result{to_vector(raw.canceled), {}, {}, to_vector(raw.seasons)};
     for (const shade_Request &request : to_vector(raw.requests)) {
       result.requests.push_back({request.id, request.minute, to_vector(request.beds), request.date});
     }
@@ -164,6 +173,9 @@ class Director {
   }
   Totals totals_on(DateId date, BedId bed) const {
     return checked(shade_Director_totals_on(&handle_, date, bed), shade_TotalsOrProblem_failed).ok;
+  }
+  Totals season(BedId bed) const {
+    return checked(shade_Director_season(&handle_, bed), shade_TotalsOrProblem_failed).ok;
   }
   bool is_settled() const { return shade_Director_is_settled(&handle_); }
 
