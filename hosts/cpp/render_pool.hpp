@@ -76,7 +76,7 @@ class RenderPool {
       lock.unlock();
       Render render{job.request.id, {}};
       for (shade::BedId bed : job.request.beds) {
-        render.lights.push_back(job.garden->light(bed, job.request.minute));
+        render.lights.push_back(job.garden->light(job.request.date, bed, job.request.minute));
       }
       lock.lock();
 

@@ -8,22 +8,34 @@ using namespace garden;
 
 // Returns false if the study settled. Until the next edit, what was resolved has to stay resolved.
 static bool refine_and_check(Designer &designer) {
-  auto before = designer.shown();
+  const std::vector<Date> &dates = designer.garden().dates;
+  std::vector<TotalsByBed> before;
+  for (std::size_t date = 0; date < dates.size(); date++) before.push_back(designer.shown(date));
+
   bool has_refined = designer.refine();
-  for (auto [id, totals] : designer.shown()) {
-    CHECK(totals.sunny + totals.shaded + totals.unresolved == day_length);
-    CHECK(totals.sunny >= before.at(id).sunny && totals.shaded >= before.at(id).shaded);
+  for (auto [id, season] : designer.seasons()) {
+    for (std::size_t date = 0; date < dates.size(); date++) {
+      shade::Totals totals = designer.shown(date).at(id);
+      CHECK(totals.sunny + totals.shaded + totals.unresolved == dates[date].day_length);
+      CHECK(totals.sunny >= before[date].at(id).sunny && totals.shaded >= before[date].at(id).shaded);
+      season.sunny -= totals.sunny * dates[date].days;
+      season.shaded -= totals.shaded * dates[date].days;
+      season.unresolved -= totals.unresolved * dates[date].days;
+    }
+    CHECK(season.sunny == 0 && season.shaded == 0 && season.unresolved == 0);
   }
+  CHECK(designer.seasons().size() == designer.garden().beds.size());
   return has_refined;
 }
 
 // Only a spell that's shorter than the coarse step can be missed.
-static void check_against_every_minute(const Designer &designer, std::int64_t coarse_step) {
-  for (auto [id, totals] : designer.shown()) {
+static void check_against_every_minute(const Designer &designer, shade::DateId date, std::int64_t coarse_step) {
+  std::int64_t day_length = designer.garden().dates[date].day_length;
+  for (auto [id, totals] : designer.shown(date)) {
     std::int64_t sunny = 0, missable_sun = 0, missable_shade = 0;
     for (std::int64_t start = 0, end = 0; start < day_length; start = end) {
-      shade::Light light = designer.garden().light(id, start);
-      while (end < day_length && designer.garden().light(id, end) == light) end++;
+      shade::Light light = designer.garden().light(date, id, start);
+      while (end < day_length && designer.garden().light(date, id, end) == light) end++;
 
       bool is_sun = light == shade::Light::sun;
       if (is_sun) sunny += end - start;
@@ -49,19 +61,21 @@ static void the_hidden_bed_settles_last() {
   CHECK(is_unresolved(/*is_visible=*/false));
 }
 
-static void drags_end_in_the_right_totals() {
+static void drags_end_in_the_right_totals(const Garden &garden, int drags) {
   std::mt19937 random(1);
   std::uniform_real_distribution<double> place(-12, 16);
   for (std::int64_t coarse_step : {1, 10, 30, 60}) {
-    Designer designer(sample_garden(), coarse_step, 4);
-    for (int drag = 0; drag < 25; drag++) {
+    Designer designer(garden, coarse_step, 4);
+    for (int drag = 0; drag < drags; drag++) {
       for (int frame = 0; frame < 10; frame++) {
         designer.move_tree(random() % 2, place(random), place(random));
         for (int renders = random() % 12; renders > 0; renders--) refine_and_check(designer);
       }
 
       while (refine_and_check(designer)) {}
-      check_against_every_minute(designer, coarse_step);
+      for (std::size_t date = 0; date < garden.dates.size(); date++) {
+        check_against_every_minute(designer, date, coarse_step);
+      }
     }
     CHECK(designer.canceled() > 0);
   }
@@ -81,5 +95,6 @@ static void canceled_renders_dont_pile_up() {
 int main() {
   canceled_renders_dont_pile_up();
   the_hidden_bed_settles_last();
-  drags_end_in_the_right_totals();
+  drags_end_in_the_right_totals(sample_garden(), 25);
+  drags_end_in_the_right_totals(sample_season(), 5);
 }
