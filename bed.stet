@@ -1,26 +1,130 @@
-// One bed, with a study of its day on each date.
+// One bed, with a timeline for each date.
 
 part of shade
 
-type Study { timeline: Timeline, reported: Totals? = none }
-
-type Bed { studies: Map<DateId, Study>, is_visible: Bool, reported_season: Totals? = none }
-
-fn Study.new(day: Day) -> Study { Study { timeline: Timeline.new(day) } }
+type Bed {
+  timelines: Map<DateId, Timeline>,
+  is_visible: Bool,
+  // What the caller was last told.
+  reported: Map<DateId, Totals> = Map(),
+  reported_season: Totals? = none,
+}
 
 fn Bed.new(dates: Map<DateId, Date>, is_visible: Bool) -> Bed {
   claim result.is_visible == is_visible and result.follows(dates) and result.reported_season is none
-  claim every _, study in result.studies { study.is_new() }
+  claim every date: DateId { result.is_new_on(date) }
 
-  var studies = Map<DateId, Study>()
-  for id, date in dates { studies[id] = Study.new(date.day) }
-  Bed { studies, is_visible }
+  var timelines = Map<DateId, Timeline>()
+  for id, date in dates { timelines[id] = Timeline.new(date.day) }
+  Bed { timelines, is_visible }
+}
+
+fn Bed.add_date(edit self, date: DateId, day: Day) {
+  proved require @day(date) is none and not @reported.has(date)
+  claim every on: DateId { @last_reaches(on) == (old self).last_reaches(on) }
+  claim every on: DateId {
+    every mark: Mark {
+      if mark.stage is not :due { @has(on, mark) == (old self).has(on, mark) }
+    }
+  }
+
+  claim identical(self, Bed { ..old self, timelines: @timelines })
+  claim @day(date) == day and @is_new_on(date)
+  claim every other: DateId { other == date or agree_on(old self, self, other) }
+
+  @timelines[date] = Timeline.new(day)
+}
+
+// Drops the samples and requests from minute `first` to `last`, where those are within the day.
+fn Bed.forget(edit self, date: DateId, first: Int, last: Int, batch: Batch) {
+  proved require @day(date) is not none
+    and none_is_after(@last_reaches(date), batch)
+    and never_reached < batch
+  claim identical(self, Bed { ..old self, timelines: @timelines })
+  claim @day(date) == (old self).day(date) and none_is_after(@last_reaches(date), batch)
+  claim every other: DateId { other == date or agree_on(old self, self, other) }
+  claim every mark: Mark {
+    if first <= mark.minute <= last {
+      mark.stage is :due or not @has(date, mark)
+    } else {
+      @has(date, mark) == (old self).has(date, mark)
+    }
+  }
+
+  claim every minute: Minute {
+    if first <= minute <= last {
+      not @counts_as(date, minute, :sun) and not @counts_as(date, minute, :shade)
+    }
+  }
+
+  claim every minute: Minute {
+    @last_reach(date, minute)
+      == if first <= minute <= last and @day(date) is some(day) and minute < day.length {
+        batch
+      } else {
+        (old self).last_reach(date, minute)
+      }
+  }
+
+  edit timeline = @timelines[date]
+  start = max(first, 0)
+  end = min(last, timeline.day.length - 1)
+  if start <= end { timeline.forget(start, end, batch) }
 }
 
 fn Bed.awaits(self, request: Request) -> Bool {
-  claim result == @has(request.date, Mark { minute: request.minute, stage: :asked(request.id) })
+  claim result == @has(request.date, request.mark())
 
-  @studies.get(request.date) is some(study) and study.timeline.awaits(request.minute, request.id)
+  @timelines.get(request.date) is some(timeline) and timeline.awaits(request.minute, request.id)
+}
+
+// Assigns this minute to a request, if it's due. Returns whether it was.
+fn Bed.ask(edit self, date: DateId, minute: Minute, request: RequestId) -> Bool {
+  proved require @day(date) is not none
+  claim result == (old self).has(date, Mark { minute, stage: :due })
+  claim knows_as_much(old self, self)
+  claim if result {
+    restages(old self, self, date, minute, was: :due, now: :asked(request))
+  } else {
+    identical(self, old self)
+  }
+
+  @timelines[date].ask(minute, request)
+}
+
+// Makes the request's minute due again, if the bed is waiting for it.
+fn Bed.withdraw(edit self, request: Request) {
+  claim knows_as_much(old self, self)
+  claim if (old self).has(request.date, request.mark()) {
+    restages(old self, self, request.date, request.minute, was: :asked(request.id), now: :due)
+  } else {
+    identical(self, old self)
+  }
+
+  edit timeline = @timelines.get(request.date) else return
+  timeline.withdraw(request.minute, request.id)
+}
+
+// Counts a sample, if the bed is waiting for that request. Returns whether it was.
+fn Bed.record(edit self, request: Request, light: Light) -> Bool {
+  spec sample = Mark { minute: request.minute, stage: :seen(light) }
+  claim result == (old self).has(request.date, request.mark())
+  claim knows_as_much(old self, self)
+  claim every date: DateId {
+    every mark: Mark {
+      if mark.stage is not :due {
+        @has(date, mark)
+          == if result and date == request.date and (mark == request.mark() or mark == sample) {
+            mark == sample
+          } else {
+            (old self).has(date, mark)
+          }
+      }
+    }
+  }
+
+  edit timeline = @timelines.get(request.date) else return false
+  timeline.record(request.minute, request.id, light)
 }
 
 // A minute that's due on a date.
@@ -56,8 +160,15 @@ fn Bed.most_urgent_need(self, priority: Priority, shown: DateId) -> DatedNeed? {
   }
 
   var best: DatedNeed? = none
-  for date, study in @studies {
-    need = study.timeline.most_urgent_need(priority) else continue
+  for date, timeline in @timelines {
+    // No date that has been looked at has a more urgent need than the best so far.
+    invariant every other: DatedNeed {
+      if not _rest.has(other.date) and @needs(other) {
+        best is some(need) and not other.goes_before(need, priority, shown)
+      }
+    }
+
+    need = timeline.most_urgent_need(priority) else continue
     dated = DatedNeed { date, need }
     if dated.outranks(best, priority, shown) { best = dated }
   }
@@ -67,22 +178,62 @@ fn Bed.most_urgent_need(self, priority: Priority, shown: DateId) -> DatedNeed? {
 
 // Adds the totals that are new or have changed to the list, as those of bed `id`.
 fn Bed.collect_changed_totals(edit self, id: BedId, edit changed: List<BedTotals>) {
-  for date, edit study in @studies {
-    totals = study.timeline.totals()
-    if study.reported == totals { continue }
-    study.reported = totals
+  claim identical(self, Bed { ..old self, reported: @reported })
+  claim @has_totals_by_date(@reported)
+  claim every date: DateId {
+    if not @timelines.has(date) { @reported.get(date) == (old @reported).get(date) }
+  }
+
+  // The list gains just the totals that differ from the last ones.
+  claim every entry: BedTotals {
+    changed.has(entry)
+      == ((old changed).has(entry)
+        or (entry.bed == id
+          and @reported.get(entry.date) == entry.totals
+          and (old @reported).get(entry.date) != entry.totals))
+  }
+
+  for date, timeline in @timelines {
+    totals = timeline.totals()
+    if @reported.get(date) == totals { continue }
+    @reported[date] = totals
     changed.push(BedTotals { bed: id, totals, date })
   }
 }
 
-fn Bed.season(self, dates: Map<DateId, Date>, totals_of: fn(Study) -> Totals) -> Totals {
-  var season = Totals { sunny: 0, shaded: 0, unresolved: 0 }
-  for id, date in dates {
-    totals = totals_of(@studies[id])
-    season.sunny += totals.sunny * date.days
-    season.shaded += totals.shaded * date.days
-    season.unresolved += totals.unresolved * date.days
+fn Bed.totals_by_date(self) -> Map<DateId, Totals> {
+  claim @has_totals_by_date(result)
+
+  var by_date = Map<DateId, Totals>()
+  for date, timeline in @timelines { by_date[date] = timeline.totals() }
+  by_date
+}
+
+// An update already has the totals by date, and counting them is most of its work, so they're
+// passed in.
+fn Bed.season(self, dates: Map<DateId, Date>, by_date: Map<DateId, Totals>) -> Totals {
+  proved require @follows(dates) and @has_totals_by_date(by_date) and dates.size <= days_per_year
+  claim @has_season(dates, result)
+
+  var sunny = 0, shaded = 0, unresolved = 0
+  for at in 0..dates.size {
+    spec done = dates.entry_list()[..at]
+
+    invariant sunny == done.sum(date => @minutes_in(date.key, :sun) * date.value.days)
+    invariant shaded == done.sum(date => @minutes_in(date.key, :shade) * date.value.days)
+    invariant unresolved == done.sum(date => @minutes_unresolved(date.key) * date.value.days)
+    invariant sunny + shaded + unresolved
+      == done.sum(date => date.value.day.length * date.value.days)
+    invariant sunny >= 0 and shaded >= 0 and unresolved >= 0
+    invariant sunny + shaded + unresolved <= at * 1440 * days_per_year
+
+    totals = by_date[dates.key_at(at)]
+    days = dates.value_at(at).days
+    proof totals_fit_in_day(self, dates.key_at(at), totals, days)
+    sunny += totals.sunny * days
+    shaded += totals.shaded * days
+    unresolved += totals.unresolved * days
   }
 
-  season
+  Totals { sunny, shaded, unresolved }
 }

@@ -9,8 +9,8 @@ must only panic explicitly
 part bed, terms, proofs/shade
 
 import ./timeline {
-  Batch, Day, DayLength, Light, Mark, Minute, Need, Positive, Priority, RequestId, Timeline, Totals,
-  never_reached,
+  Batch, Day, DayLength, Light, Mark, Minute, Need, Positive, Priority, RequestId, Stage, Timeline,
+  Totals, never_reached,
 }
 
 // The design program's own number for a planting bed.
@@ -136,7 +136,7 @@ pub type Director {
   claim every method except [update] { @batch == old @batch }
   claim never_reached < @batch
   claim every _, bed in @beds {
-    every _, study in bed.studies { none_is_after(study.timeline.last_reaches, @batch) }
+    every date: DateId { none_is_after(bed.last_reaches(date), @batch) }
   }
   // Only an update changes what the caller was last told of a bed.
   claim every method except [update, collect_changed_totals, add_bed, remove_bed, remove_date] {
@@ -190,7 +190,7 @@ export fn Director.add_bed(edit self, id: BedId, is_visible: Bool) fails Problem
   claim if succeeds {
     @beds[id].is_visible == is_visible
       and @last_season(id) is none
-      and every _, study in @beds[id].studies { study.is_new() }
+      and every date: DateId { @beds[id].is_new_on(date) }
   }
 
   claim changes_only(old self, self, id)
@@ -231,7 +231,7 @@ export fn Director.add_date(edit self, id: DateId, day_length: Int, days: Int) f
   }
 
   claim if succeeds {
-    every _, bed in @beds { bed.studies.get(id) is some(study) and study.is_new() }
+    every _, bed in @beds { bed.is_new_on(id) }
   }
 
   claim changes_only_date(old self, self, id)
@@ -243,7 +243,34 @@ export fn Director.add_date(edit self, id: DateId, day_length: Int, days: Int) f
 
   day = Day { length, coarse_step: @coarse_step }
   @dates[id] = Date { day, days: day_count }
-  for _, edit bed in @beds { bed.studies[id] = Study.new(day) }
+  for _, edit bed in @beds {
+    invariant keeps_last_reaches(old self, self)
+    invariant every other: BedId {
+      every date: DateId {
+        every mark: Mark {
+          if mark.stage is not :due { @has(other, date, mark) == (old self).has(other, date, mark) }
+        }
+      }
+    }
+
+    invariant every other: BedId {
+      if (old @beds).get(other) is some(was) {
+        @beds.get(other) is some(now)
+          and if _rest.has(other) {
+            identical(now, was)
+          } else {
+            identical(now, Bed { ..was, timelines: now.timelines })
+              and now.day(id) == day
+              and now.is_new_on(id)
+              and every date: DateId { date == id or agree_on(was, now, date) }
+          }
+      } else {
+        not @beds.has(other)
+      }
+    }
+
+    bed.add_date(id, day)
+  }
 }
 
 // Stops studying a date, and drops its samples. The next update cancels its renders, and one that's
@@ -255,7 +282,10 @@ export fn Director.remove_date(edit self, id: DateId) fails Problem {
 
   if id == @shown { fail :date_is_shown }
   _ = @dates.swap_remove(id) else fail :unknown_date
-  for _, edit bed in @beds { bed.studies.swap_remove(id) }
+  for _, edit bed in @beds {
+    bed.timelines.swap_remove(id)
+    bed.reported.swap_remove(id)
+  }
 }
 
 // Changes how many days of the season a date stands for. It's studied even if that's none.
@@ -296,11 +326,8 @@ export fn Director.report_edit_on(edit self, date: DateId, reach: Reach) fails P
 
   if reach.first > reach.last { fail :backward_reach }
   edit bed = @beds.get(reach.bed) else fail :unknown_bed
-  edit study = bed.studies.get(date) else fail :unknown_date
-
-  first = max(reach.first, 0)
-  last = min(reach.last, study.timeline.day.length - 1)
-  if first <= last { study.timeline.forget(first, last, @batch) }
+  if not @dates.has(date) { fail :unknown_date }
+  bed.forget(date, reach.first, reach.last, @batch)
 }
 
 // Reports a finished render, with one light for each of the request's beds, in the same order.
@@ -326,6 +353,9 @@ export fn Director.report_render(edit self, id: RequestId, lights: [Light]) -> I
         }
       }
     }
+  } by {
+    awaited_is_unresolved(old self, bed, date, minute, id)
+    sample_is_resolved(self, bed, date, minute)
   }
 
   // **A sample only counts for its request's date.** It's the light that was reported for its bed,
@@ -382,8 +412,7 @@ export fn Director.report_render(edit self, id: RequestId, lights: [Light]) -> I
     invariant gains_no_sample(self, old self)
 
     edit bed = @beds.get(bed_id) else continue
-    edit study = bed.studies.get(request.date) else continue
-    if study.timeline.record(request.minute, id, lights[index]) { counted += 1 }
+    if bed.record(request, lights[index]) { counted += 1 }
   }
 
   counted
@@ -498,6 +527,8 @@ export fn Director.update(edit self) -> Update {
       canceled.push(@withdraw_request(at))
     }
 
+    proof ages_are_kept(old self, self)
+
     // Naming the need keeps this proof quick.
     proof most_urgent_is_next(self, next, is_visible: true)
     requests.push(@start_request(next.date, next.need.minute, is_visible: true))
@@ -522,8 +553,12 @@ export fn Director.update(edit self) -> Update {
     requests.push(@start_request(next.date, next.need.minute, is_visible: false))
   }
 
+  spec scheduled = self
   totals = @collect_changed_totals()
+  spec counted = self
   seasons = @collect_changed_seasons()
+  proof totals_stay_told(old self, scheduled, counted, self, totals)
+  proof seasons_stay_told(old self, counted, self, seasons)
   proof idle_is_fully_seen(self)
   Update { canceled, requests, totals, seasons }
 }
@@ -541,8 +576,8 @@ export fn Director.totals_on(self, date: DateId, id: BedId) -> Totals fails Prob
   claim if succeeds { @has_totals(id, date, result) }
 
   bed = @beds.get(id) else fail :unknown_bed
-  study = bed.studies.get(date) else fail :unknown_date
-  study.timeline.totals()
+  timeline = bed.timelines.get(date) else fail :unknown_date
+  timeline.totals()
 }
 
 // Returns a bed's totals on each date, times the days that it stands for, summed over the dates.
@@ -553,14 +588,15 @@ export fn Director.season(self, id: BedId) -> Totals fails Problem {
   claim if succeeds { @has_season(id, result) }
 
   bed = @beds.get(id) else fail :unknown_bed
-  bed.season(@dates, study => study.timeline.totals())
+  proof dates_fit_in_a_year(self)
+  bed.season(@dates, bed.totals_by_date())
 }
 
 // Returns whether every minute of every bed is resolved, on every date.
 export fn Director.is_settled(self) -> Bool {
   claim result == every _, bed in @beds { bed.is_fully_seen() }
 
-  @beds.all((_, bed) => bed.studies.all((_, study) => study.timeline.totals().unresolved == 0))
+  @beds.all((_, bed) => bed.timelines.all((_, timeline) => timeline.totals().unresolved == 0))
 }
 
 // A request goes on for as long as any of its beds can still count its sample.
@@ -571,7 +607,10 @@ fn Director.cancel_useless_requests(edit self) -> List<RequestId> {
   }
 
   canceled = @in_progress.filter(request => not @is_useful(request)).map(request => request.id)
+  prove every request in @in_progress { canceled.has(request.id) == not @is_awaited(request) }
   @in_progress.retain(request => not canceled.has(request.id))
+  prove every request: Request { @is_awaited(request) == (old self).is_awaited(request) }
+  proof answers_are_awaited(old self)
   canceled
 }
 
@@ -657,8 +696,13 @@ fn Director.start_request(edit self, date: DateId, minute: Minute, is_visible: B
   @next_request += 1
   if is_visible { @visible_requests += 1 }
 
+  prove @dates.has(date)
   var beds = List<BedId>()
   for bed_id, edit bed in @beds {
+    invariant every other, now in @beds {
+      (old @beds).get(other) is some(was) and knows_as_much(was, now)
+    }
+
     invariant every other: BedId {
       beds.has(other)
         == (not _rest.has(other) and (old self).has(other, date, Mark { minute, stage: :due }))
@@ -668,22 +712,31 @@ fn Director.start_request(edit self, date: DateId, minute: Minute, is_visible: B
       every on: DateId {
         every mark: Mark {
           @has(other, on, mark)
-            == if beds.has(other) and on == date and mark.minute == minute {
-              mark.stage == :asked(id)
-            } else {
-              (old self).has(other, on, mark)
-            }
+            == if beds.has(other)
+                and on == date
+                and mark.minute == minute
+                and (mark.stage is :due or mark.stage == :asked(id)) {
+                  mark.stage == :asked(id)
+                } else {
+                  (old self).has(other, on, mark)
+                }
         }
       }
     }
 
-    if bed.studies[date].timeline.ask(minute, id) { beds.push(bed_id) }
+    if bed.ask(date, minute, id) { beds.push(bed_id) }
   }
 
   request = Request { id, minute, beds, date }
   @in_progress.push(request)
+  prove every other in request.beds { @has(other, date, request.mark()) }
+  prove every other, _ in old @beds {
+    if (old self).has(other, date, Mark { minute, stage: :due }) { request.beds.has(other) }
+  }
+
   proof oldest_is_next(old self, request)
   proof backlog_only_shrinks(old self, self)
+  proof renders_stay_awaited(old self, self)
   request
 }
 
@@ -706,20 +759,27 @@ fn Director.withdraw_request(edit self, at: Size) -> RequestId {
   }
 
   claim spares_visible_beds(old self, self)
+  claim if (old self).has_waiting_bed(is_visible: true) { @has_waiting_bed(is_visible: true) }
   claim every request in @in_progress {
     if (old self).is_awaited(request) { @is_awaited(request) }
   }
 
   request = @in_progress.remove(at)
   for index, bed_id in request.beds {
-    invariant every done in request.beds[..index] {
-      not @has(done, request.date, Mark { minute: request.minute, stage: :asked(request.id) })
-    }
+    invariant every done in request.beds[..index] { not @has(done, request.date, request.mark()) }
 
     invariant every id: BedId {
       every date: DateId {
         every mark: Mark {
           if mark.stage is not :due { not is_gained(old self, self, id, date, mark) }
+        }
+      }
+    }
+
+    invariant every id: BedId {
+      every date: DateId {
+        every mark: Mark {
+          if mark != request.mark() { not is_gained(self, old self, id, date, mark) }
         }
       }
     }
@@ -730,8 +790,7 @@ fn Director.withdraw_request(edit self, at: Size) -> RequestId {
     }
 
     edit bed = @beds.get(bed_id) else continue
-    edit study = bed.studies.get(request.date) else continue
-    study.timeline.withdraw(request.minute, request.id)
+    bed.withdraw(request)
   }
 
   request.id
@@ -740,21 +799,19 @@ fn Director.withdraw_request(edit self, at: Size) -> RequestId {
 fn Director.collect_changed_totals(edit self) -> List<BedTotals> {
   claim every entry in result { @has_totals(entry.bed, entry.date, entry.totals) }
   claim has_told_totals(old self, self, result)
-  claim identical(self, Director { ..old self, beds: @beds })
-  claim gains_no_backlog(old self, self)
-  claim spares_visible_beds(old self, self)
-  claim every request: Request { @is_awaited(request) == (old self).is_awaited(request) }
-  claim @has_waiting_bed(is_visible: false) == (old self).has_waiting_bed(is_visible: false)
+  claim every _, bed in @beds { bed.has_totals_by_date(bed.reported) }
+  claim only_reports(old self, self)
+  claim has_same_work(old self, self)
 
   var changed = List<BedTotals>()
   for id, edit bed in @beds {
     invariant every other: BedId {
-      if _rest.has(other) { @beds.get(other) == (old @beds).get(other) }
+      if _rest.has(other) { identical(@beds.get(other), (old @beds).get(other)) }
     }
 
     invariant every other: BedId {
-      every date, _ in @dates {
-        if @beds.has(other) and not _rest.has(other) {
+      every date: DateId {
+        if @beds.has(other) and not _rest.has(other) and @dates.has(date) {
           has_told(old self, self, changed, other, date)
         }
       }
@@ -763,28 +820,39 @@ fn Director.collect_changed_totals(edit self) -> List<BedTotals> {
     bed.collect_changed_totals(id, edit changed)
   }
 
+  proof reports_change_no_work(old self, self)
   changed
 }
 
-// This follows `collect_changed_totals`, and reuses its totals, since counting them is most of an
-// update's work.
 fn Director.collect_changed_seasons(edit self) -> List<BedSeason> {
-  proved require every _, bed in @beds { bed.is_reported() }
+  proved require every _, bed in @beds { bed.has_totals_by_date(bed.reported) }
   claim every entry in result { @has_season(entry.bed, entry.totals) }
   claim every id: BedId {
     if @beds.has(id) { has_told_season(old self, self, result, id) }
   }
 
-  claim identical(self, Director { ..old self, beds: @beds })
+  claim only_reports(old self, self)
+  claim has_same_work(old self, self)
 
+  proof dates_fit_in_a_year(self)
   var changed = List<BedSeason>()
   for id, edit bed in @beds {
-    totals =
-      bed.season(@dates, study => study.reported else panic("the totals were just collected"))
+    invariant every other: BedId {
+      if _rest.has(other) { identical(@beds.get(other), (old @beds).get(other)) }
+    }
+
+    invariant every other: BedId {
+      if @beds.has(other) and not _rest.has(other) {
+        has_told_season(old self, self, changed, other)
+      }
+    }
+
+    totals = bed.season(@dates, bed.reported)
     if bed.reported_season == totals { continue }
     bed.reported_season = totals
     changed.push(BedSeason { bed: id, totals })
   }
 
+  proof reports_change_no_work(old self, self)
   changed
 }

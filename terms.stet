@@ -2,27 +2,91 @@
 
 part of shade
 
-// The bed has a study of each date's day, and no others.
-spec fn Bed.follows(self, dates: Map<DateId, Date>) -> Bool {
-  every date: DateId { @studies.get(date)?.timeline.day == dates.get(date)?.day }
+spec fn Bed.day(self, date: DateId) -> Day? {
+  opaque
+  @timelines.get(date)?.day
 }
 
-// Only the coarse times are due. Nothing has been asked, seen, reached or reported.
-spec fn Study.is_new(self) -> Bool {
-  @reported is none and @timeline.last_reaches.is_empty() and every mark in @timeline.marks {
-    mark.stage is :due and @timeline.day.is_coarse(mark.minute)
+// The bed has a timeline for each date's day, and keeps nothing for any other date.
+spec fn Bed.follows(self, dates: Map<DateId, Date>) -> Bool {
+  every date: DateId {
+    @day(date) == dates.get(date)?.day and (dates.has(date) or not @reported.has(date))
   }
 }
 
-spec fn Director.study(self, id: BedId, date: DateId) -> Study? {
-  if @beds.get(id) is some(bed) { bed.studies.get(date) } else { none }
+// Only the coarse times are due. Nothing has been asked, seen, reached or reported.
+spec fn Bed.is_new_on(self, date: DateId) -> Bool {
+  not @reported.has(date) and @last_reaches(date).is_empty() and every mark: Mark {
+    if @has(date, mark) {
+      mark.stage is :due and @day(date) is some(day) and day.is_coarse(mark.minute)
+    }
+  }
+}
+
+spec fn Director.timeline(self, id: BedId, date: DateId) -> Timeline? {
+  if @beds.get(id) is some(bed) { bed.timelines.get(date) } else { none }
 }
 
 spec fn Bed.has(self, date: DateId, mark: Mark) -> Bool {
-  @studies.get(date) is some(study) and study.timeline.has(mark)
+  opaque
+  @timelines.get(date) is some(timeline) and timeline.has(mark)
+}
+
+spec fn Bed.counts_as(self, date: DateId, minute: Minute, light: Light) -> Bool {
+  opaque
+  @timelines.get(date) is some(timeline) and timeline.counts_as(minute, light)
+}
+
+spec fn Bed.last_reaches(self, date: DateId) -> [Batch] {
+  opaque
+  if @timelines.get(date) is some(timeline) { timeline.last_reaches } else { [] }
+}
+
+spec fn Bed.last_reach(self, date: DateId, minute: Minute) -> Batch {
+  @last_reaches(date).get(minute) else never_reached
+}
+
+spec fn agree_on(one: Bed, other: Bed, date: DateId) -> Bool {
+  identical(one.timelines.get(date), other.timelines.get(date))
+}
+
+// One mark has gone from one stage to another, and the rest are as they were.
+spec fn restages(
+  before: Bed,
+  after: Bed,
+  on: DateId,
+  minute: Minute,
+  was: Stage,
+  now: Stage,
+) -> Bool {
+  every date: DateId {
+    every mark: Mark {
+      after.has(date, mark)
+        == if date == on and mark.minute == minute and (mark.stage == was or mark.stage == now) {
+          mark.stage == now
+        } else {
+          before.has(date, mark)
+        }
+    }
+  }
+}
+
+// Only the marks have changed, and each minute that was resolved still is, in the same light.
+spec fn knows_as_much(before: Bed, after: Bed) -> Bool {
+  identical(after, Bed { ..before, timelines: after.timelines })
+    and (every date: DateId { after.day(date) == before.day(date) })
+    and (every date: DateId { after.last_reaches(date) == before.last_reaches(date) })
+    and every date: DateId {
+      every minute: Minute {
+        every light: Light {
+          if before.counts_as(date, minute, light) { after.counts_as(date, minute, light) }
+        }
+      }
+    }
 }
 
 spec fn Director.has(self, id: BedId, date: DateId, mark: Mark) -> Bool {
+  opaque
   @beds.get(id) is some(bed) and bed.has(date, mark)
 }
 
@@ -36,27 +100,47 @@ spec fn Director.has_sample(self, id: BedId, date: DateId, minute: Minute) -> Bo
 }
 
 spec fn Director.counts_as(self, id: BedId, date: DateId, minute: Minute, light: Light) -> Bool {
-  opaque
-  @study(id, date) is some(study) and study.timeline.counts_as(minute, light)
+  @beds.get(id) is some(bed) and bed.counts_as(date, minute, light)
 }
 
 spec fn Director.is_resolved(self, id: BedId, date: DateId, minute: Minute) -> Bool {
-  @study(id, date) is some(study) and study.timeline.is_resolved(minute)
+  @counts_as(id, date, minute, :sun) or @counts_as(id, date, minute, :shade)
 }
 
 spec fn Bed.is_fully_seen(self) -> Bool {
-  every _, study in @studies { study.timeline.is_fully_seen() }
+  every _, timeline in @timelines { timeline.is_fully_seen() }
+}
+
+// Each of the totals is the number of minutes of its kind, and they add up to the day's length.
+spec fn Bed.has_totals(self, date: DateId, totals: Totals) -> Bool {
+  opaque
+  @timelines.get(date) is some(timeline)
+    and timeline.has_totals(totals)
+    and totals.sunny + totals.shaded + totals.unresolved == timeline.day.length
+}
+
+spec fn Bed.has_totals_by_date(self, by_date: Map<DateId, Totals>) -> Bool {
+  every date: DateId {
+    if @timelines.has(date) {
+      by_date.get(date) is some(totals) and @has_totals(date, totals)
+    }
+  }
 }
 
 spec fn Director.has_totals(self, id: BedId, date: DateId, totals: Totals) -> Bool {
-  @study(id, date) is some(study)
-    and study.timeline.has_totals(totals)
-    and @dates.get(date) is some(studied)
-    and totals.sunny + totals.shaded + totals.unresolved == studied.day.length
+  @beds.get(id) is some(bed) and bed.has_totals(date, totals)
 }
 
 spec fn Director.last_reported(self, id: BedId, date: DateId) -> Totals? {
-  if @study(id, date) is some(study) { study.reported } else { none }
+  if @beds.get(id) is some(bed) { bed.reported.get(date) } else { none }
+}
+
+// Nothing has changed but what the caller was last told.
+spec fn only_reports(before: Director, after: Director) -> Bool {
+  identical(after, Director { ..before, beds: after.beds }) and every id: BedId {
+    after.beds.get(id)?.is_visible == before.beds.get(id)?.is_visible
+      and identical(after.beds.get(id)?.timelines, before.beds.get(id)?.timelines)
+  }
 }
 
 spec fn keeps_last_reported(before: Director, after: Director) -> Bool {
@@ -90,6 +174,7 @@ spec fn has_told_totals(before: Director, after: Director, sent: [BedTotals]) ->
 
 // Each of the season's totals is every date's minutes of that kind, times its days.
 spec fn Bed.has_season(self, dates: Map<DateId, Date>, season: Totals) -> Bool {
+  opaque
   all = dates.entry_list()
   season.sunny == all.sum(date => @minutes_in(date.key, :sun) * date.value.days)
     and season.shaded == all.sum(date => @minutes_in(date.key, :shade) * date.value.days)
@@ -99,24 +184,17 @@ spec fn Bed.has_season(self, dates: Map<DateId, Date>, season: Totals) -> Bool {
 }
 
 spec fn Bed.minutes_in(self, date: DateId, light: Light) -> Int {
-  study = @studies.get(date) else return 0
-  study.timeline.count_before(study.timeline.day.length, light)
+  timeline = @timelines.get(date) else return 0
+  timeline.count_before(timeline.day.length, light)
 }
 
 spec fn Bed.minutes_unresolved(self, date: DateId) -> Int {
-  study = @studies.get(date) else return 0
-  study.timeline.count_unresolved()
+  timeline = @timelines.get(date) else return 0
+  timeline.count_unresolved()
 }
 
 spec fn Director.has_season(self, id: BedId, season: Totals) -> Bool {
   @beds.get(id) is some(bed) and bed.has_season(@dates, season)
-}
-
-// What the caller was last told of each date is true.
-spec fn Bed.is_reported(self) -> Bool {
-  every _, study in @studies {
-    study.reported is some(totals) and study.timeline.has_totals(totals)
-  }
 }
 
 spec fn Director.last_season(self, id: BedId) -> Totals? {
@@ -139,8 +217,10 @@ spec fn changes_only(before: Director, after: Director, bed: BedId) -> Bool {
 spec fn changes_only_date(before: Director, after: Director, date: DateId) -> Bool {
   every other: DateId {
     other == date
-      or (after.dates.get(other) == before.dates.get(other)
-        and every id: BedId { after.study(id, other) == before.study(id, other) })
+      or (after.dates.get(other) == before.dates.get(other) and every id: BedId {
+        after.timeline(id, other) == before.timeline(id, other)
+          and after.last_reported(id, other) == before.last_reported(id, other)
+      })
   }
 }
 
@@ -207,11 +287,11 @@ spec fn keeps_resolved(before: Director, after: Director) -> Bool {
 }
 
 spec fn Director.last_reach(self, id: BedId, date: DateId, minute: Minute) -> Batch {
-  if @study(id, date) is some(study) { study.timeline.last_reach(minute) } else { never_reached }
+  if @beds.get(id) is some(bed) { bed.last_reach(date, minute) } else { never_reached }
 }
 
 spec fn Director.last_reaches(self, id: BedId, date: DateId) -> [Batch] {
-  if @study(id, date) is some(study) { study.timeline.last_reaches } else { [] }
+  if @beds.get(id) is some(bed) { bed.last_reaches(date) } else { [] }
 }
 
 spec fn keeps_last_reaches(before: Director, after: Director) -> Bool {
@@ -242,32 +322,34 @@ spec fn only_reschedules(before: Director, after: Director) -> Bool {
 
 // A bed is waiting if it needs a sample, on any date, that no request has been made for.
 spec fn Bed.is_waiting(self) -> Bool {
-  any _, study in @studies {
-    any mark in study.timeline.marks { mark.stage is :due }
+  any date: DateId {
+    any mark: Mark { mark.stage is :due and @has(date, mark) }
   }
 }
 
 spec fn Director.has_waiting_bed(self, is_visible: Bool) -> Bool {
+  opaque
   any _, bed in @beds { bed.is_visible == is_visible and bed.is_waiting() }
 }
 
+// What a bed has for as long as it's waiting for this request.
+spec fn Request.mark(self) -> Mark { Mark { minute: @minute, stage: :asked(@id) } }
+
 spec fn Director.is_awaited(self, request: Request) -> Bool {
-  any id in request.beds {
-    @has(id, request.date, Mark { minute: request.minute, stage: :asked(request.id) })
-  }
+  opaque
+  any id in request.beds { @has(id, request.date, request.mark()) }
 }
 
 spec fn Director.is_for_visible_bed(self, request: Request) -> Bool {
+  opaque
   any id in request.beds {
-    @beds.get(id) is some(bed)
-      and bed.is_visible
-      and bed.has(request.date, Mark { minute: request.minute, stage: :asked(request.id) })
+    @beds.get(id)?.is_visible == true and @has(id, request.date, request.mark())
   }
 }
 
 spec fn Director.is_due_for(self, date: DateId, minute: Minute, is_visible: Bool) -> Bool {
-  any _, bed in @beds {
-    bed.is_visible == is_visible and bed.has(date, Mark { minute, stage: :due })
+  any id, bed in @beds {
+    bed.is_visible == is_visible and @has(id, date, Mark { minute, stage: :due })
   }
 }
 
@@ -275,9 +357,9 @@ spec fn Director.is_due_for(self, date: DateId, minute: Minute, is_visible: Bool
 spec fn Director.has_backlog(self, since: Batch) -> Bool {
   opaque
   any _, bed in @beds {
-    bed.is_visible and any _, study in bed.studies {
-      any mark in study.timeline.marks {
-        mark.stage is :due and study.timeline.last_reach(mark.minute) <= since
+    bed.is_visible and any date: DateId {
+      any mark: Mark {
+        mark.stage is :due and bed.has(date, mark) and bed.last_reach(date, mark.minute) <= since
       }
     }
   }
@@ -311,6 +393,17 @@ spec fn spares_visible_beds(before: Director, after: Director) -> Bool {
   (before.has_waiting_bed(is_visible: true) or not after.has_waiting_bed(is_visible: true))
     and every request: Request {
       if before.is_for_visible_bed(request) { after.is_for_visible_bed(request) }
+    }
+}
+
+// The beds wait for the same minutes and the same renders as they did.
+spec fn has_same_work(before: Director, after: Director) -> Bool {
+  gains_no_backlog(before, after)
+    and after.has_waiting_bed(is_visible: true) == before.has_waiting_bed(is_visible: true)
+    and after.has_waiting_bed(is_visible: false) == before.has_waiting_bed(is_visible: false)
+    and (every request: Request { after.is_awaited(request) == before.is_awaited(request) })
+    and every request: Request {
+      after.is_for_visible_bed(request) == before.is_for_visible_bed(request)
     }
 }
 
@@ -351,7 +444,8 @@ spec fn DatedNeed.tier(self, shown: DateId) -> Int {
 }
 
 spec fn Bed.needs(self, dated: DatedNeed) -> Bool {
-  @studies.get(dated.date) is some(study) and study.timeline.needs(dated.need)
+  opaque
+  @timelines.get(dated.date) is some(timeline) and timeline.needs(dated.need)
 }
 
 spec fn Director.needs(self, need: DatedNeed, is_visible: Bool) -> Bool {

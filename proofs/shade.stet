@@ -8,6 +8,12 @@ proof fn idle_is_fully_seen(director: Director) {
       and not director.has_waiting_bed(is_visible: false) {
     every _, bed in director.beds { bed.is_fully_seen() }
   }
+
+  prove every id, bed in director.beds {
+    every date, timeline in bed.timelines {
+      every mark in timeline.marks { bed.has(date, mark) and director.has(id, date, mark) }
+    }
+  }
 }
 
 proof fn most_urgent_is_next(director: Director, next: DatedNeed, is_visible: Bool) {
@@ -38,6 +44,23 @@ proof fn oldest_is_next(director: Director, request: Request) {
   } by {
     backlog_is_needed(director, since)
   }
+
+  prove every dated: DatedNeed {
+    if dated.date == request.date
+        and dated.need.minute == request.minute
+        and director.needs(dated, is_visible: true) {
+      every since: Batch {
+        if dated.need.last_reach <= since { director.is_for_backlog(request, since) }
+      }
+    }
+  } by {
+    prove every _, bed in director.beds {
+      if bed.needs(dated) {
+        bed.has(dated.date, Mark { minute: dated.need.minute, stage: :due })
+          and bed.last_reach(dated.date, dated.need.minute) == dated.need.last_reach
+      }
+    }
+  }
 }
 
 proof fn backlog_is_needed(director: Director, since: Batch) {
@@ -48,18 +71,32 @@ proof fn backlog_is_needed(director: Director, since: Batch) {
   }
 
   prove every _, bed in director.beds {
-    every date, study in bed.studies {
-      every at, mark in study.timeline.marks {
-        if mark.stage is :due {
-          any need: Need {
-            bed.needs(DatedNeed { date, need })
-              and need.last_reach == study.timeline.last_reach(mark.minute)
+    every date: DateId {
+      every mark: Mark {
+        if mark.stage is :due and bed.has(date, mark) {
+          any dated: DatedNeed {
+            bed.needs(dated) and dated.need.last_reach == bed.last_reach(date, mark.minute)
           }
         }
       }
     }
   } by {
-    timeline.due_is_needed(study.timeline, at)
+    due_is_needed_on(bed, date, mark)
+  }
+}
+
+proof fn due_is_needed_on(bed: Bed, date: DateId, mark: Mark) {
+  require mark.stage is :due and bed.has(date, mark)
+  claim any dated: DatedNeed {
+    bed.needs(dated) and dated.need.last_reach == bed.last_reach(date, mark.minute)
+  }
+
+  if bed.timelines[date].marks.find(mark) is some(at) {
+    timeline.due_is_needed(bed.timelines[date], at)
+  }
+
+  prove every need: Need {
+    if bed.timelines[date].needs(need) { bed.needs(DatedNeed { date, need }) }
   }
 }
 
@@ -78,4 +115,146 @@ proof fn backlog_only_shrinks(before: Director, after: Director) {
   }
 
   claim gains_no_backlog(before, after)
+  claim every is_visible: Bool {
+    if after.has_waiting_bed(is_visible) { before.has_waiting_bed(is_visible) }
+  }
+
+  prove every id, bed in after.beds {
+    every date: DateId {
+      every mark: Mark {
+        if mark.stage is :due and bed.has(date, mark) {
+          after.has(id, date, mark) and before.beds[id].has(date, mark)
+        }
+      }
+    }
+  }
+}
+
+proof fn dates_fit_in_a_year(director: Director) {
+  claim director.dates.size <= days_per_year
+
+  pigeonhole_in_range(director.dates.keys(), date => date, 0, days_per_year)
+}
+
+proof fn totals_fit_in_day(bed: Bed, date: DateId, totals: Totals, days: DayCount) {
+  require bed.has_totals(date, totals)
+  claim totals.sunny == bed.minutes_in(date, :sun) and totals.shaded == bed.minutes_in(date, :shade)
+  claim totals.unresolved == bed.minutes_unresolved(date)
+  claim totals.sunny * days >= 0 and totals.shaded * days >= 0 and totals.unresolved * days >= 0
+  claim bed.day(date) is some(day)
+    and totals.sunny * days + totals.shaded * days + totals.unresolved * days == day.length * days
+    and day.length * days <= 1440 * days_per_year
+}
+
+proof fn awaited_is_unresolved(
+  director: Director,
+  id: BedId,
+  date: DateId,
+  minute: Minute,
+  request: RequestId,
+) {
+  require director.has(id, date, Mark { minute, stage: :asked(request) })
+  claim not director.is_resolved(id, date, minute)
+}
+
+proof fn sample_is_resolved(director: Director, id: BedId, date: DateId, minute: Minute) {
+  require director.has_sample(id, date, minute)
+  claim director.is_resolved(id, date, minute)
+}
+
+proof fn renders_stay_awaited(before: Director, after: Director) {
+  require every id: BedId {
+    after.beds.get(id)?.is_visible == before.beds.get(id)?.is_visible
+  }
+
+  require every id: BedId {
+    every date: DateId {
+      every mark: Mark {
+        if mark.stage is :asked(_) and before.has(id, date, mark) { after.has(id, date, mark) }
+      }
+    }
+  }
+
+  claim every request: Request {
+    if before.is_awaited(request) { after.is_awaited(request) }
+  }
+
+  claim every request: Request {
+    if before.is_for_visible_bed(request) { after.is_for_visible_bed(request) }
+  }
+}
+
+proof fn reports_change_no_work(before: Director, after: Director) {
+  require only_reports(before, after)
+  claim has_same_work(before, after)
+  claim every id: BedId {
+    every date: DateId {
+      every mark: Mark { after.has(id, date, mark) == before.has(id, date, mark) }
+    }
+  }
+
+  backlog_only_shrinks(before, after)
+  backlog_only_shrinks(after, before)
+  renders_stay_awaited(before, after)
+  renders_stay_awaited(after, before)
+}
+
+proof fn ages_are_kept(before: Director, after: Director) {
+  require keeps_last_reaches(before, after)
+  require every id: BedId {
+    after.beds.get(id)?.is_visible == before.beds.get(id)?.is_visible
+  }
+
+  claim every request: Request {
+    every since: Batch {
+      after.is_for_backlog(request, since) == before.is_for_backlog(request, since)
+    }
+  }
+}
+
+proof fn answers_are_awaited(director: Director) {
+  claim every id: BedId {
+    every date: DateId {
+      every mark: Mark {
+        if mark.stage is :asked(_) and director.has(id, date, mark) {
+          any request in director.in_progress {
+            request.will_answer(id, date, mark) and director.is_awaited(request)
+          }
+        }
+      }
+    }
+  }
+}
+
+proof fn totals_stay_told(
+  first: Director,
+  before: Director,
+  after: Director,
+  last: Director,
+  sent: [BedTotals],
+) {
+  require has_told_totals(before, after, sent)
+  require keeps_last_reported(first, before)
+    and keeps_last_reported(after, last)
+    and only_reports(after, last)
+  claim has_told_totals(first, last, sent)
+
+  prove every id: BedId {
+    every date: DateId {
+      every totals: Totals {
+        last.has_totals(id, date, totals) == after.has_totals(id, date, totals)
+      }
+    }
+  }
+}
+
+proof fn seasons_stay_told(first: Director, before: Director, after: Director, sent: [BedSeason]) {
+  require every id: BedId {
+    if after.beds.has(id) { has_told_season(before, after, sent, id) }
+  }
+
+  require every id: BedId { first.last_season(id) == before.last_season(id) }
+  claim every id: BedId {
+    if after.beds.has(id) { has_told_season(first, after, sent, id) }
+  }
 }
