@@ -592,6 +592,23 @@ export fn Director.season(self, id: BedId) -> Totals fails Problem {
   bed.season(@dates, bed.totals_by_date())
 }
 
+// **A season's sunny and shaded minutes never go down** between changes to the garden or the dates.
+// Director claims what this requires of every other call.
+pub proof fn season_only_improves(
+  before: Director,
+  after: Director,
+  id: BedId,
+  was: Totals,
+  now: Totals,
+) {
+  require keeps_resolved(before, after) and identical(before.dates, after.dates)
+  require before.has_season(id, was) and after.has_season(id, now)
+  claim was.sunny <= now.sunny and was.shaded <= now.shaded
+
+  weighted_minutes_only_grow(before, after, id, :sun)
+  weighted_minutes_only_grow(before, after, id, :shade)
+}
+
 // Returns whether every minute of every bed is resolved, on every date.
 export fn Director.is_settled(self) -> Bool {
   claim result == every _, bed in @beds { bed.is_fully_seen() }

@@ -258,3 +258,40 @@ proof fn seasons_stay_told(first: Director, before: Director, after: Director, s
     if after.beds.has(id) { has_told_season(first, after, sent, id) }
   }
 }
+
+proof fn weighted_minutes_only_grow(before: Director, after: Director, id: BedId, light: Light) {
+  require keeps_resolved(before, after) and identical(before.dates, after.dates)
+  require before.beds.has(id) and after.beds.has(id)
+
+  spec all = before.dates.entry_list()
+  claim all.sum(date => before.beds[id].minutes_in(date.key, light) * date.value.days)
+    <= all.sum(date => after.beds[id].minutes_in(date.key, light) * date.value.days)
+
+  prove every date in all {
+    before.beds[id].minutes_in(date.key, light) * date.value.days
+      <= after.beds[id].minutes_in(date.key, light) * date.value.days
+  } by {
+    minutes_only_grow(before, after, id, date.key, light)
+  }
+}
+
+proof fn minutes_only_grow(
+  before: Director,
+  after: Director,
+  id: BedId,
+  date: DateId,
+  light: Light,
+) {
+  require keeps_resolved(before, after) and identical(before.dates, after.dates)
+  require before.beds.has(id) and after.beds.has(id) and before.dates.has(date)
+  claim before.beds[id].minutes_in(date, light) <= after.beds[id].minutes_in(date, light)
+
+  prove before.beds[id].day(date) == before.dates[date].day
+    and after.beds[id].day(date) == before.dates[date].day
+  prove every minute: Minute {
+    if before.beds[id].timelines[date].counts_as(minute, light) {
+      before.counts_as(id, date, minute, light)
+        and after.beds[id].timelines[date].counts_as(minute, light)
+    }
+  }
+}
