@@ -46,19 +46,32 @@ proof fn oldest_is_next(director: Director, request: Request) {
   }
 
   prove every dated: DatedNeed {
-    if dated.date == request.date
-        and dated.need.minute == request.minute
-        and director.needs(dated, is_visible: true) {
-      every since: Batch {
-        if dated.need.last_reach <= since { director.is_for_backlog(request, since) }
+    every since: Batch {
+      if dated.date == request.date
+          and dated.need.minute == request.minute
+          and director.needs(dated, is_visible: true)
+          and dated.need.last_reach <= since {
+        director.is_for_backlog(request, since)
       }
     }
   } by {
-    prove every _, bed in director.beds {
-      if bed.needs(dated) {
-        bed.has(dated.date, Mark { minute: dated.need.minute, stage: :due })
-          and bed.last_reach(dated.date, dated.need.minute) == dated.need.last_reach
-      }
+    request_is_as_old(director, request, dated, since)
+  }
+}
+
+proof fn request_is_as_old(director: Director, request: Request, dated: DatedNeed, since: Batch) {
+  spec due = Mark { minute: request.minute, stage: :due }
+
+  require every id: BedId { request.beds.has(id) == director.has(id, request.date, due) }
+  require dated.date == request.date and dated.need.minute == request.minute
+  require director.needs(dated, is_visible: true) and dated.need.last_reach <= since
+
+  claim director.is_for_backlog(request, since)
+
+  prove every id, bed in director.beds {
+    if bed.needs(dated) {
+      director.has(id, request.date, due)
+        and director.last_reach(id, request.date, request.minute) == dated.need.last_reach
     }
   }
 }
