@@ -71,6 +71,15 @@ static std::vector<std::int64_t> study() {
   }
 
   CHECK(with_retry([&] { return director.is_settled() && director.totals(rose).sunny == 50; }));
+
+  with_retry([&] { director.add_date(5, 61, 1); });
+  with_retry([&] { director.set_days(5, 30); });
+  with_retry([&] { director.show_date(5); });
+  with_retry([&] { director.remove_date(0); });
+  with_retry([&] { director.report_edit_on(5, {rose, 0, 60}); });
+  shade::Update update = with_retry([&] { return director.update(); });
+  told.insert(told.end(), {update.requests.at(0).date, update.seasons.at(0).totals.unresolved});
+  CHECK(with_retry([&] { return director.season(rose).unresolved == 30 * director.totals_on(5, rose).unresolved; }));
   return told;
 }
 
