@@ -37,7 +37,8 @@ None.
 - A bed's season is each date's totals times its days, summed over the dates.
 - An update lists a bed's totals on each date where they're new or changed, and separately each bed
   whose season is new or changed, for any reason. Changed means different from what was last listed.
-  A removed bed or date isn't listed.
+  A removed bed or date isn't listed. The totals go a bed at a time, with its dates in the order that
+  they were added, though a removal may change that order.
 - The coarse times are each multiple of the coarse step, and the day's last minute.
 - The usual order, among the visible beds and among the hidden ones, is:
   1. The shown date's coarse times, from morning to evening. After them, its widest unresolved gap,

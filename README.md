@@ -4,9 +4,9 @@ A library for C++ that chooses which sun positions to render next while a design
 Your program owns the geometry and the rendering threads, and reports edits and finished renders. The
 library asks for coarse times of day first, and then bisects each change between sun and shade down to
 the minute. It returns the renders to cancel, the renders to start, and each bed's sunny, shaded and
-unresolved minutes. An edit only drops the samples that it reaches. Every second request for the
-visible beds goes to the minute that edits have left alone longest, so the beds that a drag doesn't
-reach keep improving.
+unresolved minutes, on each date and over the whole season. An edit only drops the samples that it
+reaches. Every second request for the visible beds goes to the minute that edits have left alone
+longest, so the beds and dates that a drag doesn't reach keep improving.
 
 ## Build it and run the demo
 
@@ -14,13 +14,14 @@ reach keep improving.
     c++ -std=c++17 -O2 -Iout hosts/cpp/demo.cpp out/libshade.a -pthread -o out/demo
     out/demo
 
-The demo drags a tree while four threads render, and prints the totals as they improve:
+The demo studies March to October, and drags a tree while four threads render. It prints June's hours
+of sun and the season's average a day as they improve, each with the hours that are unresolved:
 
-    30 renders later (137 renders requested so far, 15 canceled)
-      roses     #####################################?.. 15.5 h of sun, 23 min unresolved
-      herbs     #################################?...... 13.7 h of sun, 28 min unresolved
-      tomatoes  #########################............... 10.3 h of sun, 14 min unresolved
-      ferns     ################????????................  6.7 h of sun, 208 min unresolved (hidden)
+    300 renders later (999 renders requested so far, 15 canceled)
+      roses     ############################.. June 15.7 h  season 12.3 h + 0.1?
+      herbs     #########################..... June 14.0 h  season 11.2 h + 0.1?
+      tomatoes  ###################........... June 10.5 h  season  8.6 h + 0.1?
+      ferns     ############?????............. June  6.7 h + 3.0?  season  7.3 h + 2.1? (hidden)
 
 ## Use it
 Include hosts/cpp/shade.hpp and link out/libshade.a. Times are whole minutes after sunrise.
@@ -53,24 +54,40 @@ int main() {
 }
 ```
 
+That studies date 0, which every Director starts with, and which a call means if it names no date.
+For a season, add more dates, and render each request with the sun of its `date`:
+
+```cpp
+director.set_days(/*date=*/0, /*days=*/30);
+director.add_date(/*date=*/1, /*day_length=*/630, /*days=*/31);
+director.show_date(1);  // Its work now goes first.
+director.report_edit_on(/*date=*/1, {/*bed=*/1, /*first=*/150, /*last=*/400});
+double average_hours = director.season(/*bed=*/1).sunny / 60.0 / (30 + 31);
+```
+
 hosts/cpp/designer.hpp shows the same with threads and cancellations.
 
 | Call | What it does |
 |-|-|
 | `add_bed`, `remove_bed`, `set_visible` | Say which beds there are, and which the designer can see |
-| `report_edit` | Says that the light on a bed may have changed from minute `first` to `last`, inclusive |
+| `add_date`, `remove_date`, `set_days`, `show_date` | Say which dates there are (0 to 365), how many days each stands for (0 to 366), and which one is shown. That one can't be removed |
+| `report_edit_on`, `report_edit` | Say that the light on a bed may have changed on a date, from minute `first` to `last`, inclusive |
 | `report_render` | Gives one light for each of a request's beds, in the request's order |
-| `update` | Returns `canceled`, `requests` and the `totals` that changed. Call it after any batch of reports |
-| `totals`, `is_settled` | Read a bed's totals, and whether every bed is fully resolved |
+| `update` | Returns `canceled`, `requests`, and the `totals` and `seasons` that changed. Requests and totals have a `date`. Call it after any batch of reports |
+| `totals_on`, `totals`, `season` | Read a bed's totals on a date, or its season, which is the sum of each date's totals times its days |
+| `is_settled` | Reads whether every bed is fully resolved on every date |
 
 - Render each request from geometry that has every edit you reported before its `update`.
 - Report renders in any order. One that's stale, canceled or repeated is ignored. Every request has
   to be reported unless it's canceled, so if a render fails, try it again.
 - Report each render to the Director that asked for it. Every Director numbers its requests from 1,
-  so if you replace one, as for a new date, discard the old one's renders that are still to come.
-- A reach may be too wide, but never too narrow. If a bed itself moves, report its whole day.
-  Don't just remove and add it on each frame. A new bed counts as left alone longest, so it could take
-  every render from the others.
+  so if you replace one, as for a new place, discard the old one's renders that are still to come.
+- **A reach only covers one date,** so report an edit on each date that it may affect.
+- A reach may be too wide, but never too narrow. If a bed itself moves, report its whole day on every
+  date. Don't just remove and add it on each frame. A new bed counts as left alone longest, so it could
+  take every render from the others. The same goes for a date.
+- So that older programs still build, a structured binding such as `auto [bed, totals]` leaves out
+  `date` and `seasons`. Read those by name.
 - A Director has no lock, so call it from one thread or guard it with a mutex.
 - A mistaken call throws `shade::Refused`. Running out of memory ends the process.
 - **A spell of sun or shade that's shorter than `coarse_step` can be missed,** since the minutes
@@ -80,33 +97,45 @@ hosts/cpp/designer.hpp shows the same with threads and cancellations.
 ## What's proved
 The proofs are about the Stet library. They stop at its C interface, and take your reaches and your
 lights on trust.
-- **No stale samples.** After an edit, no minute in its reach counts as sun or shade. A sample there
-  can only come from a request made after the edit, and is the light that you reported for that bed.
-- **Other samples are kept.** One is only dropped if an edit reaches it or its bed is removed.
-- **The totals add up.** Sunny, shaded and unresolved each count the minutes of their kind, and sum to
-  the day's length. An update lists every bed that's new or whose totals have changed.
+- **No stale samples.** After an edit, no minute in its reach counts as sun or shade on that date. A
+  sample there can only come from a request made after the edit, and is the light that you reported
+  for that bed.
+- **A sample only counts for its request's date.** A removed date's samples are gone, and if its number
+  is added again, no earlier request counts for it.
+- **Other samples are kept.** One is only dropped if an edit reaches it or its bed or date is removed.
+  Showing a date or changing its days changes nothing else.
+- **The totals add up.** Every bed has totals on every date. Sunny, shaded and unresolved each count the
+  minutes of their kind, and sum to the day's length. An update lists all that are new or have changed.
+- **A season agrees with its dates.** Each of its totals is every date's times its days, and they sum to
+  the season's length. An update lists every season that's new or has changed.
 - **The totals are true,** if a bed's samples are right and none of its spells is shorter than the
   coarse step. Its real minutes of sun are then always between `sunny` and `sunny + unresolved`.
 - **Visible beds come first.** After an update, a visible bed only waits for a request if all
-  `max_renders` are at work for visible beds. No more than that many are ever in progress.
-- **Only changes are refined.** A new bed needs samples at the coarse times and no others. An edit
-  leaves just the coarse times and the middle to sample in its reach. A sample only adds a minute
+  `max_renders` are at work for visible beds, whatever the dates. No more than that many are ever in
+  progress.
+- **Only changes are refined.** A new bed or date needs samples at the coarse times and no others. An
+  edit leaves just the coarse times and the middle to sample in its reach. A sample only adds a minute
   that's halfway to a neighboring sample of the other light.
-- **The most urgent minute is next,** of all that any bed is waiting for. Visible beds go first, and
-  within each group the coarse times go from morning to evening, and then the widest gap. For every
-  second request for the visible beds, that only decides among the minutes left alone longest.
+- **The most urgent minute is next,** of all that any bed is waiting for on any date. Visible beds go
+  first. Within each group come the shown date's coarse times and then its widest gap, then the other
+  dates' coarse times, and then their widest gap. A tie goes to the lower date and then the earlier
+  minute. For every second request for the visible beds, that only decides among the minutes left
+  alone longest.
 - **A drag can't take every render.** While a visible bed waits to have a minute requested, at least one
   of any two requests in a row is for a visible bed's minute that has been left alone as long or longer.
-  A minute is left alone from the last reach that covered it on that bed, and a bed keeps at most one
-  number for each minute to track that.
+  A minute is left alone from the last reach that covered it on that bed and date, and a bed keeps at
+  most one number for each minute of each date to track that.
 - **The right renders are canceled.** An update cancels each one that no bed can count, and never one
   that a visible bed is waiting for. A hidden bed only loses one if a visible bed was waiting for a
   request, and the update leaves no place free.
-- **The totals only improve.** A resolved minute keeps its light until its bed is edited or removed.
+- **The totals only improve.** A resolved minute keeps its light until its bed is edited, or its bed or
+  date is removed. Between changes to the garden or the dates, a season's sunny and shaded minutes
+  never go down.
   An update always returns, and leaves a request in progress while any minute is unresolved.
   Reporting a render resolves its minute for every bed that's still waiting for it.
-- **A refused call changes nothing,** and a call is refused exactly when it has bad settings, a
-  duplicate or unknown bed, a backward reach, or the wrong number of lights for a request in progress.
+- **A refused call changes nothing,** and a call is refused exactly when it has a value out of
+  range, a duplicate or unknown bed or date, a backward reach, or the wrong number of lights for a
+  request in progress, or would remove the shown date.
   shade.hpp also refuses a light that's neither sun nor shade, which is only tested.
 - No index or sum goes out of range, apart from counters that would need 2^63 steps.
 
@@ -116,20 +145,29 @@ These are tested by examples and by random sessions against a plain model (tests
 - A whole study comes to an end, and a visible bed that a drag doesn't reach is fully resolved while the
   drag goes on. Only the progress of each step is proved.
 - The count of the visible beds' requests carries on across the times when none of them is waiting.
-- An update lists its requests once each, in the order that they were chosen. It lists no totals that
-  are unchanged, and cancels nothing that wasn't in progress.
+- An update lists its requests once each, in the order that they were chosen. It lists no totals or
+  seasons that are unchanged, and cancels nothing that wasn't in progress.
 - No more of the hidden beds' renders give way than the visible beds need, and the newest does so first.
 - The count that `report_render` returns.
 
 Which reason a refusal gives is tested by examples alone.
 
-Nothing in C++ is proved. test/hosts.sh tests that shade.hpp passes on each call, refusal and bed's
-visibility, frees all that the library returns, and never carries on with a request lost for lack of
-memory. It also runs a design program with four rendering threads, a Director that several threads
-share under a mutex, studies of up to 5,000 beds, drags in gardens of up to 1,000, and a drag of 100,000
-frames whose memory has to stay bounded.
+Nothing in C++ is proved. test/hosts.sh tests that shade.hpp passes on each call, refusal, date and
+bed's visibility, frees all that the library returns, and never carries on with a request lost for lack
+of memory. It builds a program that knows nothing of dates. It also runs a design program with four
+rendering threads, a Director that several threads share under a mutex, studies of up to 5,000 beds,
+drags in gardens of up to 1,000, and a drag of 100,000 frames whose memory has to stay bounded.
+test/season.sh runs drags with 12 dates and with 366.
 
-The library's work grows with the number of beds. For a 24-hour day with a step of 30, a render's
-report and update take about 0.05 ms with 100 beds, and 0.6 ms with 1,000. It's up to twice that after
-every bed has been edited. A bed's first reach takes 8 bytes for each minute of the day, and later ones
-reuse them.
+## Time and memory
+These are for 24-hour days with a step of 30, and 16 renders at a time.
+
+**A drag with 12 dates and 100 beds takes 6 to 8 ms a frame, and the whole process peaks at 12 MB.**
+Each of those frames reaches the whole day of 50 beds on all 12 dates, updates, and reports 16 renders.
+test/season.sh measures it.
+
+The library's work grows with the number of beds times the number of dates. With one date, a render's
+report and update take about 0.07 ms for 100 beds, and 0.8 ms for 1,000. It's up to twice that after
+every bed has been edited. With all 366 dates and 100 beds, they take 11 ms or more, and a frame of that
+drag takes 130 ms and 260 MB, so let each date stand for some weeks. A bed's first reach on a date takes
+8 bytes for each minute of the day, and later ones reuse them.
