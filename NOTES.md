@@ -1,7 +1,12 @@
 # Notes
 
 ## Open questions about the spec
-None.
+The selected bed's minutes are meant to go before all the others'. That clashes with two rules that
+must always hold, and in those cases the rules are kept.
+- Should a selected bed that's hidden go before the visible beds? Rule 4 says no, so it only goes before
+  the other hidden beds.
+- Should a drag over the selected bed take every render? Rule 7 says no, so each frame of such a drag
+  may give one request to a minute that has been left alone longer.
 
 ## Rules that must always hold
 1. I never see sunlight from before my edit: a sample isn't counted after an edit whose reach
@@ -19,6 +24,8 @@ None.
 9. A sample only counts for the date that it was requested for, and never once that date was removed
    or an edit reached it there.
 10. A bed's season always agrees with its dates, and adds up to the season's length.
+11. Selecting a bed, or clearing the selection, never drops a sample or changes a total.
+12. The selected bed, if there is one, is always a bed that's in the garden.
 
 ## Other rules
 - A date has a number from 0 to 365, a day length of 0 to 1440 minutes, and the 0 to 366 days of the
@@ -53,7 +60,22 @@ None.
 - A minute is left alone from the last reach that covered it on that bed and date, even if the bed was
   hidden. One that no reach has covered since its bed and date were added has been left alone longest
   of all. The reaches between two updates count as made at the same moment.
-- Adding a bed isn't a reach, and nor is adding a date.
+- Adding a bed isn't a reach, and nor is adding a date, selecting a bed or clearing the selection.
+- At most one bed is selected, and at first none is. Selecting another replaces it, and selecting an
+  unknown bed is refused. Selecting the same bed, or clearing when none is selected, does nothing.
+- Removing the selected bed clears the selection. Hiding it doesn't.
+- The selected bed's minutes, on every date, go before those of the other beds that have its
+  visibility. The order above, with its odd and even requests, holds among its own minutes and among
+  the others'. Any bed that needs the same minute still shares the render.
+- Selecting and clearing cancel nothing. The selected bed takes places as they come free, and those
+  that it has no use for go to the other beds.
+- An even request is contested if another visible bed waits for a minute that has been left alone
+  longer than any that the visible selected bed waits for. The selected bed still takes it, unless it's
+  being dragged over. Then the request goes to the minute that has been left alone longest.
+- The first contested request gives the selection a lead, which lasts until an even request isn't
+  contested, whichever beds are selected meanwhile. A bed is being dragged over if it has been reached
+  since the lead began. Giving up a request begins the lead anew, so the reaches between two updates
+  cost the selected bed at most one request, and those from before its lead cost it none.
 - All the work for visible beds goes before a hidden bed's coarse times.
 - A hidden bed shares a visible bed's render if it needs the same minute. If it loses its own render,
   it doesn't join a request that the same update has already made, which may cost a repeat.
