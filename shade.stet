@@ -87,6 +87,7 @@ pub type Director {
   dates: Map<DateId, Date>,
   shown: DateId = default_date,
   beds: Map<BedId, Bed> = Map(),
+  selected: BedId? = none,
   in_progress: List<Request> = [],
   next_request: RequestId = 1,
   // How many requests have been chosen for visible beds, including those that were canceled.
@@ -108,6 +109,9 @@ pub type Director {
   claim every method except [add_bed, remove_bed, set_visible] {
     every id: BedId { @beds.get(id)?.is_visible == (old @beds).get(id)?.is_visible }
   }
+  // **The selected bed is in the garden.**
+  claim if @selected is some(id) { @beds.has(id) }
+  claim every method except [select_bed, clear_selection, remove_bed] { @selected == old @selected }
   claim @in_progress.size <= @max_renders
   claim @visible_requests >= 0
   claim every method except [update, start_request] { @visible_requests == old @visible_requests }
@@ -174,7 +178,7 @@ export fn Director.new(settings: Settings) -> Director fails Problem {
   claim if succeeds { result.dates[0].day.length == settings.day_length }
   claim if succeeds { result.coarse_step == settings.coarse_step }
   claim if succeeds { result.max_renders == settings.max_renders }
-  claim if succeeds { result.visible_requests == 0 }
+  claim if succeeds { result.visible_requests == 0 and result.selected is none }
 
   length = DayLength.of(settings.day_length) else fail :bad_day_length
   coarse_step = Positive.of(settings.coarse_step) else fail :bad_coarse_step
@@ -200,11 +204,14 @@ export fn Director.add_bed(edit self, id: BedId, is_visible: Bool) fails Problem
 }
 
 // Stops studying a bed. A request that lists it still needs a light for it, which isn't counted.
+// If it was selected, none is now.
 export fn Director.remove_bed(edit self, id: BedId) fails Problem {
   claim fails == not (old @beds).has(id)
   claim not @beds.has(id) and changes_only(old self, self, id)
+  claim @selected == if old @selected == id { none } else { old @selected }
 
   _ = @beds.swap_remove(id) else fail :unknown_bed
+  if @selected == id { @selected = none }
 }
 
 // Says whether the designer can see a bed. Its samples are kept either way.
@@ -215,6 +222,23 @@ export fn Director.set_visible(edit self, id: BedId, is_visible: Bool) fails Pro
 
   edit bed = @beds.get(id) else fail :unknown_bed
   bed.is_visible = is_visible
+}
+
+// Says which bed the designer is waiting for, in place of any that was selected.
+export fn Director.select_bed(edit self, id: BedId) fails Problem {
+  claim fails == not @beds.has(id)
+
+  // **Selecting changes nothing else,** so it drops no sample and changes no total.
+  claim if succeeds { identical(self, Director { ..old self, selected: id }) }
+
+  if not @beds.has(id) { fail :unknown_bed }
+  @selected = id
+}
+
+export fn Director.clear_selection(edit self) {
+  claim identical(self, Director { ..old self, selected: none })
+
+  @selected = none
 }
 
 // Starts to study every bed on another date, which has `day_length` minutes from sunrise to sunset

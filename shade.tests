@@ -277,6 +277,7 @@ test "a bed that comes into view keeps its renders" {
   update = director.update()
   expect update.canceled.is_empty() and update.requests.is_empty()
   expect director.set_visible(9, true) fails :unknown_bed
+  expect director.select_bed(9) fails :unknown_bed
 }
 
 test "a refused call changes nothing" {
@@ -285,8 +286,33 @@ test "a refused call changes nothing" {
   expect director.add_bed(each(rose, herb), is_visible: each(true, false)) fails :duplicate_bed
   expect director.remove_bed(9) fails :unknown_bed
   expect director.set_visible(9, true) fails :unknown_bed
+  expect director.select_bed(9) fails :unknown_bed
   expect director.report_edit(Reach { bed: rose, first: 61, last: 60 }) fails :backward_reach
   expect director.report_edit(Reach { bed: 9, first: 0, last: 60 }) fails :unknown_bed
   expect director.report_render(4, [:sun, :sun]) fails :wrong_light_count
   expect director == before
+}
+
+test "at most one bed is selected, and it has to be in the garden" {
+  var director = short_day(1)
+  for bed in [rose, herb] { director.add_bed(bed, is_visible: true) }
+  expect director.selected is none
+  director.select_bed(rose)
+  director.select_bed(herb)
+  expect director.select_bed(7) fails :unknown_bed
+  expect director.selected == herb
+  director.clear_selection()
+  expect director.selected is none
+}
+
+test "only removing the selected bed clears the selection" {
+  var director = short_day(1)
+  for bed in [rose, herb] { director.add_bed(bed, is_visible: true) }
+  director.select_bed(herb)
+  director.set_visible(herb, false)
+  director.remove_bed(rose)
+  expect director.selected == herb
+  director.remove_bed(herb)
+  director.add_bed(herb, is_visible: true)
+  expect director.selected is none
 }
