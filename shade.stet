@@ -224,7 +224,8 @@ export fn Director.set_visible(edit self, id: BedId, is_visible: Bool) fails Pro
   bed.is_visible = is_visible
 }
 
-// Says which bed the designer is waiting for, in place of any that was selected.
+// Says which bed the designer is waiting for, in place of any that was selected. Its minutes go
+// before the other beds', though a hidden bed's never go before a visible one's.
 export fn Director.select_bed(edit self, id: BedId) fails Problem {
   claim fails == not @beds.has(id)
 
@@ -511,7 +512,7 @@ export fn Director.update(edit self) -> Update {
   var requests = List<Request>()
 
   // A visible bed doesn't wait behind a render that only hidden beds need.
-  while @most_urgent_need(is_visible: true) is some(next) {
+  while @most_urgent_need(is_visible: true) is some(usual) {
     decreases @max_renders - requests.size
     invariant requests.size <= @in_progress.size
     invariant every at in @in_progress.size - requests.size..@in_progress.size {
@@ -552,9 +553,7 @@ export fn Director.update(edit self) -> Update {
     }
 
     proof ages_are_kept(old self, self)
-
-    // Naming the need keeps this proof quick.
-    proof most_urgent_is_next(self, next, is_visible: true)
+    next = @choose(usual, is_visible: true)
     requests.push(@start_request(next.date, next.need.minute, is_visible: true))
   }
 
@@ -573,7 +572,8 @@ export fn Director.update(edit self) -> Update {
       serves_backlog(old self, self, requests)
     }
 
-    next = @most_urgent_need(is_visible: false) else break
+    usual = @most_urgent_need(is_visible: false) else break
+    next = @choose(usual, is_visible: false)
     requests.push(@start_request(next.date, next.need.minute, is_visible: false))
   }
 
@@ -701,6 +701,20 @@ fn Director.most_urgent_need(self, is_visible: Bool) -> DatedNeed? {
   }
 
   best
+}
+
+fn Director.selected_need(self, is_visible: Bool) -> DatedNeed? {
+  bed = @beds[try @selected]
+  if bed.is_visible != is_visible { return none }
+  bed.most_urgent_need(@priority(is_visible), @shown)
+}
+
+// `usual` is what would be next with no selection. The selected bed goes before it, but leaves an
+// older minute its turn, since a drag over that bed could otherwise take every render.
+fn Director.choose(self, usual: DatedNeed, is_visible: Bool) -> DatedNeed {
+  next = @selected_need(is_visible) else usual
+  is_older = usual.need.last_reach < next.need.last_reach
+  if @priority(is_visible) is :oldest_first and is_older { usual } else { next }
 }
 
 // `is_visible` says which beds the minute was chosen for. Any bed that needs it on that date

@@ -16,6 +16,8 @@ type Threads = Int where 1 <= it <= 3
 type Step =
   | add_or_remove(SmallBedId)
   | flip_visibility(SmallBedId)
+  | select(SmallBedId)
+  | clear_selection
   | add_or_remove_date(SmallDateId, SmallDay, SmallDayCount)
   | set_days(SmallDateId, SmallDayCount)
   | show_date(SmallDateId)
@@ -98,6 +100,7 @@ type Session {
   beds: Map<Int, PlainBed> = Map(),
   dates: Map<Int, PlainDate> = Map(),
   shown_date: Int = 0,
+  selected: Int? = none,
   // The key is a date and then a bed.
   studies: Map<(Int, Int), PlainStudy> = Map(),
   running: List<Render> = [],
@@ -131,6 +134,7 @@ fn Session.match_studies(edit self) {
 
 fn Session.add_or_remove(edit self, id: Int) {
   if @beds.swap_remove(id) is not none {
+    if @selected == id { @selected = none }
     @director.remove_bed(id)
   } else {
     @beds[id] = PlainBed { is_visible: id != 1 }
@@ -214,10 +218,10 @@ fn Session.has_waiting_bed(self, is_visible: Bool) -> Bool {
 }
 
 // Returns a date and a minute. Visible beds go first. For their even requests, being left alone
-// longest outranks the usual order.
+// longest outranks being selected, which always outranks the usual order.
 fn Session.next_time(self) -> (Int, Int)? {
   is_even = (@chosen_for_visible + 1) % 2 == 0
-  var queue = List<(Bool, Int, List<Int>, (Int, Int))>()
+  var queue = List<(Bool, Int, Bool, List<Int>, (Int, Int))>()
   for (date, bed), study in @studies {
     is_visible = @beds[bed].is_visible
     for minute, entry in study.entries {
@@ -230,11 +234,11 @@ fn Session.next_time(self) -> (Int, Int)? {
         (false, false) => [3, -study.gap_around(minute), date, minute]
       }
 
-      queue.push((not is_visible, since, usual_order, (date, minute)))
+      queue.push((not is_visible, since, @selected != bed, usual_order, (date, minute)))
     }
   }
 
-  queue.min()?.3
+  queue.min()?.4
 }
 
 fn Session.serves(self, request: Request, is_visible: Bool) -> Bool {
@@ -329,6 +333,16 @@ fn Session.play(edit self, step: Step) {
   match step {
     :add_or_remove(id) => @add_or_remove(id)
     :flip_visibility(id) => @flip_visibility(id)
+    :select(id) => if @beds.has(id) {
+      @selected = id
+      @director.select_bed(id)
+    } else {
+      expect @director.select_bed(id) fails :unknown_bed
+    }
+    :clear_selection => {
+      @selected = none
+      @director.clear_selection()
+    }
     :add_or_remove_date(id, day_length, days) =>
       @add_or_remove_date(id, PlainDate { day_length, days })
     :set_days(id, days) => if @dates.has(id) {
@@ -405,13 +419,27 @@ fn random_step(edit rng: random.Rng, dates: Int) -> Step {
   }
 }
 
-fn random_session(edit rng: random.Rng, settings: Settings, dates: Int, steps: Int) -> Session {
+fn random_selection(edit rng: random.Rng) -> Step {
+  if rng.below(4) == 0 { :clear_selection } else { :select(rng.below(3)) }
+}
+
+fn random_session(
+  edit rng: random.Rng,
+  settings: Settings,
+  dates: Int,
+  steps: Int,
+  selects: Bool,
+) -> Session {
   var session = Session.new(settings)
   for id in 1..dates {
     session.play(:add_or_remove_date(id, rng.below(41), rng.below(4)))
   }
 
-  for _ in 0..steps { session.play(random_step(edit rng, dates)) }
+  for _ in 0..steps {
+    if selects and rng.below(12) == 0 { session.play(random_selection(edit rng)) }
+    session.play(random_step(edit rng, dates))
+  }
+
   session
 }
 
@@ -424,7 +452,7 @@ test "long sessions agree with the model, and then settle" {
     max_renders: 1 + rng.below(3),
   }
 
-  var session = random_session(edit rng, settings, dates, steps: 300)
+  var session = random_session(edit rng, settings, dates, steps: 300, selects: each(false, true))
   session.settle()
 }
 
@@ -432,7 +460,7 @@ test "long sessions agree with the model, and then settle" {
 const spared = 0
 
 // Up to four frames, each with reaches of its own. Only the last is sure to see a render finish.
-fn random_drag(edit rng: random.Rng, dates: Int) -> List<Step> {
+fn random_drag(edit rng: random.Rng, dates: Int, selects: Bool) -> List<Step> {
   var steps = List<Step>()
   for _ in 0..1 + rng.below(4) {
     for _ in 0..1 + rng.below(3) {
@@ -442,6 +470,7 @@ fn random_drag(edit rng: random.Rng, dates: Int) -> List<Step> {
       )
     }
 
+    if selects and rng.below(2) == 0 { steps.push(random_selection(edit rng)) }
     steps.push(:update)
     if rng.below(3) == 0 { steps.push(:finish(u8(rng.below(256)))) }
   }
@@ -451,6 +480,7 @@ fn random_drag(edit rng: random.Rng, dates: Int) -> List<Step> {
 
 test "a visible bed that a drag doesn't reach is resolved while the drag goes on" {
   dates = each(1, 3)
+  selects = each(false, true)
   var rng = random.new(each(0..200))
   settings = Settings {
     day_length: 1 + rng.below(40),
@@ -460,7 +490,7 @@ test "a visible bed that a drag doesn't reach is resolved while the drag goes on
 
   // The drag begins anywhere in a study, so earlier edits may have reached the spared bed.
   steps = rng.below(60)
-  var session = random_session(edit rng, settings, dates, steps)
+  var session = random_session(edit rng, settings, dates, steps, selects)
   for id in 0..3 {
     if not session.beds.has(id) { session.add_or_remove(id) }
     is_visible = id == spared or rng.below(4) > 0
@@ -471,7 +501,7 @@ test "a visible bed that a drag doesn't reach is resolved while the drag goes on
   // for each of the spared bed's renders to finish last.
   minutes = session.dates.values().sum(date => date.day_length)
   enough_rounds = (2 * session.beds.size + settings.max_renders) * minutes
-  drag = random_drag(edit rng, dates)
+  drag = random_drag(edit rng, dates, selects)
   for _ in 0..enough_rounds {
     for step in drag { session.play(step) }
     if session.is_resolved(spared) { break }
