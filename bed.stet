@@ -72,6 +72,10 @@ fn Bed.forget(edit self, date: DateId, first: Int, last: Int, batch: Batch) {
   if start <= end { timeline.forget(start, end, batch) }
 }
 
+fn Bed.is_reached_since(self, batch: Batch) -> Bool {
+  @timelines.any((_, timeline) => timeline.last_reaches.any(last => last >= batch))
+}
+
 fn Bed.awaits(self, request: Request) -> Bool {
   claim result == @has(request.date, request.mark())
 

@@ -94,6 +94,9 @@ pub type Director {
   visible_requests: Int = 0,
   // The batch that a reach is in if it's reported now.
   batch: Batch = 1,
+  // While the selection is taking the even requests from older minutes, this is the first batch
+  // after it began to. Selecting leaves it alone, or a drag could hide behind a change of bed.
+  lead: Batch? = none,
 }
   // **Every bed is studied on every date.**
   claim every _, bed in @beds { bed.follows(@dates) }
@@ -553,8 +556,7 @@ export fn Director.update(edit self) -> Update {
     }
 
     proof ages_are_kept(old self, self)
-    next = @choose(usual, is_visible: true)
-    requests.push(@start_request(next.date, next.need.minute, is_visible: true))
+    requests.push(@start_request(@choose(usual, is_visible: true), is_visible: true))
   }
 
   while @in_progress.size < @max_renders {
@@ -573,8 +575,7 @@ export fn Director.update(edit self) -> Update {
     }
 
     usual = @most_urgent_need(is_visible: false) else break
-    next = @choose(usual, is_visible: false)
-    requests.push(@start_request(next.date, next.need.minute, is_visible: false))
+    requests.push(@start_request(@choose(usual, is_visible: false), is_visible: false))
   }
 
   spec scheduled = self
@@ -709,30 +710,50 @@ fn Director.selected_need(self, is_visible: Bool) -> DatedNeed? {
   bed.most_urgent_need(@priority(is_visible), @shown)
 }
 
-// `usual` is what would be next with no selection. The selected bed goes before it, but leaves an
-// older minute its turn, since a drag over that bed could otherwise take every render.
-fn Director.choose(self, usual: DatedNeed, is_visible: Bool) -> DatedNeed {
+// One edit only gives the selected bed so much work. It takes a drag to keep the others waiting.
+fn Director.is_selected_bed_dragged(self) -> Bool {
+  @selected is some(id) and @lead is some(since) and @beds[id].is_reached_since(since)
+}
+
+// What to request next, and the Director's `lead` once that's done.
+data Choice { date: DateId, minute: Minute, lead: Batch? }
+
+fn Choice.new(next: DatedNeed, lead: Batch?) -> Choice {
+  Choice { date: next.date, minute: next.need.minute, lead }
+}
+
+// `usual` is what would be next with no selection. The selected bed goes before it, unless that's
+// an older minute's turn and a drag over the selected bed could otherwise take every render.
+fn Director.choose(self, usual: DatedNeed, is_visible: Bool) -> Choice {
   next = @selected_need(is_visible) else usual
-  is_older = usual.need.last_reach < next.need.last_reach
-  if @priority(is_visible) is :oldest_first and is_older { usual } else { next }
+  if @priority(is_visible) is :coarse_first { return Choice(next, lead: @lead) }
+  if next.need.last_reach <= usual.need.last_reach { return Choice(next, lead: none) }
+  if @is_selected_bed_dragged() { return Choice(usual, lead: @batch) }
+  Choice(next, lead: @lead else @batch)
 }
 
 // `is_visible` says which beds the minute was chosen for. Any bed that needs it on that date
 // shares the render.
-fn Director.start_request(edit self, date: DateId, minute: Minute, is_visible: Bool) -> Request {
+fn Director.start_request(edit self, choice: Choice, is_visible: Bool) -> Request {
   // **The most urgent minute is asked for first,** whichever bed needs it.
-  proved require @is_next_in_line(date, minute)
+  proved require @is_next_in_line(choice.date, choice.minute)
   proved require is_visible == @has_waiting_bed(is_visible: true)
-    and @is_due_for(date, minute, is_visible)
+    and @is_due_for(choice.date, choice.minute, is_visible)
   proved require @in_progress.size < @max_renders
-  claim result.id == old @next_request and result.date == date and result.minute == minute
+  claim result.id == old @next_request
+    and result.date == choice.date
+    and result.minute == choice.minute
   claim @next_request == old @next_request + 1
   claim @visible_requests == old @visible_requests + if is_visible { 1 } else { 0 }
   claim @in_progress == old @in_progress + [result]
   claim spares_visible_beds(old self, self)
-  claim if (old self).is_due_for(date, minute, is_visible: true) { @is_for_visible_bed(result) }
+  claim if (old self).is_due_for(result.date, result.minute, is_visible: true) {
+    @is_for_visible_bed(result)
+  }
+
   claim every bed: BedId {
-    result.beds.has(bed) == (old self).has(bed, date, Mark { minute, stage: :due })
+    result.beds.has(bed)
+      == (old self).has(bed, result.date, Mark { minute: result.minute, stage: :due })
   }
 
   claim gains_no_backlog(old self, self)
@@ -747,9 +768,11 @@ fn Director.start_request(edit self, date: DateId, minute: Minute, is_visible: B
     if (old self).is_awaited(request) { @is_awaited(request) }
   }
 
+  Choice { date, minute, lead } = choice
   id = @next_request
   @next_request += 1
   if is_visible { @visible_requests += 1 }
+  @lead = lead
 
   prove @dates.has(date)
   var beds = List<BedId>()

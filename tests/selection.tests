@@ -183,6 +183,9 @@ test "a drag over the selected bed doesn't stop another from being resolved" {
   var director = garden()
   director.select_bed(herb)
   _ = render(edit director, updates: 9)
+
+  // The first frame could be a single edit, so the selected bed keeps its even request.
+  expect times(drag(edit director, herb, frames: 2)) == "120 120"
   expect times(drag(edit director, herb, frames: 12)) == "30 120 15 120 22 120 26 120 28 120 29 120"
 
   expect director.totals(rose) == Totals { sunny: 30, shaded: 91, unresolved: 0 }
@@ -192,4 +195,76 @@ test "a drag over another bed doesn't slow the selected one" {
   var director = garden()
   director.select_bed(herb)
   expect times(drag(edit director, rose, frames: 9)) == "0 60 120 {herb_refinement}"
+}
+
+// The rose is waiting for minutes that no reach has covered, and the herb for its whole day again.
+fn garden_with_edited_herb() -> Director {
+  var director = garden()
+  _ = render(edit director, updates: 3)
+  director.report_edit(Reach { bed: herb, first: 0, last: 120 })
+  director
+}
+
+test "one edit costs the selected bed no request" {
+  var director = garden()
+  selects_first = each(true, false)
+  if selects_first { director.select_bed(herb) }
+  _ = render(edit director, updates: 3)
+  director.report_edit(Reach { bed: herb, first: 0, last: 120 })
+  director.select_bed(herb)
+  expect times(settle(edit director)) == "0 60 120 {herb_refinement} {rose_refinement}"
+}
+
+test "a drag that ended before the bed was selected costs it no request" {
+  var director = garden_with_edited_herb()
+  expect times(drag(edit director, herb, frames: 4)) == "30 0 15 60"
+  director.select_bed(herb)
+  expect times(settle(edit director)) == "120 {herb_refinement} 22 26 28 29"
+}
+
+test "a drag over another bed costs an edited selected bed no request" {
+  var director = garden_with_edited_herb()
+  director.select_bed(herb)
+  expect times(drag(edit director, rose, frames: 9)) == "0 60 120 {herb_refinement}"
+}
+
+test "a second edit costs the selected bed one request, unless it's outside the day" {
+  var director = garden_with_edited_herb()
+  director.select_bed(herb)
+  expect times(render(edit director, updates: 2)) == "0 60"
+  director.report_edit(Reach { bed: herb, first: 121, last: 200 })
+  expect times(render(edit director, updates: 2)) == "120 90"
+  director.report_edit(Reach { bed: herb, first: 0, last: 0 })
+  expect times(settle(edit director)) == "30 0 75 82 86 88 89 15 22 26 28 29"
+}
+
+test "a frame of a drag costs the selected bed one request, however many the update makes" {
+  var director = garden(max_renders: 4)
+  director.select_bed(herb)
+  for date in 1..4 { director.add_date(date, day_length: 121, days: 1) }
+  var frames = List<Text>()
+  for _ in 0..3 {
+    for date in 0..4 {
+      director.report_edit_on(date, Reach { bed: herb, first: 0, last: 120 })
+    }
+
+    frames.push(times(render(edit director)))
+  }
+
+  expect frames == ["0 60 120 1:0", "0 30 60 120", "0 15 60 120"]
+}
+
+test "a drag can't take every render by changing the selection" {
+  var director = garden()
+  director.add_bed(3, is_visible: true)
+  period = each(1, 2, 3, 4)
+  for frame in 0..60 {
+    bed = if frame / period % 2 == 0 { herb } else { 3 }
+    director.clear_selection()
+    director.report_edit(Reach { bed, first: 0, last: 120 })
+    director.select_bed(bed)
+    _ = render(edit director)
+  }
+
+  expect director.totals(rose) == Totals { sunny: 30, shaded: 91, unresolved: 0 }
 }

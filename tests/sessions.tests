@@ -42,6 +42,10 @@ fn PlainStudy.left_alone_since(self, minute: Int) -> Int {
   @reaches.last_where(past => past.reach.first <= minute <= past.reach.last)?.moment else -1
 }
 
+fn PlainStudy.is_reached_since(self, moment: Int) -> Bool {
+  List.filled_by(@entries.size, minute => @left_alone_since(minute)).any(since => since >= moment)
+}
+
 // Returns the first entry from `start` on, in one direction, that has a sample or wants one.
 fn PlainStudy.nearest(self, start: Int, direction: Int) -> Int? {
   var minute = start
@@ -107,6 +111,8 @@ type Session {
   ended: List<Render> = [],
   updates: Int = 0,
   chosen_for_visible: Int = 0,
+  // How many updates there had been when the selection's lead began, counting that one.
+  lead_began: Int? = none,
 }
 
 fn Session.new(settings: Settings) -> Session {
@@ -217,11 +223,49 @@ fn Session.has_waiting_bed(self, is_visible: Bool) -> Bool {
   })
 }
 
-// Returns a date and a minute. Visible beds go first. For their even requests, being left alone
-// longest outranks being selected, which always outranks the usual order.
+fn Session.is_even_next(self) -> Bool { (@chosen_for_visible + 1) % 2 == 0 }
+
+// Returns since when the visible selected bed, or else the other visible beds, have been waiting.
+fn Session.oldest_wait(self, is_selected: Bool) -> Int? {
+  var moments = List<Int>()
+  for (_, bed), study in @studies {
+    if not @beds[bed].is_visible or (@selected == bed) != is_selected { continue }
+    for minute, entry in study.entries {
+      if entry.is_waiting() { moments.push(study.left_alone_since(minute)) }
+    }
+  }
+
+  moments.min()
+}
+
+fn Session.is_contested(self) -> Bool {
+  @is_even_next()
+    and @oldest_wait(is_selected: true) is some(own)
+    and @oldest_wait(is_selected: false) is some(other)
+    and other < own
+}
+
+fn Session.is_dragged(self) -> Bool {
+  began = @lead_began else return false
+  @studies.any((key, study) => @selected == key.1 and study.is_reached_since(began))
+}
+
+fn Session.count_visible_request(edit self) {
+  if @is_contested() {
+    if @lead_began is none or @is_dragged() { @lead_began = @updates }
+  } else if @is_even_next() {
+    @lead_began = none
+  }
+
+  @chosen_for_visible += 1
+}
+
+// Returns a date and a minute. Visible beds go first, and then the selected bed, unless it has to
+// give up this request. For the even ones, being left alone longest outranks the usual order.
 fn Session.next_time(self) -> (Int, Int)? {
-  is_even = (@chosen_for_visible + 1) % 2 == 0
-  var queue = List<(Bool, Int, Bool, List<Int>, (Int, Int))>()
+  is_even = @is_even_next()
+  favored = if @is_contested() and @is_dragged() { none } else { @selected }
+  var queue = List<(Bool, Bool, Int, List<Int>, (Int, Int))>()
   for (date, bed), study in @studies {
     is_visible = @beds[bed].is_visible
     for minute, entry in study.entries {
@@ -234,7 +278,7 @@ fn Session.next_time(self) -> (Int, Int)? {
         (false, false) => [3, -study.gap_around(minute), date, minute]
       }
 
-      queue.push((not is_visible, since, @selected != bed, usual_order, (date, minute)))
+      queue.push((not is_visible, favored != bed, since, usual_order, (date, minute)))
     }
   }
 
@@ -261,7 +305,7 @@ fn Session.start(edit self, request: Request, displaced: [Request]) {
   expect (@running + @ended).all(render => render.request.id != request.id)
   is_for_visible = @has_waiting_bed(is_visible: true)
   expect @next_time() == (request.date, request.minute)
-  if is_for_visible { @chosen_for_visible += 1 }
+  if is_for_visible { @count_visible_request() }
 
   var lights = List<Light>()
   for id in request.beds {
