@@ -89,6 +89,15 @@ static void a_bed_that_comes_into_view_goes_first(shade::BedId visible, shade::B
   CHECK(order_of_refinement(director) == std::vector{visible, hidden});
 }
 
+static void the_selected_bed_goes_first(bool is_cleared) {
+  shade::Director director(short_day);
+  director.add_bed(rose, true);
+  director.add_bed(herb, true);
+  director.select_bed(herb);
+  if (is_cleared) director.clear_selection();
+  CHECK(order_of_refinement(director) == (is_cleared ? std::vector{rose, herb} : std::vector{herb, rose}));
+}
+
 static void mistakes_are_refused() {
   CHECK(is_refused(shade_Problem_bad_day_length, [] { shade::Director({1441, 60, 1}); }));
   CHECK(is_refused(shade_Problem_bad_coarse_step, [] { shade::Director({600, 0, 1}); }));
@@ -102,6 +111,7 @@ static void mistakes_are_refused() {
   CHECK(is_refused(shade_Problem_unknown_bed, [&] { director.season(herb); }));
   CHECK(is_refused(shade_Problem_unknown_bed, [&] { director.remove_bed(herb); }));
   CHECK(is_refused(shade_Problem_unknown_bed, [&] { director.set_visible(herb, true); }));
+  CHECK(is_refused(shade_Problem_unknown_bed, [&] { director.select_bed(herb); }));
   CHECK(is_refused(shade_Problem_backward_reach, [&] { director.report_edit({rose, 1, 0}); }));
   CHECK(is_refused(shade_Problem_wrong_light_count, [&] { director.report_render(id, {}); }));
   CHECK(director.report_render(id, {Light::sun}) == 1);
@@ -178,6 +188,7 @@ static void the_most_extreme_numbers_get_across() {
     shade::Director director({1440, high, high});
     director.add_bed(number, false);
     director.set_visible(number, true);
+    director.select_bed(number);
     director.report_edit({number, low, high});
     CHECK(is_refused(shade_Problem_backward_reach, [&] { director.report_edit({number, high, low}); }));
     CHECK(director.report_render(number, {}) == 0);
@@ -196,6 +207,7 @@ int main() {
     a_bed_that_is_added_as_visible_goes_first(visible, hidden);
     a_bed_that_comes_into_view_goes_first(visible, hidden);
   }
+  for (bool is_cleared : {false, true}) the_selected_bed_goes_first(is_cleared);
   mistakes_are_refused();
   each_date_is_studied();
   mistakes_about_dates_are_refused();

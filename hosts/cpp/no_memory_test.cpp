@@ -72,6 +72,8 @@ static std::vector<std::int64_t> study() {
 
   CHECK(with_retry([&] { return director.is_settled() && director.totals(rose).sunny == 50; }));
 
+  with_retry([&] { director.clear_selection(); });
+  with_retry([&] { director.select_bed(rose); });
   with_retry([&] { director.add_date(5, 61, 1); });
   with_retry([&] { director.set_days(5, 30); });
   with_retry([&] { director.show_date(5); });

@@ -128,6 +128,8 @@ class Director {
   void set_visible(BedId bed, bool is_visible) {
     check(shade_Director_set_visible(&handle_, bed, is_visible));
   }
+  void select_bed(BedId bed) { check(shade_Director_select_bed(&handle_, bed)); }
+  void clear_selection() { shade_Director_clear_selection(&handle_); }
 
   void add_date(DateId date, std::int64_t day_length, std::int64_t days) {
     check(shade_Director_add_date(&handle_, date, day_length, days));
