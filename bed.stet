@@ -73,6 +73,8 @@ fn Bed.forget(edit self, date: DateId, first: Int, last: Int, batch: Batch) {
 }
 
 fn Bed.is_reached_since(self, batch: Batch) -> Bool {
+  claim result == @has_reach_since(batch)
+
   @timelines.any((_, timeline) => timeline.last_reaches.any(last => last >= batch))
 }
 

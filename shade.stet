@@ -142,6 +142,8 @@ pub type Director {
   }
   claim every method except [update] { @batch == old @batch }
   claim never_reached < @batch
+  claim every method except [update, start_request] { @lead == old @lead }
+  claim if @lead is some(since) { since <= @batch }
   claim every _, bed in @beds {
     every date: DateId { none_is_after(bed.last_reaches(date), @batch) }
   }
@@ -181,7 +183,9 @@ export fn Director.new(settings: Settings) -> Director fails Problem {
   claim if succeeds { result.dates[0].day.length == settings.day_length }
   claim if succeeds { result.coarse_step == settings.coarse_step }
   claim if succeeds { result.max_renders == settings.max_renders }
-  claim if succeeds { result.visible_requests == 0 and result.selected is none }
+  claim if succeeds {
+    result.visible_requests == 0 and result.selected is none and result.lead is none
+  }
 
   length = DayLength.of(settings.day_length) else fail :bad_day_length
   coarse_step = Positive.of(settings.coarse_step) else fail :bad_coarse_step
@@ -352,6 +356,13 @@ export fn Director.report_edit_on(edit self, date: DateId, reach: Reach) fails P
     == (reach.first > reach.last or not (old @beds).has(reach.bed) or not @dates.has(date))
   claim if succeeds { applies_reach(old self, self, date, reach) }
 
+  // To reach a selected bed that has a lead is to drag over it.
+  claim every minute in 0..@day_length(date) {
+    if succeeds and @lead is not none and @selected is some(id) and reach.touches(id, minute) {
+      @is_dragged()
+    }
+  }
+
   if reach.first > reach.last { fail :backward_reach }
   edit bed = @beds.get(reach.bed) else fail :unknown_bed
   if not @dates.has(date) { fail :unknown_date }
@@ -487,12 +498,15 @@ export fn Director.update(edit self) -> Update {
 
   // **A drag can't take every render.** While a visible bed waits for a minute, no two requests in
   // a row go to minutes that were reached more recently, whether they're in one update or two.
+  // Only a selected bed is let off, and just until it's reached again.
   claim if @has_waiting_bed(is_visible: true) {
     @visible_requests == old @visible_requests + result.requests.size
   }
 
   claim if @visible_requests / 2 > old @visible_requests / 2 {
-    serves_backlog(old self, self, result.requests)
+    serves_backlog(old self, self, result.requests) or uses_lead(old self, self)
+  } else {
+    @lead == old @lead
   }
 
   // It never stops asking while any minute is unresolved.
@@ -546,7 +560,9 @@ export fn Director.update(edit self) -> Update {
     invariant every request in requests { @is_for_visible_bed(request) }
     invariant @visible_requests == old @visible_requests + requests.size
     invariant if @visible_requests / 2 > old @visible_requests / 2 {
-      serves_backlog(old self, self, requests)
+      serves_backlog(old self, self, requests) or uses_lead(old self, self)
+    } else {
+      @lead == old @lead
     }
 
     if @in_progress.size == @max_renders {
@@ -556,6 +572,7 @@ export fn Director.update(edit self) -> Update {
     }
 
     proof ages_are_kept(old self, self)
+    proof reaches_are_kept(old self, self)
     requests.push(@start_request(@choose(usual, is_visible: true), is_visible: true))
   }
 
@@ -571,7 +588,9 @@ export fn Director.update(edit self) -> Update {
     }
 
     invariant if @visible_requests / 2 > old @visible_requests / 2 {
-      serves_backlog(old self, self, requests)
+      serves_backlog(old self, self, requests) or uses_lead(old self, self)
+    } else {
+      @lead == old @lead
     }
 
     usual = @most_urgent_need(is_visible: false) else break
@@ -705,6 +724,10 @@ fn Director.most_urgent_need(self, is_visible: Bool) -> DatedNeed? {
 }
 
 fn Director.selected_need(self, is_visible: Bool) -> DatedNeed? {
+  claim (result is not none) == @is_selected_bed_waiting(is_visible)
+  claim if result is some(next) { @is_due_for(next.date, next.need.minute, is_visible) }
+  claim if result is some(next) { @is_most_urgent_on_selected_bed(next, is_visible) }
+
   bed = @beds[try @selected]
   if bed.is_visible != is_visible { return none }
   bed.most_urgent_need(@priority(is_visible), @shown)
@@ -712,6 +735,8 @@ fn Director.selected_need(self, is_visible: Bool) -> DatedNeed? {
 
 // One edit only gives the selected bed so much work. It takes a drag to keep the others waiting.
 fn Director.is_selected_bed_dragged(self) -> Bool {
+  claim result == @is_dragged()
+
   @selected is some(id) and @lead is some(since) and @beds[id].is_reached_since(since)
 }
 
@@ -725,7 +750,15 @@ fn Choice.new(next: DatedNeed, lead: Batch?) -> Choice {
 // `usual` is what would be next with no selection. The selected bed goes before it, unless that's
 // an older minute's turn and a drag over the selected bed could otherwise take every render.
 fn Director.choose(self, usual: DatedNeed, is_visible: Bool) -> Choice {
+  proved require is_visible == @has_waiting_bed(is_visible: true)
+  proved require @is_most_urgent(usual, is_visible)
+    and @is_due_for(usual.date, usual.need.minute, is_visible)
+  claim @is_next_in_line(result.date, result.minute)
+  claim @is_due_for(result.date, result.minute, is_visible)
+  claim result.lead == @next_lead(is_visible)
+
   next = @selected_need(is_visible) else usual
+  proof contest_is_decided(self, usual, next, is_visible)
   if @priority(is_visible) is :coarse_first { return Choice(next, lead: @lead) }
   if next.need.last_reach <= usual.need.last_reach { return Choice(next, lead: none) }
   if @is_selected_bed_dragged() { return Choice(usual, lead: @batch) }
@@ -735,8 +768,9 @@ fn Director.choose(self, usual: DatedNeed, is_visible: Bool) -> Choice {
 // `is_visible` says which beds the minute was chosen for. Any bed that needs it on that date
 // shares the render.
 fn Director.start_request(edit self, choice: Choice, is_visible: Bool) -> Request {
-  // **The most urgent minute is asked for first,** whichever bed needs it.
+  // **The most urgent minute is asked for first,** and the selected bed's before the others'.
   proved require @is_next_in_line(choice.date, choice.minute)
+  proved require choice.lead == @next_lead(is_visible)
   proved require is_visible == @has_waiting_bed(is_visible: true)
     and @is_due_for(choice.date, choice.minute, is_visible)
   proved require @in_progress.size < @max_renders
@@ -757,10 +791,12 @@ fn Director.start_request(edit self, choice: Choice, is_visible: Bool) -> Reques
   }
 
   claim gains_no_backlog(old self, self)
-  claim every since: Batch {
-    if is_visible and old @visible_requests % 2 == 1 and (old self).has_backlog(since) {
-      (old self).is_for_backlog(result, since)
+  claim if is_visible and old @visible_requests % 2 == 1 {
+    uses_lead(old self, self) or every since: Batch {
+      if (old self).has_backlog(since) { (old self).is_for_backlog(result, since) }
     }
+  } else {
+    @lead == old @lead
   }
 
   claim @is_awaited(result)

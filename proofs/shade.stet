@@ -16,10 +16,47 @@ proof fn idle_is_fully_seen(director: Director) {
   }
 }
 
-proof fn most_urgent_is_next(director: Director, next: DatedNeed, is_visible: Bool) {
-  require director.is_most_urgent(next, is_visible)
+proof fn contest_is_decided(
+  director: Director,
+  usual: DatedNeed,
+  own: DatedNeed,
+  is_visible: Bool,
+) {
   require director.has_waiting_bed(is_visible: true) == is_visible
-  claim director.is_next_in_line(next.date, next.need.minute)
+  require director.is_most_urgent(usual, is_visible)
+  require if director.is_selected_bed_waiting(is_visible) {
+    director.is_most_urgent_on_selected_bed(own, is_visible)
+  } else {
+    own == usual
+  }
+
+  claim director.is_contested()
+    == (is_visible
+      and director.visible_requests % 2 == 1
+      and usual.need.last_reach < own.need.last_reach)
+  claim if director.is_contested() and director.is_dragged() {
+    director.is_next_in_line(usual.date, usual.need.minute)
+  } else {
+    director.is_next_in_line(own.date, own.need.minute)
+  }
+}
+
+proof fn next_is_oldest(director: Director, next: DatedNeed, other: DatedNeed) {
+  require director.goes_next(next, is_visible: true) and director.needs(other, is_visible: true)
+  require director.visible_requests % 2 == 1
+    and (director.is_dragged() or not director.is_contested())
+  claim director.needs(next, is_visible: true) and next.need.last_reach <= other.need.last_reach
+}
+
+proof fn reaches_are_kept(before: Director, after: Director) {
+  require keeps_last_reaches(before, after)
+  claim every id: BedId {
+    every since: Batch {
+      if before.beds.get(id) is some(was) and after.beds.get(id) is some(now) {
+        now.has_reach_since(since) == was.has_reach_since(since)
+      }
+    }
+  }
 }
 
 proof fn oldest_is_next(director: Director, request: Request) {
@@ -30,9 +67,24 @@ proof fn oldest_is_next(director: Director, request: Request) {
   }
 
   claim every since: Batch {
-    if director.visible_requests % 2 == 1 and director.has_backlog(since) {
+    if director.visible_requests % 2 == 1
+        and (director.is_dragged() or not director.is_contested())
+        and director.has_backlog(since) {
       director.is_for_backlog(request, since)
     }
+  }
+
+  prove every next: DatedNeed {
+    every other: DatedNeed {
+      if director.visible_requests % 2 == 1
+          and (director.is_dragged() or not director.is_contested())
+          and director.goes_next(next, is_visible: true)
+          and director.needs(other, is_visible: true) {
+        director.needs(next, is_visible: true) and next.need.last_reach <= other.need.last_reach
+      }
+    }
+  } by {
+    next_is_oldest(director, next, other)
   }
 
   prove every since: Batch {
