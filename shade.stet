@@ -152,7 +152,7 @@ pub type Director {
     keeps_last_reported(old self, self)
   }
   claim every method except [update, collect_changed_seasons, add_bed, remove_bed] {
-    every id: BedId { @last_season(id) == (old self).last_season(id) }
+    keeps_last_seasons(old self, self)
   }
   // **No work is lost.** Whatever a bed is waiting for is in progress, and a request only starts or
   // ends when the caller hears of it.
@@ -509,6 +509,11 @@ export fn Director.update(edit self) -> Update {
     @lead == old @lead
   }
 
+  // **The selected bed isn't kept waiting** by a new request that's no use to it, outside a drag.
+  claim if @is_selected_bed_waiting(is_visible: true) and not (old self).is_dragged() {
+    every request in result.requests { @is_for_selected_bed(request) }
+  }
+
   // It never stops asking while any minute is unresolved.
   claim if @in_progress.is_empty() {
     every _, bed in @beds { bed.is_fully_seen() }
@@ -543,6 +548,7 @@ export fn Director.update(edit self) -> Update {
     invariant every id in canceled { id < @next_request }
     invariant every request in @in_progress { not canceled.has(request.id) }
     invariant only_reschedules(old self, self)
+    invariant keeps_last_seasons(old self, self)
     invariant every request in @in_progress { @is_awaited(request) }
     invariant every request in old @in_progress {
       if (old self).is_for_visible_bed(request) {
@@ -565,6 +571,11 @@ export fn Director.update(edit self) -> Update {
       @lead == old @lead
     }
 
+    invariant @lead is none or @lead == old @lead or @lead == @batch
+    invariant if @is_selected_bed_waiting(is_visible: true) and not (old self).is_dragged() {
+      every request in requests { @is_for_selected_bed(request) }
+    }
+
     if @in_progress.size == @max_renders {
       // The newest request has the least work to lose.
       at = @in_progress.find_last_where(request => not @serves_visible_bed(request)) else break
@@ -573,10 +584,18 @@ export fn Director.update(edit self) -> Update {
 
     proof ages_are_kept(old self, self)
     proof reaches_are_kept(old self, self)
+    proof update_starts_no_drag(old self, self)
     requests.push(@start_request(@choose(usual, is_visible: true), is_visible: true))
   }
 
   while @in_progress.size < @max_renders {
+    invariant keeps_last_seasons(old self, self)
+    invariant every request in old @in_progress {
+      if (old self).is_awaited(request) and not @in_progress.has(request) {
+        (old self).has_waiting_bed(is_visible: true) and @in_progress.size == @max_renders
+      }
+    }
+
     // No place is free while a visible bed waits, so a hidden bed can't take one from it.
     invariant if @has_waiting_bed(is_visible: true) {
       @in_progress.size == @max_renders
@@ -591,6 +610,10 @@ export fn Director.update(edit self) -> Update {
       serves_backlog(old self, self, requests) or uses_lead(old self, self)
     } else {
       @lead == old @lead
+    }
+
+    invariant if @is_selected_bed_waiting(is_visible: true) and not (old self).is_dragged() {
+      every request in requests { @is_for_selected_bed(request) }
     }
 
     usual = @most_urgent_need(is_visible: false) else break
@@ -799,6 +822,15 @@ fn Director.start_request(edit self, choice: Choice, is_visible: Bool) -> Reques
     @lead == old @lead
   }
 
+  claim if @is_selected_bed_waiting(is_visible: true) {
+    is_visible and (old self).is_selected_bed_waiting(is_visible: true)
+  }
+
+  claim if (old self).is_selected_bed_waiting(is_visible: true) and not (old self).is_dragged() {
+    @is_for_selected_bed(result)
+  }
+
+  claim @lead is none or @lead == old @lead or @lead == @batch
   claim @is_awaited(result)
   claim every request: Request {
     if (old self).is_awaited(request) { @is_awaited(request) }
@@ -849,6 +881,7 @@ fn Director.start_request(edit self, choice: Choice, is_visible: Bool) -> Reques
   }
 
   proof oldest_is_next(old self, request)
+  proof selected_is_next(old self, date, minute)
   proof backlog_only_shrinks(old self, self)
   proof renders_stay_awaited(old self, self)
   request
@@ -859,6 +892,8 @@ fn Director.withdraw_request(edit self, at: Size) -> RequestId {
   claim result == old @in_progress[at].id
   claim gains_no_backlog(old self, self)
   claim @next_request == old @next_request
+  claim @is_selected_bed_waiting(is_visible: true)
+    == (old self).is_selected_bed_waiting(is_visible: true)
   claim @in_progress == old @in_progress[..at] + old @in_progress[at + 1..]
   claim every date: DateId {
     every minute: Minute {

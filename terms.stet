@@ -201,6 +201,11 @@ spec fn Director.last_season(self, id: BedId) -> Totals? {
   if @beds.get(id) is some(bed) { bed.reported_season } else { none }
 }
 
+spec fn keeps_last_seasons(before: Director, after: Director) -> Bool {
+  opaque
+  every id: BedId { after.last_season(id) == before.last_season(id) }
+}
+
 // The bed's true season is among those sent, or else is the last one that was.
 spec fn has_told_season(before: Director, after: Director, sent: [BedSeason], id: BedId) -> Bool {
   after.last_season(id) is some(totals)
@@ -401,6 +406,8 @@ spec fn has_same_work(before: Director, after: Director) -> Bool {
   gains_no_backlog(before, after)
     and after.has_waiting_bed(is_visible: true) == before.has_waiting_bed(is_visible: true)
     and after.has_waiting_bed(is_visible: false) == before.has_waiting_bed(is_visible: false)
+    and after.is_selected_bed_waiting(is_visible: true)
+      == before.is_selected_bed_waiting(is_visible: true)
     and (every request: Request { after.is_awaited(request) == before.is_awaited(request) })
     and every request: Request {
       after.is_for_visible_bed(request) == before.is_for_visible_bed(request)
@@ -469,10 +476,15 @@ spec fn Director.selected_bed_needs(self, need: DatedNeed, is_visible: Bool) -> 
 }
 
 spec fn Director.is_selected_bed_waiting(self, is_visible: Bool) -> Bool {
+  opaque
   @selected is some(id)
     and @beds.get(id) is some(bed)
     and bed.is_visible == is_visible
     and bed.is_waiting()
+}
+
+spec fn Director.is_for_selected_bed(self, request: Request) -> Bool {
+  @selected is some(id) and request.beds.has(id)
 }
 
 spec fn Director.is_most_urgent_on_selected_bed(self, need: DatedNeed, is_visible: Bool) -> Bool {

@@ -48,6 +48,22 @@ proof fn next_is_oldest(director: Director, next: DatedNeed, other: DatedNeed) {
   claim director.needs(next, is_visible: true) and next.need.last_reach <= other.need.last_reach
 }
 
+proof fn selected_is_next(director: Director, date: DateId, minute: Minute) {
+  require director.is_next_in_line(date, minute)
+  claim if director.is_selected_bed_waiting(is_visible: true) and not director.is_dragged() {
+    director.selected is some(id) and director.has(id, date, Mark { minute, stage: :due })
+  }
+}
+
+proof fn update_starts_no_drag(before: Director, after: Director) {
+  require keeps_last_reaches(before, after) and after.selected == before.selected
+  require after.lead is none or after.lead == before.lead or after.lead == before.batch + 1
+  claim if after.is_dragged() { before.is_dragged() }
+
+  reaches_are_kept(before, after)
+  prove every _, bed in before.beds { not bed.has_reach_since(before.batch + 1) }
+}
+
 proof fn reaches_are_kept(before: Director, after: Director) {
   require keeps_last_reaches(before, after)
   claim every id: BedId {
@@ -184,6 +200,10 @@ proof fn backlog_only_shrinks(before: Director, after: Director) {
     if after.has_waiting_bed(is_visible) { before.has_waiting_bed(is_visible) }
   }
 
+  claim if after.selected == before.selected and after.is_selected_bed_waiting(is_visible: true) {
+    before.is_selected_bed_waiting(is_visible: true)
+  }
+
   prove every id, bed in after.beds {
     every date: DateId {
       every mark: Mark {
@@ -318,7 +338,7 @@ proof fn seasons_stay_told(first: Director, before: Director, after: Director, s
     if after.beds.has(id) { has_told_season(before, after, sent, id) }
   }
 
-  require every id: BedId { first.last_season(id) == before.last_season(id) }
+  require keeps_last_seasons(first, before)
   claim every id: BedId {
     if after.beds.has(id) { has_told_season(first, after, sent, id) }
   }
