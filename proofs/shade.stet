@@ -60,7 +60,6 @@ proof fn update_starts_no_drag(before: Director, after: Director) {
   require after.lead is none or after.lead == before.lead or after.lead == before.batch + 1
   claim if after.is_dragged() { before.is_dragged() }
 
-  reaches_are_kept(before, after)
   prove every _, bed in before.beds { not bed.has_reach_since(before.batch + 1) }
 }
 
