@@ -6,7 +6,8 @@ library asks for coarse times of day first, and then bisects each change between
 the minute. It returns the renders to cancel, the renders to start, and each bed's sunny, shaded and
 unresolved minutes, on each date and over the whole season. An edit only drops the samples that it
 reaches. Every second request for the visible beds goes to the minute that edits have left alone
-longest, so the beds and dates that a drag doesn't reach keep improving.
+longest, so the beds and dates that a drag doesn't reach keep improving. Select a bed to have its
+season resolved first.
 
 ## Build it and run the demo
 
@@ -67,9 +68,25 @@ double average_hours = director.season(/*bed=*/1).sunny / 60.0 / (30 + 31);
 
 hosts/cpp/designer.hpp shows the same with threads and cancellations.
 
+When the designer clicks a bed, select it:
+
+```cpp
+director.select_bed(1);  // Its minutes now go before the other beds', on every date.
+// Update and report renders as usual, until director.season(1).unresolved is 0.
+director.clear_selection();
+```
+
+The renders in progress go on, and the selected bed takes their places as they come free. Places that
+it has no use for go to the other beds. There are two exceptions to its going first:
+- **A selected bed that's hidden still waits for the visible beds.** It only goes before the other
+  hidden ones, so make it visible if the designer is waiting for it.
+- **A drag over the selected bed gives up at most one request a frame,** to the minute that has been left
+  alone longest. So the other visible beds keep improving, though slowly. NOTES.md has the exact rule.
+
 | Call | What it does |
 |-|-|
 | `add_bed`, `remove_bed`, `set_visible` | Say which beds there are, and which the designer can see |
+| `select_bed`, `clear_selection` | Say which one bed goes first, if any. Removing that bed clears the selection |
 | `add_date`, `remove_date`, `set_days`, `show_date` | Say which dates there are (0 to 365), how many days each stands for (0 to 366), and which one is shown. That one can't be removed |
 | `report_edit_on`, `report_edit` | Say that the light on a bed may have changed on a date, from minute `first` to `last`, inclusive |
 | `report_render` | Gives one light for each of a request's beds, in the request's order |
@@ -104,6 +121,8 @@ lights on trust.
   is added again, no earlier request counts for it.
 - **Other samples are kept.** One is only dropped if an edit reaches it or its bed or date is removed.
   Showing a date or changing its days changes nothing else.
+- **Selecting a bed or clearing the selection changes nothing else,** so it drops no sample, changes no
+  total and cancels no render. The selected bed is always one that's in the garden.
 - **The totals add up.** Every bed has totals on every date. Sunny, shaded and unresolved each count the
   minutes of their kind, and sum to the day's length. An update lists all that are new or have changed.
 - **A season agrees with its dates.** Each of its totals is every date's times its days, and they sum to
@@ -117,14 +136,19 @@ lights on trust.
   edit leaves just the coarse times and the middle to sample in its reach. A sample only adds a minute
   that's halfway to a neighboring sample of the other light.
 - **The most urgent minute is next,** of all that any bed is waiting for on any date. Visible beds go
-  first. Within each group come the shown date's coarse times and then its widest gap, then the other
-  dates' coarse times, and then their widest gap. A tie goes to the lower date and then the earlier
-  minute. For every second request for the visible beds, that only decides among the minutes left
-  alone longest.
+  first, and the selected bed is first in its group. Among its minutes, and among the others', come the
+  shown date's coarse times and then its widest gap, then the other dates' coarse times, and then their
+  widest gap. A tie goes to the lower date and then the earlier minute. For every second request for the
+  visible beds, that only decides among the minutes left alone longest.
+- **A visible selected bed isn't passed over.** If it's still waiting after an update, it shares each of
+  that update's requests, unless it's being dragged over. That means that it has been reached since the
+  selection began to go ahead of older minutes. It then only gives way to an older minute, and only on
+  every second request.
 - **A drag can't take every render.** While a visible bed waits to have a minute requested, at least one
   of any two requests in a row is for a visible bed's minute that has been left alone as long or longer.
-  A minute is left alone from the last reach that covered it on that bed and date, and a bed keeps at
-  most one number for each minute of each date to track that.
+  Only a visible selected bed is let off. If it goes ahead of an older minute and is then reached again,
+  it isn't let off the next time. A minute is left alone from the last reach that covered it on that bed
+  and date, and a bed keeps at most one number for each minute of each date to track that.
 - **The right renders are canceled.** An update cancels each one that no bed can count, and never one
   that a visible bed is waiting for. A hidden bed only loses one if a visible bed was waiting for a
   request, and the update leaves no place free.
@@ -149,6 +173,8 @@ These are tested by examples and by random sessions against a plain model (tests
   seasons that are unchanged, and cancels nothing that wasn't in progress.
 - No more of the hidden beds' renders give way than the visible beds need, and the newest does so first.
 - The count that `report_render` returns.
+- A frame of a drag costs the selected bed no more than one request, and changing the selection during a
+  drag doesn't starve the other beds.
 
 Which reason a refusal gives is tested by examples alone.
 
@@ -157,7 +183,8 @@ bed's visibility, frees all that the library returns, and never carries on with 
 of memory. It builds a program that knows nothing of dates. It also runs a design program with four
 rendering threads, a Director that several threads share under a mutex, studies of up to 5,000 beds,
 drags in gardens of up to 1,000, and a drag of 100,000 frames whose memory has to stay bounded.
-test/season.sh runs drags with 12 dates and with 366.
+test/season.sh runs drags with 12 dates and with 366. test/selection.sh waits for a selected bed among
+60 on 8 dates, and drags over one.
 
 ## Time and memory
 These are for 24-hour days with a step of 30, and 16 renders at a time.
@@ -171,3 +198,6 @@ report and update take about 0.07 ms for 100 beds, and 0.8 ms for 1,000. It's up
 every bed has been edited. With all 366 dates and 100 beds, they take 11 ms or more, and a frame of that
 drag takes 130 ms and 260 MB, so let each date stand for some weeks. A bed's first reach on a date takes
 8 bytes for each minute of the day, and later ones reuse them.
+
+A selection adds little to that. With 366 dates, a selected bed that has been edited on all of them adds
+about 4 ms to an update.
