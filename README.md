@@ -136,10 +136,10 @@ lights on trust.
   edit leaves just the coarse times and the middle to sample in its reach. A sample only adds a minute
   that's halfway to a neighboring sample of the other light.
 - **The most urgent minute is next,** of all that any bed is waiting for on any date. Visible beds go
-  first, and the selected bed is first in its group. Among its minutes, and among the others', come the
-  shown date's coarse times and then its widest gap, then the other dates' coarse times, and then their
-  widest gap. A tie goes to the lower date and then the earlier minute. For every second request for the
-  visible beds, that only decides among the minutes left alone longest.
+  first, and outside a drag over it, the selected bed is first in its group. Among its minutes, and among
+  the others', come the shown date's coarse times and then its widest gap, then the other dates' coarse
+  times, and then their widest gap. A tie goes to the lower date and then the earlier minute. For every
+  second request for the visible beds, that only decides among the minutes left alone longest.
 - **A visible selected bed isn't passed over.** If it's still waiting after an update, it shares each of
   that update's requests, unless it's being dragged over. That means that it has been reached since the
   selection began to go ahead of older minutes. It then only gives way to an older minute, and only on
