@@ -120,7 +120,7 @@ lights on trust.
 - **A sample only counts for its request's date.** A removed date's samples are gone, and if its number
   is added again, no earlier request counts for it.
 - **Other samples are kept.** One is only dropped if an edit reaches it or its bed or date is removed.
-  Showing a date or changing its days changes nothing else.
+  Showing a date or changing its days drops none.
 - **Selecting a bed or clearing the selection changes nothing else,** so it drops no sample, changes no
   total and cancels no render. The selected bed is always one that's in the garden.
 - **The totals add up.** Every bed has totals on every date. Sunny, shaded and unresolved each count the
@@ -136,19 +136,21 @@ lights on trust.
   edit leaves just the coarse times and the middle to sample in its reach. A sample only adds a minute
   that's halfway to a neighboring sample of the other light.
 - **The most urgent minute is next,** of all that any bed is waiting for on any date. Visible beds go
-  first, and outside a drag over it, the selected bed is first in its group. Among its minutes, and among
-  the others', come the shown date's coarse times and then its widest gap, then the other dates' coarse
-  times, and then their widest gap. A tie goes to the lower date and then the earlier minute. For every
-  second request for the visible beds, that only decides among the minutes left alone longest.
+  before hidden ones, and the selected bed is first in its group, unless it's being dragged over.
+  After that, the order is:
+  1. The minutes that edits have left alone longest, but only on every second request for visible beds.
+     A minute is left alone from the last reach that covered it on that bed and date.
+  2. The shown date's coarse times, and then its widest gap.
+  3. The other dates' coarse times, and then their widest gap.
+  4. The lower date, and then the earlier minute.
 - **A visible selected bed isn't passed over.** If it's still waiting after an update, it shares each of
-  that update's requests, unless it's being dragged over. That means that it has been reached since the
-  selection began to go ahead of older minutes. It then only gives way to an older minute, and only on
-  every second request.
-- **A drag can't take every render.** While a visible bed waits to have a minute requested, at least one
-  of any two requests in a row is for a visible bed's minute that has been left alone as long or longer.
-  Only a visible selected bed is let off. If it goes ahead of an older minute and is then reached again,
-  it isn't let off the next time. A minute is left alone from the last reach that covered it on that bed
-  and date, and a bed keeps at most one number for each minute of each date to track that.
+  that update's requests, unless it's being dragged over. Even then it only gives way on every second
+  request, and only to a minute that has been left alone longer.
+- **A drag can't take every render.** While a visible bed waits to have a minute requested, at least
+  every second request is for a visible bed's minute that has been left alone as long or longer. A
+  visible selected bed may take those turns too, but if it takes one and is then reached again, it
+  can't take the next.
+- **Tracking a drag takes limited room:** at most one number for each minute of each bed and date.
 - **The right renders are canceled.** An update cancels each one that no bed can count, and never one
   that a visible bed is waiting for. A hidden bed only loses one if a visible bed was waiting for a
   request, and the update leaves no place free.
@@ -162,6 +164,10 @@ lights on trust.
   request in progress, or would remove the shown date.
   shade.hpp also refuses a light that's neither sun nor shade, which is only tested.
 - No index or sum goes out of range, apart from counters that would need 2^63 steps.
+
+**When the selected bed starts and stops counting as dragged over is only tested.** It starts if a reach
+touches the bed while the selection is going ahead of minutes that have been left alone longer, so one
+more edit is enough. It stops once the bed has given up a request, or no such minute is waiting.
 
 ## What's only tested
 These are tested by examples and by random sessions against a plain model (tests/sessions.tests):
