@@ -1,17 +1,12 @@
 # Notes
 
 ## Open questions about the spec
-The selected bed's minutes are meant to go before all the others'. That clashes with two rules that
-must always hold, and in those cases the rules are kept.
-- Should a selected bed that's hidden go before the visible beds? Rule 4 says no, so it only goes before
-  the other hidden beds.
-- Should a drag over the selected bed take every render? Rule 7 says no, so each frame of such a drag
-  may give one request to a minute that has been left alone longer.
+None.
 
 ## Rules that must always hold
 1. I never see sunlight from before my edit: a sample isn't counted after an edit whose reach
    touches that bed at that time, even if it was still being rendered.
-2. An edit doesn't throw away samples that it couldn't have affected.
+2. An edit doesn't throw away samples that it couldn't have affected, even to save time.
 3. On each date, a bed's sunny, shaded and unresolved minutes add up to the day's length.
 4. The beds that I can see are refined before the hidden ones, and never wait behind work that only
    hidden beds need, on any date.
@@ -26,6 +21,11 @@ must always hold, and in those cases the rules are kept.
 10. A bed's season always agrees with its dates, and adds up to the season's length.
 11. Selecting a bed, or clearing the selection, never drops a sample or changes a total.
 12. The selected bed, if there is one, is always a bed that's in the garden.
+13. A selected bed that's hidden waits for the visible beds.
+14. A drag over the selected bed gives up at most one request a frame.
+15. A Director gives the same answers whichever module of my program calls it, or tells me at once that
+    it can't be called from there.
+16. Every total and season that I'm given agrees with the samples that count at that moment.
 
 ## Other rules
 - A date has a number from 0 to 365, a day length of 0 to 1440 minutes, and the 0 to 366 days of the
