@@ -8,6 +8,7 @@ must only panic explicitly
 
 part bed, terms, proofs/shade
 
+import ./library_copy { LibraryCopy }
 import ./timeline {
   Batch, Day, DayLength, Light, Mark, Minute, Need, Positive, Priority, RequestId, Stage, Timeline,
   Totals, never_reached,
@@ -97,7 +98,10 @@ pub type Director {
   // While the selection is taking the even requests from older minutes, this is the first batch
   // after it began to. Selecting leaves it alone, or a drag could hide behind a change of bed.
   lead: Batch? = none,
+  maker: LibraryCopy,
 }
+  // **No call returns without checking which copy of the library made the Director.**
+  claim every pub method { LibraryCopy.check called }
   // **Every bed is studied on every date.**
   claim every _, bed in @beds { bed.follows(@dates) }
   claim every id, date in @dates {
@@ -192,7 +196,7 @@ export fn Director.new(settings: Settings) -> Director fails Problem {
   max_renders = Positive.of(settings.max_renders) else fail :bad_max_renders
   var dates = Map<DateId, Date>()
   dates[default_date] = Date { day: Day { length, coarse_step }, days: 1 }
-  Director { coarse_step, max_renders, dates }
+  Director { coarse_step, max_renders, dates, maker: LibraryCopy.new() }
 }
 
 // Starts to study a bed, whose whole day is unresolved at first on every date.
@@ -206,6 +210,7 @@ export fn Director.add_bed(edit self, id: BedId, is_visible: Bool) fails Problem
 
   claim changes_only(old self, self, id)
 
+  @maker.check()
   if @beds.has(id) { fail :duplicate_bed }
   @beds[id] = Bed.new(@dates, is_visible)
 }
@@ -217,6 +222,7 @@ export fn Director.remove_bed(edit self, id: BedId) fails Problem {
   claim not @beds.has(id) and changes_only(old self, self, id)
   claim @selected == if old @selected == id { none } else { old @selected }
 
+  @maker.check()
   _ = @beds.swap_remove(id) else fail :unknown_bed
   if @selected == id { @selected = none }
 }
@@ -227,6 +233,7 @@ export fn Director.set_visible(edit self, id: BedId, is_visible: Bool) fails Pro
   claim if succeeds { @beds[id] == Bed { ..(old @beds)[id], is_visible } }
   claim changes_only(old self, self, id)
 
+  @maker.check()
   edit bed = @beds.get(id) else fail :unknown_bed
   bed.is_visible = is_visible
 }
@@ -239,6 +246,7 @@ export fn Director.select_bed(edit self, id: BedId) fails Problem {
   // **Selecting changes nothing else,** so it drops no sample and changes no total.
   claim if succeeds { identical(self, Director { ..old self, selected: id }) }
 
+  @maker.check()
   if not @beds.has(id) { fail :unknown_bed }
   @selected = id
 }
@@ -246,6 +254,7 @@ export fn Director.select_bed(edit self, id: BedId) fails Problem {
 export fn Director.clear_selection(edit self) {
   claim identical(self, Director { ..old self, selected: none })
 
+  @maker.check()
   @selected = none
 }
 
@@ -268,6 +277,7 @@ export fn Director.add_date(edit self, id: DateId, day_length: Int, days: Int) f
 
   claim changes_only_date(old self, self, id)
 
+  @maker.check()
   if not 0 <= id < days_per_year { fail :bad_date }
   length = DayLength.of(day_length) else fail :bad_day_length
   day_count = DayCount.of(days) else fail :bad_day_count
@@ -312,6 +322,7 @@ export fn Director.remove_date(edit self, id: DateId) fails Problem {
   claim if succeeds { not @dates.has(id) }
   claim changes_only_date(old self, self, id)
 
+  @maker.check()
   if id == @shown { fail :date_is_shown }
   _ = @dates.swap_remove(id) else fail :unknown_date
   for _, edit bed in @beds {
@@ -327,6 +338,7 @@ export fn Director.set_days(edit self, id: DateId, days: Int) fails Problem {
   claim identical(self, Director { ..old self, dates: @dates })
   claim changes_only_date(old self, self, id) and @dates.get(id)?.day == (old @dates).get(id)?.day
 
+  @maker.check()
   day_count = DayCount.of(days) else fail :bad_day_count
   edit date = @dates.get(id) else fail :unknown_date
   date.days = day_count
@@ -337,6 +349,7 @@ export fn Director.show_date(edit self, id: DateId) fails Problem {
   claim fails == not @dates.has(id)
   claim if succeeds { identical(self, Director { ..old self, shown: id }) }
 
+  @maker.check()
   if not @dates.has(id) { fail :unknown_date }
   @shown = id
 }
@@ -363,6 +376,7 @@ export fn Director.report_edit_on(edit self, date: DateId, reach: Reach) fails P
     }
   }
 
+  @maker.check()
   if reach.first > reach.last { fail :backward_reach }
   edit bed = @beds.get(reach.bed) else fail :unknown_bed
   if not @dates.has(date) { fail :unknown_date }
@@ -412,6 +426,7 @@ export fn Director.report_render(edit self, id: RequestId, lights: [Light]) -> I
     }
   }
 
+  @maker.check()
   at = @in_progress.find_where(request => request.id == id) else return 0
   if lights.size != @in_progress[at].beds.size { fail :wrong_light_count }
 
@@ -529,6 +544,7 @@ export fn Director.update(edit self) -> Update {
     if @beds.has(id) { has_told_season(old self, self, result.seasons, id) }
   }
 
+  @maker.check()
   @batch += 1
   var canceled = @cancel_useless_requests()
   var requests = List<Request>()
@@ -642,6 +658,7 @@ export fn Director.totals_on(self, date: DateId, id: BedId) -> Totals fails Prob
   claim succeeds == (@beds.has(id) and @dates.has(date))
   claim if succeeds { @has_totals(id, date, result) }
 
+  @maker.check()
   bed = @beds.get(id) else fail :unknown_bed
   timeline = bed.timelines.get(date) else fail :unknown_date
   timeline.totals()
@@ -654,6 +671,7 @@ export fn Director.season(self, id: BedId) -> Totals fails Problem {
   // **A season agrees with its dates,** and adds up to the season's length.
   claim if succeeds { @has_season(id, result) }
 
+  @maker.check()
   bed = @beds.get(id) else fail :unknown_bed
   proof dates_fit_in_a_year(self)
   bed.season(@dates, bed.totals_by_date())
@@ -680,6 +698,7 @@ pub proof fn season_only_improves(
 export fn Director.is_settled(self) -> Bool {
   claim result == every _, bed in @beds { bed.is_fully_seen() }
 
+  @maker.check()
   @beds.all((_, bed) => bed.timelines.all((_, timeline) => timeline.totals().unresolved == 0))
 }
 
