@@ -111,6 +111,24 @@ it has no use for go to the other beds. There are two exceptions to its going fi
   between two samples that agree count as the same light. Whether it's found depends on the reaches
   that you reported and their order, so one garden can have different totals. A step of 1 is exact.
 
+## Shared libraries and plug-ins
+Each module that includes shade.hpp links libshade.a, with any visibility and optimization:
+
+    c++ -std=c++17 -O2 -Iout -Ihosts/cpp program.cpp out/libshade.a -pthread -ldl -o program
+    c++ -std=c++17 -O2 -Iout -Ihosts/cpp -fPIC -shared -fvisibility=hidden plug_in.cpp out/libshade.a \
+      -pthread -o plug_in.so
+
+A module can have Directors of its own, or be lent a `shade::Director &`. Every call runs in the copy
+of the library that made the Director, so it gives the same answers from any module. Build all the
+modules from the same shade.hpp and the same release, which nothing checks.
+
+Two things can't work. In both, the first call ends the process with "this Director was made by
+another module's copy of the library", however small the garden.
+- **Calling a Director after the plug-in that made it was unloaded.** Make it in the program, or link
+  the plug-in with `-Wl,-z,nodelete`. It can still be destroyed.
+- **Lending a plain `shade_Director`** from shade.h to a module that has its own copy. Lend a
+  `shade::Director`.
+
 ## What's proved
 The proofs are about the Stet library. They stop at its C interface, and take your reaches and your
 lights on trust.
@@ -163,6 +181,8 @@ lights on trust.
   range, a duplicate or unknown bed or date, a backward reach, or the wrong number of lights for a
   request in progress, or would remove the shown date.
   shade.hpp also refuses a light that's neither sun nor shade, which is only tested.
+- **Every call checks which copy of the library made its Director.** That the check tells two copies
+  apart is only tested.
 - No index or sum goes out of range, apart from counters that would need 2^63 steps.
 
 **When the selected bed starts and stops counting as dragged over is only tested.** It starts if a reach
@@ -190,7 +210,8 @@ of memory. It builds a program that knows nothing of dates. It also runs a desig
 rendering threads, a Director that several threads share under a mutex, studies of up to 5,000 beds,
 drags in gardens of up to 1,000, and a drag of 100,000 frames whose memory has to stay bounded.
 test/season.sh runs drags with 12 dates and with 366. test/selection.sh waits for a selected bed among
-60 on 8 dates, and drags over one.
+60 on 8 dates, and drags over one. test/modules.sh makes each call from a program, two shared libraries
+and a plug-in, under three sets of flags.
 
 ## Time and memory
 These are for 24-hour days with a step of 30, and 16 renders at a time.

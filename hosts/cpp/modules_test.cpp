@@ -98,10 +98,17 @@ static void a_plain_handle_says_at_once_that_it_cant_be_lent(const char *path) {
   shade_drop_Director(&handle);
 }
 
+static void a_director_says_at_once_that_its_maker_was_unloaded(const char *path) {
+  std::unique_ptr<shade::Director> director = PlugIn(path).module->make();
+  CHECK(dlopen(path, RTLD_NOW | RTLD_NOLOAD) == nullptr);
+  CHECK(is_stopped([&] { director->is_settled(); }));
+}
+
 int main(int count, char **arguments) {
   CHECK(count == 2);
   a_plain_handle_says_at_once_that_it_cant_be_lent(arguments[1]);
   a_session_is_the_same_from_any_module(arguments[1]);
   each_module_studies_its_own_garden();
   a_plug_in_is_lent_the_director(arguments[1]);
+  a_director_says_at_once_that_its_maker_was_unloaded(arguments[1]);
 }

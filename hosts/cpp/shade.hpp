@@ -2,6 +2,7 @@
 // exceptions. shade.h, which the build writes, has the comments on each call.
 #pragma once
 
+#include <atomic>
 #include <cstdint>
 #include <memory>
 #include <stdexcept>
@@ -114,34 +115,97 @@ struct Refused : std::invalid_argument {
   }
 };
 
+// Each module that links libshade.a has its own copy of the library, and a Director only works with
+// the copy that made it. A method may run in any module, whether the Director was lent or the loader
+// chose another module's inline function. So every call goes back through the maker's table.
+namespace linking {
+
+struct Calls {
+  decltype(&shade_Director_new) make = shade_Director_new;
+  decltype(&shade_drop_Director) drop = shade_drop_Director;
+  decltype(&shade_drop_Update) drop_update = shade_drop_Update;
+  decltype(&shade_Director_add_bed) add_bed = shade_Director_add_bed;
+  decltype(&shade_Director_remove_bed) remove_bed = shade_Director_remove_bed;
+  decltype(&shade_Director_set_visible) set_visible = shade_Director_set_visible;
+  decltype(&shade_Director_select_bed) select_bed = shade_Director_select_bed;
+  decltype(&shade_Director_clear_selection) clear_selection = shade_Director_clear_selection;
+  decltype(&shade_Director_add_date) add_date = shade_Director_add_date;
+  decltype(&shade_Director_remove_date) remove_date = shade_Director_remove_date;
+  decltype(&shade_Director_set_days) set_days = shade_Director_set_days;
+  decltype(&shade_Director_show_date) show_date = shade_Director_show_date;
+  decltype(&shade_Director_report_edit) report_edit = shade_Director_report_edit;
+  decltype(&shade_Director_report_edit_on) report_edit_on = shade_Director_report_edit_on;
+  decltype(&shade_Director_report_render) report_render = shade_Director_report_render;
+  decltype(&shade_Director_update) update = shade_Director_update;
+  decltype(&shade_Director_totals) totals = shade_Director_totals;
+  decltype(&shade_Director_totals_on) totals_on = shade_Director_totals_on;
+  decltype(&shade_Director_season) season = shade_Director_season;
+  decltype(&shade_Director_is_settled) is_settled = shade_Director_is_settled;
+};
+
+// A Director may outlive the module that made it, so this is on the heap, and is counted. A
+// std::shared_ptr would run that module's code to free it.
+struct Module {
+  std::atomic<const Calls *> calls;  // It's null once the module is unloaded.
+  std::atomic<std::int64_t> holders;
+};
+
+struct Release {
+  void operator()(Module *module) const {
+    if (--module->holders == 0) delete module;
+  }
+};
+
+// These have to be static, so that the loader doesn't share them between modules.
+static constexpr Calls own_calls;
+static std::atomic<Module *> own_module;
+
+static inline Module *hold_own_module() {
+  Module *module = own_module;
+  if (module == nullptr) {
+    std::unique_ptr<Module> made(new Module{{&own_calls}, {1}});
+    if (own_module.compare_exchange_strong(module, made.get())) module = made.release();
+  }
+  module->holders++;
+  return module;
+}
+
+// The priority puts this after the destructors of the module's static objects.
+[[gnu::destructor(101)]] static void unload_own_module() {
+  std::unique_ptr<Module, Release> module(own_module.exchange(nullptr));
+  if (module != nullptr) module->calls = nullptr;
+}
+
+}  // namespace linking
+
 // Like a standard container, it has no lock. Call it from one thread, or guard it with a mutex.
 class Director {
  public:
   explicit Director(const Settings &settings)
-      : handle_(checked(shade_Director_new(&settings), shade_DirectorOrProblem_failed).ok) {}
-  ~Director() { shade_drop_Director(&handle_); }
+      : handle_(checked(calls().make(&settings), shade_DirectorOrProblem_failed).ok) {}
+  ~Director() { calls().drop(&handle_); }
   Director(const Director &) = delete;
   Director &operator=(const Director &) = delete;
 
-  void add_bed(BedId bed, bool is_visible) { check(shade_Director_add_bed(&handle_, bed, is_visible)); }
-  void remove_bed(BedId bed) { check(shade_Director_remove_bed(&handle_, bed)); }
+  void add_bed(BedId bed, bool is_visible) { check(calls().add_bed(&handle_, bed, is_visible)); }
+  void remove_bed(BedId bed) { check(calls().remove_bed(&handle_, bed)); }
   void set_visible(BedId bed, bool is_visible) {
-    check(shade_Director_set_visible(&handle_, bed, is_visible));
+    check(calls().set_visible(&handle_, bed, is_visible));
   }
-  void select_bed(BedId bed) { check(shade_Director_select_bed(&handle_, bed)); }
-  void clear_selection() { shade_Director_clear_selection(&handle_); }
+  void select_bed(BedId bed) { check(calls().select_bed(&handle_, bed)); }
+  void clear_selection() { calls().clear_selection(&handle_); }
 
   void add_date(DateId date, std::int64_t day_length, std::int64_t days) {
-    check(shade_Director_add_date(&handle_, date, day_length, days));
+    check(calls().add_date(&handle_, date, day_length, days));
   }
-  void remove_date(DateId date) { check(shade_Director_remove_date(&handle_, date)); }
-  void set_days(DateId date, std::int64_t days) { check(shade_Director_set_days(&handle_, date, days)); }
-  void show_date(DateId date) { check(shade_Director_show_date(&handle_, date)); }
+  void remove_date(DateId date) { check(calls().remove_date(&handle_, date)); }
+  void set_days(DateId date, std::int64_t days) { check(calls().set_days(&handle_, date, days)); }
+  void show_date(DateId date) { check(calls().show_date(&handle_, date)); }
 
   // The calls that name a date aren't overloads, which would break `&Director::report_edit`.
-  void report_edit(const Reach &reach) { check(shade_Director_report_edit(&handle_, &reach)); }
+  void report_edit(const Reach &reach) { check(calls().report_edit(&handle_, &reach)); }
   void report_edit_on(DateId date, const Reach &reach) {
-    check(shade_Director_report_edit_on(&handle_, date, &reach));
+    check(calls().report_edit_on(&handle_, date, &reach));
   }
 
   // Returns how many of the samples were counted.
@@ -151,14 +215,14 @@ class Director {
       if (light != Light::sun && light != Light::shade) throw Refused(shade_Problem_bad_light);
     }
     shade_LightSlice slice{reinterpret_cast<const shade_Light *>(lights.data()), lights.size()};
-    return checked(shade_Director_report_render(&handle_, id, slice), shade_IntOrProblem_failed).ok;
+    return checked(calls().report_render(&handle_, id, slice), shade_IntOrProblem_failed).ok;
   }
 
   // Running out of memory ends the process here, as it does inside the library. Requests are only
   // given once, so a caller that caught std::bad_alloc would wait for them forever.
   Update update() noexcept {
-    shade_Update raw = shade_Director_update(&handle_);
-    std::unique_ptr<shade_Update, void (*)(shade_Update *)> owner(&raw, shade_drop_Update);
+    shade_Update raw = calls().update(&handle_);
+    std::unique_ptr<shade_Update, void (*)(shade_Update *)> owner(&raw, calls().drop_update);
 
     Update result{to_vector(raw.canceled), {}, {}, to_vector(raw.seasons)};
     for (const shade_Request &request : to_vector(raw.requests)) {
@@ -171,15 +235,15 @@ class Director {
   }
 
   Totals totals(BedId bed) const {
-    return checked(shade_Director_totals(&handle_, bed), shade_TotalsOrProblem_failed).ok;
+    return checked(calls().totals(&handle_, bed), shade_TotalsOrProblem_failed).ok;
   }
   Totals totals_on(DateId date, BedId bed) const {
-    return checked(shade_Director_totals_on(&handle_, date, bed), shade_TotalsOrProblem_failed).ok;
+    return checked(calls().totals_on(&handle_, date, bed), shade_TotalsOrProblem_failed).ok;
   }
   Totals season(BedId bed) const {
-    return checked(shade_Director_season(&handle_, bed), shade_TotalsOrProblem_failed).ok;
+    return checked(calls().season(&handle_, bed), shade_TotalsOrProblem_failed).ok;
   }
-  bool is_settled() const { return shade_Director_is_settled(&handle_); }
+  bool is_settled() const { return calls().is_settled(&handle_); }
 
  private:
   template <class Result>
@@ -195,6 +259,13 @@ class Director {
     return {list.data, list.data + list.size};
   }
 
+  // Once the maker is unloaded, only the caller's copy is left. It stops the call if it's another one.
+  const linking::Calls &calls() const {
+    const linking::Calls *calls = maker_->calls;
+    return calls != nullptr ? *calls : linking::own_calls;
+  }
+
+  std::unique_ptr<linking::Module, linking::Release> maker_{linking::hold_own_module()};
   shade_Director handle_;
 };
 
