@@ -1,6 +1,7 @@
 // A slow drag with tight reaches leaves a sample on every minute that it passes. Checks that the
 // library is still about as quick as it was without them.
 #include <cstdio>
+#include <random>
 
 #include "timed_study.hpp"
 
@@ -88,4 +89,18 @@ static double slowdown(std::vector<Shadow> shadows, int frames) {
 
 int main() {
   CHECK(slowdown({{0, 120, 1}}, 1300) <= 3);
+
+  // Each shadow crosses its own part of the day, in either direction. One that moves toward the
+  // morning has to shift the samples behind it, so these frames are allowed more.
+  std::mt19937 random(1);
+  for (int round = 0; round < 6; round++) {
+    int count = 1 + round % 3, part = day_length / count, frames = part - 130;
+    std::vector<Shadow> shadows;
+    for (int at = 0; at < count; at++) {
+      int length = 30 + random() % 91;
+      bool is_forward = (round + at) % 2 == 0;
+      shadows.push_back({at * part + (is_forward ? 0 : frames), length, is_forward ? 1 : -1});
+    }
+    CHECK(slowdown(shadows, frames) <= 6);
+  }
 }
