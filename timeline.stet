@@ -2,6 +2,8 @@
 
 part proofs/timeline
 
+import bitset { BitSet }
+
 const minutes_per_day = 24 * 60
 
 // Minutes from sunrise to sunset. It's 0 in a polar night.
@@ -45,7 +47,15 @@ pub type Timeline {
   // Each minute's last reach, or empty until there's been one. A mark can't hold this, since a
   // minute may only get its mark long after the reach.
   pub readonly last_reaches: List<Batch> = [],
+  // A slow drag can leave a mark on every minute. These follow from the marks, and are kept so that
+  // no call has to read them all.
+  due: BitSet,
+  sunny: Int = 0,
+  shaded: Int = 0,
 }
+  claim every minute: Int { @due.has(minute) == is_due(@marks, minute) }
+  claim @sunny == minutes_before(@marks, @marks.size, :sun)
+  claim @shaded == minutes_before(@marks, @marks.size, :shade)
   claim is_in_order(@marks)
   claim every mark in @marks { mark.minute < @day.length }
   claim if @day.length > 0 {
@@ -65,6 +75,10 @@ spec fn is_in_order(marks: [Mark]) -> Bool {
   every later in 0..marks.size {
     every earlier in 0..later { marks[earlier].minute < marks[later].minute }
   }
+}
+
+spec fn is_due(marks: [Mark], minute: Int) -> Bool {
+  0 <= minute < minutes_per_day and marks.has(Mark { minute, stage: :due })
 }
 
 spec fn hides_change(earlier: Mark, later: Mark) -> Bool {
@@ -143,16 +157,18 @@ pub fn Timeline.new(day: Day) -> Timeline {
   claim result.day == day and result.last_reaches.is_empty()
   claim every mark in result.marks { mark.stage is :due and day.is_coarse(mark.minute) }
 
-  var marks = List<Mark>()
+  var marks = List<Mark>(), due = BitSet.new()
   for minute in 0..day.length {
     invariant if marks.size > 0 {
       every skipped in marks[marks.size - 1].minute + 1..minute { not day.is_coarse(skipped) }
     }
 
-    if day.is_coarse(minute) { marks.push(Mark { minute, stage: :due }) }
+    if not day.is_coarse(minute) { continue }
+    marks.push(Mark { minute, stage: :due })
+    due.add(minute)
   }
 
-  Timeline { day, marks }
+  Timeline { day, marks, due }
 }
 
 // Returns the batch of the last reach that covered this minute.
@@ -190,30 +206,36 @@ pub fn Timeline.forget(edit self, first: Minute, last: Minute, batch: Batch) {
 
   middle = (first + last) / 2
   start = @position(first)
-  var marks = copy @marks[..start]
+  end = @position(last + 1)
+  var fresh = List<Mark>()
   for minute in first..last + 1 {
-    invariant every at in start..marks.size {
-      first <= marks[at].minute < minute and marks[at].stage is :due
+    spec from = if fresh.last() is some(mark) { mark.minute + 1 } else { first }
+
+    invariant every mark in fresh { first <= mark.minute < minute and mark.stage is :due }
+    invariant is_in_order(fresh)
+    invariant if minute > middle { fresh.has(Mark { minute: middle, stage: :due }) }
+    invariant every skipped in from..minute { not @day.is_coarse(skipped) }
+    invariant if fresh.size > 0 {
+      every skipped in first..fresh[0].minute { not @day.is_coarse(skipped) }
     }
 
-    invariant if minute > middle { marks.size > start }
-    invariant if minute > middle { marks.has(Mark { minute: middle, stage: :due }) }
-    invariant if minute > 0 { marks.size > 0 and marks[0].minute == 0 }
-    invariant if marks.size > 0 {
-      every skipped in marks[marks.size - 1].minute + 1..minute { not @day.is_coarse(skipped) }
+    invariant every at in 1..fresh.size {
+      skips_no_coarse_time(@day, fresh[at - 1].minute, fresh[at].minute)
     }
 
-    invariant every at in 1..marks.size {
-      skips_no_coarse_time(@day, marks[at - 1].minute, marks[at].minute)
-    }
-
-    invariant if minute == @day.length { marks[marks.size - 1].minute == minute - 1 }
-
-    if @day.is_coarse(minute) or minute == middle { marks.push(Mark { minute, stage: :due }) }
+    if @day.is_coarse(minute) or minute == middle { fresh.push(Mark { minute, stage: :due }) }
   }
 
-  marks.extend(@marks[@position(last + 1)..])
-  @marks = marks
+  for mark in @marks[start..end] { @due.remove(mark.minute) }
+  for mark in fresh { @due.add(mark.minute) }
+
+  // The mark before the reach is kept, but the minutes after it no longer count.
+  previous = max(start - 1, 0)
+  @sunny -= minutes_in(@marks, previous, end, :sun)
+  @shaded -= minutes_in(@marks, previous, end, :shade)
+  @marks.replace_range(start, end, fresh)
+  @sunny += minutes_in(@marks, previous, start, :sun)
+  @shaded += minutes_in(@marks, previous, start, :shade)
 
   @last_reaches.grow_to(@day.length, never_reached)
   @last_reaches[first..last + 1].fill(batch)
@@ -298,10 +320,12 @@ pub fn Timeline.most_urgent_need(self, priority: Priority) -> Need? {
     }
   }
 
-  var best: Need? = none
-  for at, mark in @marks {
+  var best: Need? = none, start: Size = 0
+  while @next_due(start) is some(at) {
+    decreases @marks.size - start
+
     // No earlier mark has a more urgent need than the best so far, which is one of theirs.
-    invariant every earlier in 0..at {
+    invariant every earlier in 0..start {
       every other: Need {
         if @needs_at(earlier, other) {
           best is some(need) and not other.goes_before(need, priority)
@@ -310,14 +334,15 @@ pub fn Timeline.most_urgent_need(self, priority: Priority) -> Need? {
     }
 
     invariant if best is some(need) {
-      any earlier in 0..at { @needs_at(earlier, need) }
+      any earlier in 0..start { @needs_at(earlier, need) }
     }
 
     invariant if best is some(need) and need.is_coarse {
       priority is :oldest_first and not @last_reaches.is_empty()
     }
 
-    if mark.stage is not :due { continue }
+    start = at + 1
+    mark = @marks[at]
 
     // Later in the day, only an older need can outrank a coarse time.
     last_reach = @last_reach(mark.minute)
@@ -331,6 +356,20 @@ pub fn Timeline.most_urgent_need(self, priority: Priority) -> Need? {
   }
 
   best
+}
+
+// Returns the position of the first mark from `start` on that's due.
+inline fn Timeline.next_due(self, start: Size) -> Size? {
+  claim if result is some(at) { start <= at < @marks.size and @marks[at].stage is :due }
+  claim every at in start..(result else @marks.size) { @marks[at].stage is not :due }
+
+  // It's often close, and then a few steps cost less than a search.
+  far = start + 16
+  for at in start..min(far, @marks.size) {
+    if @marks[at].stage is :due { return at }
+  }
+
+  @position(try @due.first_from((try @marks.get(far)).minute))
 }
 
 pub fn Timeline.awaits(self, minute: Minute, request: RequestId) -> Bool {
@@ -350,6 +389,7 @@ pub fn Timeline.ask(edit self, minute: Minute, request: RequestId) -> Bool {
 
   at = @find(Mark { minute, stage: :due }) else return false
   @marks[at].stage = :asked(request)
+  @due.remove(minute)
   true
 }
 
@@ -364,6 +404,7 @@ pub fn Timeline.withdraw(edit self, minute: Minute, request: RequestId) {
 
   at = @find(Mark { minute, stage: :asked(request) }) else return
   @marks[at].stage = :due
+  @due.add(minute)
 }
 
 // Counts a sample, if this minute is waiting for that request. Returns whether it was.
@@ -398,14 +439,26 @@ pub fn Timeline.record(edit self, minute: Minute, request: RequestId, light: Lig
   }
 
   at = @find(Mark { minute, stage: :asked(request) }) else return false
+  previous = max(at - 1, 0)
+  counted = minutes_in(@marks, previous, at + 1, light)
   @marks[at].stage = :seen(light)
+  gained = minutes_in(@marks, previous, at + 1, light) - counted
+  match light {
+    :sun => @sunny += gained
+    :shade => @shaded += gained
+  }
 
   // The later side goes first, since an insertion moves the marks after it.
   if at + 1 < @marks.size and bisection(@marks[at], @marks[at + 1]) is some(mark) {
     @marks.insert(at + 1, mark)
+    @due.add(mark.minute)
   }
 
-  if at > 0 and bisection(@marks[at - 1], @marks[at]) is some(mark) { @marks.insert(at, mark) }
+  if at > 0 and bisection(@marks[at - 1], @marks[at]) is some(mark) {
+    @marks.insert(at, mark)
+    @due.add(mark.minute)
+  }
+
   true
 }
 
@@ -424,22 +477,23 @@ pub fn Timeline.totals(self) -> Totals {
 
   proof every_minute_has_one_kind(self, @day.length)
   proof nothing_is_left(self)
-  sunny = @minutes_in(:sun)
-  shaded = @minutes_in(:shade)
-  Totals { sunny, shaded, unresolved: @day.length - sunny - shaded }
+  proof marks_count_minutes(self, @marks.size, :sun)
+  proof marks_count_minutes(self, @marks.size, :shade)
+  Totals { sunny: @sunny, shaded: @shaded, unresolved: @day.length - @sunny - @shaded }
 }
 
-fn Timeline.minutes_in(self, light: Light) -> Int {
-  claim result == @count_before(@day.length, light)
+// Returns how many minutes count as this light, from the mark at `start` up to the one at `end`.
+fn minutes_in(marks: [Mark], start: Size, end: Size, light: Light) -> Int {
+  proved require start <= end <= marks.size
+  claim result == minutes_before(marks, end, light) - minutes_before(marks, start, light)
 
   var minutes = 0
-  for at, mark in @marks {
-    invariant minutes == @count_before(@start_of(at), light)
+  for at in start..end {
+    invariant minutes == minutes_before(marks, at, light) - minutes_before(marks, start, light)
 
-    proof count_of_stretch(self, at, @start_of(at + 1), light)
-    if mark.stage != :seen(light) { continue }
-    next_agrees = at + 1 < @marks.size and @marks[at + 1].stage == :seen(light)
-    minutes += if next_agrees { @marks[at + 1].minute - mark.minute } else { 1 }
+    if marks[at].stage != :seen(light) { continue }
+    next_agrees = at + 1 < marks.size and marks[at + 1].stage == :seen(light)
+    minutes += if next_agrees { marks[at + 1].minute - marks[at].minute } else { 1 }
   }
 
   minutes

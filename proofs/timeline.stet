@@ -23,6 +23,35 @@ proof fn count_of_stretch(timeline: Timeline, at: Int, end: Int, light: Light) {
   if end - 1 > timeline.start_of(at) { count_of_stretch(timeline, at, end - 1, light) }
 }
 
+// How many minutes count as this light, from one mark up to the next.
+spec fn minutes_from(marks: [Mark], at: Int, light: Light) -> Int {
+  if not 0 <= at < marks.size or marks[at].stage != :seen(light) { return 0 }
+  if at + 1 == marks.size or marks[at + 1].stage != :seen(light) { return 1 }
+  marks[at + 1].minute - marks[at].minute
+}
+
+spec fn minutes_before(marks: [Mark], end: Int, light: Light) -> Int {
+  claim result.abs() <= minutes_per_day * max(end, 0)
+
+  if end <= 0 {
+    0
+  } else {
+    minutes_before(marks, end - 1, light) + minutes_from(marks, end - 1, light)
+  }
+}
+
+proof fn marks_count_minutes(timeline: Timeline, end: Int, light: Light) {
+  require 0 <= end <= timeline.marks.size
+  decreases end
+  claim minutes_before(timeline.marks, end, light)
+    == timeline.count_before(timeline.start_of(end), light)
+
+  if end > 0 {
+    marks_count_minutes(timeline, end - 1, light)
+    count_of_stretch(timeline, end - 1, timeline.start_of(end), light)
+  }
+}
+
 proof fn every_minute_has_one_kind(timeline: Timeline, end: Int) {
   require end >= 0
   decreases end

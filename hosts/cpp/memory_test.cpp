@@ -91,6 +91,19 @@ static void old_reaches_dont_pile_up() {
   CHECK(bytes_after_a_drag(100'000) <= bytes_after_a_drag(1) + room_for_samples);
 }
 
+// Each minute gets its own sample, and then a reach for the whole day drops them all.
+static void a_bed_has_the_limit_that_readme_gives(std::int64_t coarse_step) {
+  shade::Director director({1440, coarse_step, 16});
+  std::size_t empty = bytes_held();
+  director.add_bed(rose, true);
+  for (std::int64_t frame = 0; frame < 2 * 1440; frame++) {
+    std::int64_t minute = frame % 1440;
+    director.report_edit({rose, minute, frame == 1440 ? 1439 : minute});
+    for (const shade::Request &request : director.update().requests) director.report_render(request.id, {Light::sun});
+    CHECK(bytes_held() - empty <= 85'000);
+  }
+}
+
 static void a_refusal_that_ends_the_study_leaks_nothing() {
   try {
     shade::Director director({121, 60, 1});
@@ -110,6 +123,7 @@ int main() {
   CHECK(blocks.empty());
   old_reaches_dont_pile_up();
   CHECK(blocks.empty());
+  for (std::int64_t step : {1, 2, 3, 7, 30, 1440}) a_bed_has_the_limit_that_readme_gives(step);
   a_refusal_that_ends_the_study_leaks_nothing();
   CHECK(blocks.empty());
 }
