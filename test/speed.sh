@@ -11,3 +11,4 @@ run() {
 }
 
 run drag_speed_test
+run dates_speed_test
