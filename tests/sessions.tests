@@ -357,6 +357,11 @@ fn Session.update(edit self) {
       or (@serves(render.request, is_visible: false) and not @has_waiting_bed(is_visible: true))
   }
 
+  // The totals go a bed at a time, and then in the order of the dates.
+  expect update.totals
+    .map(changed => (@beds.position(changed.bed) else -1, @dates.position(changed.date) else -1))
+    .is_sorted()
+
   for changed in update.totals {
     edit study = @studies.get((changed.date, changed.bed)) else panic("it lists an unknown study")
     expect study.shown != changed.totals
