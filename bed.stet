@@ -6,7 +6,7 @@ type Bed {
   timelines: Map<DateId, Timeline>,
   is_visible: Bool,
   // What the caller was last told.
-  reported: Map<DateId, Totals> = Map(),
+  reported: Ledger = Ledger.new(),
   reported_season: Totals? = none,
 }
 
@@ -20,7 +20,7 @@ fn Bed.new(dates: Map<DateId, Date>, is_visible: Bool) -> Bed {
 }
 
 fn Bed.add_date(edit self, date: DateId, day: Day) {
-  proved require @day(date) is none and not @reported.has(date)
+  proved require @day(date) is none and not @reported.entries.has(date)
   claim every on: DateId { @last_reaches(on) == (old self).last_reaches(on) }
   claim every on: DateId {
     every mark: Mark {
@@ -75,7 +75,7 @@ fn Bed.forget(edit self, date: DateId, first: Int, last: Int, batch: Batch) {
 fn Bed.is_reached_since(self, batch: Batch) -> Bool {
   claim result == @has_reach_since(batch)
 
-  @timelines.any((_, timeline) => timeline.last_reaches.any(last => last >= batch))
+  @timelines.any((_, timeline) => timeline.is_reached_since(batch))
 }
 
 fn Bed.awaits(self, request: Request) -> Bool {
@@ -88,7 +88,7 @@ fn Bed.awaits(self, request: Request) -> Bool {
 fn Bed.ask(edit self, date: DateId, minute: Minute, request: RequestId) -> Bool {
   proved require @day(date) is not none
   claim result == (old self).has(date, Mark { minute, stage: :due })
-  claim knows_as_much(old self, self)
+  claim knows_as_much(old self, self) and agree_except(old self, self, date)
   claim if result {
     restages(old self, self, date, minute, was: :due, now: :asked(request))
   } else {
@@ -100,7 +100,7 @@ fn Bed.ask(edit self, date: DateId, minute: Minute, request: RequestId) -> Bool 
 
 // Makes the request's minute due again, if the bed is waiting for it.
 fn Bed.withdraw(edit self, request: Request) {
-  claim knows_as_much(old self, self)
+  claim knows_as_much(old self, self) and agree_except(old self, self, request.date)
   claim if (old self).has(request.date, request.mark()) {
     restages(old self, self, request.date, request.minute, was: :asked(request.id), now: :due)
   } else {
@@ -115,7 +115,7 @@ fn Bed.withdraw(edit self, request: Request) {
 fn Bed.record(edit self, request: Request, light: Light) -> Bool {
   spec sample = Mark { minute: request.minute, stage: :seen(light) }
   claim result == (old self).has(request.date, request.mark())
-  claim knows_as_much(old self, self)
+  claim knows_as_much(old self, self) and agree_except(old self, self, request.date)
   claim every date: DateId {
     every mark: Mark {
       if mark.stage is not :due {
@@ -182,12 +182,22 @@ fn Bed.most_urgent_need(self, priority: Priority, shown: DateId) -> DatedNeed? {
   best
 }
 
-// Adds the totals that are new or have changed to the list, as those of bed `id`.
-fn Bed.collect_changed_totals(edit self, id: BedId, edit changed: List<BedTotals>) {
+// Brings the ledger up to date on these dates. Adds the totals that are new or have changed to the
+// list, as those of bed `id`.
+fn Bed.collect_changed_totals(
+  edit self,
+  id: BedId,
+  dates: Map<DateId, Date>,
+  edit changed: List<BedTotals>,
+) {
+  proved require every date, _ in dates { 0 <= date < days_per_year and @day(date) is not none }
   claim identical(self, Bed { ..old self, reported: @reported })
-  claim @has_totals_by_date(@reported)
   claim every date: DateId {
-    if not @timelines.has(date) { @reported.get(date) == (old @reported).get(date) }
+    if dates.get(date) is some(found) {
+      @is_reported_on(date, found.days)
+    } else {
+      @reported.entries.get(date) == (old @reported).entries.get(date)
+    }
   }
 
   // The list gains just the totals that differ from the last ones.
@@ -195,30 +205,20 @@ fn Bed.collect_changed_totals(edit self, id: BedId, edit changed: List<BedTotals
     changed.has(entry)
       == ((old changed).has(entry)
         or (entry.bed == id
-          and @reported.get(entry.date) == entry.totals
-          and (old @reported).get(entry.date) != entry.totals))
+          and @last_reported(entry.date) == entry.totals
+          and (old self).last_reported(entry.date) != entry.totals))
   }
 
-  for date, timeline in @timelines {
-    totals = timeline.totals()
-    if @reported.get(date) == totals { continue }
-    @reported[date] = totals
-    changed.push(BedTotals { bed: id, totals, date })
+  for date, found in dates {
+    totals = @timelines[date].totals()
+    if @reported.put(date, Entry { totals, days: found.days }) {
+      changed.push(BedTotals { bed: id, totals, date })
+    }
   }
 }
 
-fn Bed.totals_by_date(self) -> Map<DateId, Totals> {
-  claim @has_totals_by_date(result)
-
-  var by_date = Map<DateId, Totals>()
-  for date, timeline in @timelines { by_date[date] = timeline.totals() }
-  by_date
-}
-
-// An update already has the totals by date, and counting them is most of its work, so they're
-// passed in.
-fn Bed.season(self, dates: Map<DateId, Date>, by_date: Map<DateId, Totals>) -> Totals {
-  proved require @follows(dates) and @has_totals_by_date(by_date) and dates.size <= days_per_year
+fn Bed.season(self, dates: Map<DateId, Date>) -> Totals {
+  proved require @follows(dates) and dates.size <= days_per_year
   claim @has_season(dates, result)
 
   var sunny = 0, shaded = 0, unresolved = 0
@@ -233,7 +233,7 @@ fn Bed.season(self, dates: Map<DateId, Date>, by_date: Map<DateId, Totals>) -> T
     invariant sunny >= 0 and shaded >= 0 and unresolved >= 0
     invariant sunny + shaded + unresolved <= at * 1440 * days_per_year
 
-    totals = by_date[dates.key_at(at)]
+    totals = @timelines[dates.key_at(at)].totals()
     days = dates.value_at(at).days
     proof totals_fit_in_day(self, dates.key_at(at), totals, days)
     sunny += totals.sunny * days

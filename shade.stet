@@ -6,8 +6,10 @@
 // A panic would end the design program.
 must only panic explicitly
 
-part bed, terms, proofs/shade
+part bed, memo, terms, proofs/shade
 
+import bitset { BitSet }
+import ./ledger { DayCount, Entry, Ledger, days_per_year }
 import ./library_copy { LibraryCopy }
 import ./timeline {
   Batch, Day, DayLength, Light, Mark, Minute, Need, Positive, Priority, RequestId, Stage, Timeline,
@@ -17,10 +19,7 @@ import ./timeline {
 // The design program's own number for a planting bed.
 pub type BedId = Int
 
-// The design program's own number for a date, from 0 to 365.
-pub type DateId = Int
-
-const days_per_year = 366
+pub type DateId = ledger.DateId
 
 // A new Director has this date, and a call that names no date means it.
 const default_date = 0
@@ -76,8 +75,6 @@ pub data Update {
   seasons: List<BedSeason> = [],
 }
 
-type DayCount = Int where 0 <= it <= days_per_year
-
 // `days` is how many days of the season the date stands for.
 type Date { day: Day, days: DayCount }
 
@@ -98,6 +95,7 @@ pub type Director {
   // While the selection is taking the even requests from older minutes, this is the first batch
   // after it began to. Selecting leaves it alone, or a drag could hide behind a change of bed.
   lead: Batch? = none,
+  memo: Memo = Memo {},
   maker: LibraryCopy,
 }
   // **No call returns without checking which copy of the library made the Director.**
@@ -108,6 +106,8 @@ pub type Director {
     0 <= id < days_per_year and date.day.coarse_step == @coarse_step
   }
   claim @dates.has(@shown)
+  // **Nothing that's remembered is out of date.**
+  claim @memo.has_true_heads(@beds) and @memo.has_true_reports(@beds, @dates)
   claim every method {
     @coarse_step == old @coarse_step and @max_renders == old @max_renders
   }
@@ -213,6 +213,7 @@ export fn Director.add_bed(edit self, id: BedId, is_visible: Bool) fails Problem
   @maker.check()
   if @beds.has(id) { fail :duplicate_bed }
   @beds[id] = Bed.new(@dates, is_visible)
+  @memo = Memo {}
 }
 
 // Stops studying a bed. A request that lists it still needs a light for it, which isn't counted.
@@ -225,6 +226,7 @@ export fn Director.remove_bed(edit self, id: BedId) fails Problem {
   @maker.check()
   _ = @beds.swap_remove(id) else fail :unknown_bed
   if @selected == id { @selected = none }
+  @memo.heads.clear()
 }
 
 // Says whether the designer can see a bed. Its samples are kept either way.
@@ -235,7 +237,9 @@ export fn Director.set_visible(edit self, id: BedId, is_visible: Bool) fails Pro
 
   @maker.check()
   edit bed = @beds.get(id) else fail :unknown_bed
+  if bed.is_visible == is_visible { return }
   bed.is_visible = is_visible
+  @memo.heads.clear()
 }
 
 // Says which bed the designer is waiting for, in place of any that was selected. Its minutes go
@@ -285,6 +289,7 @@ export fn Director.add_date(edit self, id: DateId, day_length: Int, days: Int) f
 
   day = Day { length, coarse_step: @coarse_step }
   @dates[id] = Date { day, days: day_count }
+  @memo.forget(id)
   for _, edit bed in @beds {
     invariant keeps_last_reaches(old self, self)
     invariant every other: BedId {
@@ -325,9 +330,10 @@ export fn Director.remove_date(edit self, id: DateId) fails Problem {
   @maker.check()
   if id == @shown { fail :date_is_shown }
   _ = @dates.swap_remove(id) else fail :unknown_date
+  @memo.forget(id)
   for _, edit bed in @beds {
     bed.timelines.swap_remove(id)
-    bed.reported.swap_remove(id)
+    bed.reported.remove(id)
   }
 }
 
@@ -335,13 +341,14 @@ export fn Director.remove_date(edit self, id: DateId) fails Problem {
 export fn Director.set_days(edit self, id: DateId, days: Int) fails Problem {
   claim succeeds == (0 <= days <= 366 and (old @dates).has(id))
   claim if succeeds { @dates.get(id)?.days == days }
-  claim identical(self, Director { ..old self, dates: @dates })
+  claim identical(self, Director { ..old self, dates: @dates, memo: @memo })
   claim changes_only_date(old self, self, id) and @dates.get(id)?.day == (old @dates).get(id)?.day
 
   @maker.check()
   day_count = DayCount.of(days) else fail :bad_day_count
   edit date = @dates.get(id) else fail :unknown_date
   date.days = day_count
+  @memo.reported.remove(id)
 }
 
 // Says which date the designer is looking at, so that its work goes before the other dates'.
@@ -381,6 +388,7 @@ export fn Director.report_edit_on(edit self, date: DateId, reach: Reach) fails P
   edit bed = @beds.get(reach.bed) else fail :unknown_bed
   if not @dates.has(date) { fail :unknown_date }
   bed.forget(date, reach.first, reach.last, @batch)
+  @memo.forget(date)
 }
 
 // Reports a finished render, with one light for each of the request's beds, in the same order.
@@ -431,6 +439,7 @@ export fn Director.report_render(edit self, id: RequestId, lights: [Light]) -> I
   if lights.size != @in_progress[at].beds.size { fail :wrong_light_count }
 
   request = @in_progress.remove(at)
+  @memo.forget(request.date)
   spec awaited = Mark { minute: request.minute, stage: :asked(id) }
   var counted = 0
   for index, bed_id in request.beds {
@@ -674,7 +683,7 @@ export fn Director.season(self, id: BedId) -> Totals fails Problem {
   @maker.check()
   bed = @beds.get(id) else fail :unknown_bed
   proof dates_fit_in_a_year(self)
-  bed.season(@dates, bed.totals_by_date())
+  bed.season(@dates)
 }
 
 // **A season's sunny and shaded minutes never go down** between changes to the garden or the dates.
@@ -737,29 +746,28 @@ fn Director.priority(self, is_visible: Bool) -> Priority {
   if is_visible and @visible_requests % 2 != 0 { :oldest_first } else { :coarse_first }
 }
 
-fn Director.most_urgent_need(self, is_visible: Bool) -> DatedNeed? {
+fn Director.most_urgent_need(edit self, is_visible: Bool) -> DatedNeed? {
+  claim identical(self, Director { ..old self, memo: @memo })
   claim (result is not none) == @has_waiting_bed(is_visible)
   claim if result is some(next) { @is_due_for(next.date, next.need.minute, is_visible) }
   claim if result is some(next) { @is_most_urgent(next, is_visible) }
 
   priority = @priority(is_visible)
   var best: DatedNeed? = none
-  for _, bed in @beds {
-    // No bed that has been looked at has a more urgent need than the best so far.
-    invariant every id, done in @beds {
-      every other: DatedNeed {
-        if not _rest.has(id) and done.is_visible == is_visible and done.needs(other) {
-          best is some(need) and not other.goes_before(need, priority, @shown)
-        }
+  for date, _ in @dates {
+    // No date that has been looked at has a more urgent need than the best so far.
+    invariant every other: DatedNeed {
+      if not _rest.has(other.date) and (old self).needs(other, is_visible) {
+        best is some(need) and not other.goes_before(need, priority, @shown)
       }
     }
 
     // And that one is a real bed's.
-    invariant if best is some(need) { @needs(need, is_visible) }
+    invariant if best is some(need) { (old self).needs(need, is_visible) }
 
-    if bed.is_visible != is_visible { continue }
-    need = bed.most_urgent_need(priority, @shown) else continue
-    if need.outranks(best, priority, @shown) { best = need }
+    need = @memo.head(Queue { date, is_visible, priority }, @beds) else continue
+    dated = DatedNeed { date, need }
+    if dated.outranks(best, priority, @shown) { best = dated }
   }
 
   best
@@ -860,6 +868,7 @@ fn Director.start_request(edit self, choice: Choice, is_visible: Bool) -> Reques
   @next_request += 1
   if is_visible { @visible_requests += 1 }
   @lead = lead
+  @memo.forget(date)
 
   prove @dates.has(date)
   var beds = List<BedId>()
@@ -933,6 +942,7 @@ fn Director.withdraw_request(edit self, at: Size) -> RequestId {
   }
 
   request = @in_progress.remove(at)
+  @memo.forget(request.date)
   for index, bed_id in request.beds {
     invariant every done in request.beds[..index] { not @has(done, request.date, request.mark()) }
 
@@ -967,10 +977,11 @@ fn Director.withdraw_request(edit self, at: Size) -> RequestId {
 fn Director.collect_changed_totals(edit self) -> List<BedTotals> {
   claim every entry in result { @has_totals(entry.bed, entry.date, entry.totals) }
   claim has_told_totals(old self, self, result)
-  claim every _, bed in @beds { bed.has_totals_by_date(bed.reported) }
+  claim every date, _ in @dates { @memo.reported.has(date) }
   claim only_reports(old self, self)
   claim has_same_work(old self, self)
 
+  unreported = @dates.filter((date, _) => not @memo.reported.has(date))
   var changed = List<BedTotals>()
   for id, edit bed in @beds {
     invariant every other: BedId {
@@ -985,15 +996,16 @@ fn Director.collect_changed_totals(edit self) -> List<BedTotals> {
       }
     }
 
-    bed.collect_changed_totals(id, edit changed)
+    bed.collect_changed_totals(id, unreported, edit changed)
   }
 
+  for date, _ in unreported { @memo.reported.add(date) }
   proof reports_change_no_work(old self, self)
   changed
 }
 
 fn Director.collect_changed_seasons(edit self) -> List<BedSeason> {
-  proved require every _, bed in @beds { bed.has_totals_by_date(bed.reported) }
+  proved require every date, _ in @dates { @memo.reported.has(date) }
   claim every entry in result { @has_season(entry.bed, entry.totals) }
   claim every id: BedId {
     if @beds.has(id) { has_told_season(old self, self, result, id) }
@@ -1002,7 +1014,6 @@ fn Director.collect_changed_seasons(edit self) -> List<BedSeason> {
   claim only_reports(old self, self)
   claim has_same_work(old self, self)
 
-  proof dates_fit_in_a_year(self)
   var changed = List<BedSeason>()
   for id, edit bed in @beds {
     invariant every other: BedId {
@@ -1015,7 +1026,7 @@ fn Director.collect_changed_seasons(edit self) -> List<BedSeason> {
       }
     }
 
-    totals = bed.season(@dates, bed.reported)
+    totals = bed.reported.season
     if bed.reported_season == totals { continue }
     bed.reported_season = totals
     changed.push(BedSeason { bed: id, totals })

@@ -10,13 +10,13 @@ spec fn Bed.day(self, date: DateId) -> Day? {
 // The bed has a timeline for each date's day, and keeps nothing for any other date.
 spec fn Bed.follows(self, dates: Map<DateId, Date>) -> Bool {
   every date: DateId {
-    @day(date) == dates.get(date)?.day and (dates.has(date) or not @reported.has(date))
+    @day(date) == dates.get(date)?.day and (dates.has(date) or not @reported.entries.has(date))
   }
 }
 
 // Only the coarse times are due. Nothing has been asked, seen, reached or reported.
 spec fn Bed.is_new_on(self, date: DateId) -> Bool {
-  not @reported.has(date) and @last_reaches(date).is_empty() and every mark: Mark {
+  not @reported.entries.has(date) and @last_reaches(date).is_empty() and every mark: Mark {
     if @has(date, mark) {
       mark.stage is :due and @day(date) is some(day) and day.is_coarse(mark.minute)
     }
@@ -48,6 +48,10 @@ spec fn Bed.last_reach(self, date: DateId, minute: Minute) -> Batch {
 
 spec fn agree_on(one: Bed, other: Bed, date: DateId) -> Bool {
   identical(one.timelines.get(date), other.timelines.get(date))
+}
+
+spec fn agree_except(one: Bed, other: Bed, date: DateId) -> Bool {
+  every on: DateId { on == date or agree_on(one, other, on) }
 }
 
 // One mark has gone from one stage to another, and the rest are as they were.
@@ -119,25 +123,25 @@ spec fn Bed.has_totals(self, date: DateId, totals: Totals) -> Bool {
     and totals.sunny + totals.shaded + totals.unresolved == timeline.day.length
 }
 
-spec fn Bed.has_totals_by_date(self, by_date: Map<DateId, Totals>) -> Bool {
-  every date: DateId {
-    if @timelines.has(date) {
-      by_date.get(date) is some(totals) and @has_totals(date, totals)
-    }
-  }
+spec fn Bed.is_reported_on(self, date: DateId, days: DayCount) -> Bool {
+  @reported.entries.get(date) is some(entry)
+    and entry.days == days
+    and @has_totals(date, entry.totals)
 }
+
+spec fn Bed.last_reported(self, date: DateId) -> Totals? { @reported.entries.get(date)?.totals }
 
 spec fn Director.has_totals(self, id: BedId, date: DateId, totals: Totals) -> Bool {
   @beds.get(id) is some(bed) and bed.has_totals(date, totals)
 }
 
 spec fn Director.last_reported(self, id: BedId, date: DateId) -> Totals? {
-  if @beds.get(id) is some(bed) { bed.reported.get(date) } else { none }
+  if @beds.get(id) is some(bed) { bed.last_reported(date) } else { none }
 }
 
 // Nothing has changed but what the caller was last told.
 spec fn only_reports(before: Director, after: Director) -> Bool {
-  identical(after, Director { ..before, beds: after.beds }) and every id: BedId {
+  identical(after, Director { ..before, beds: after.beds, memo: after.memo }) and every id: BedId {
     after.beds.get(id)?.is_visible == before.beds.get(id)?.is_visible
       and identical(after.beds.get(id)?.timelines, before.beds.get(id)?.timelines)
   }
@@ -558,4 +562,49 @@ spec fn Director.goes_next(self, need: DatedNeed, is_visible: Bool) -> Bool {
   } else {
     @is_most_urgent(need, is_visible)
   }
+}
+
+spec fn Queue.has_need_of(self, bed: Bed, need: Need) -> Bool {
+  bed.is_visible == @is_visible and bed.needs(DatedNeed { date: @date, need })
+}
+
+// One of the queue's beds needs `head`, and none has a more urgent need.
+spec fn Queue.has_head(self, beds: Map<BedId, Bed>, head: Need?) -> Bool {
+  opaque
+  (if head is some(need) {
+    any _, bed in beds { @has_need_of(bed, need) }
+  } else {
+    true
+  })
+    and every _, bed in beds {
+      every other: Need {
+        if @has_need_of(bed, other) {
+          head is some(need) and not other.goes_before(need, @priority)
+        }
+      }
+    }
+}
+
+spec fn Memo.has_true_heads(self, beds: Map<BedId, Bed>) -> Bool {
+  opaque
+  every queue, head in @heads { queue.has_head(beds, head) }
+}
+
+spec fn Memo.has_true_reports(self, beds: Map<BedId, Bed>, dates: Map<DateId, Date>) -> Bool {
+  opaque
+  every id, date in dates {
+    if @reported.has(id) {
+      every _, bed in beds { bed.is_reported_on(id, date.days) }
+    }
+  }
+}
+
+// Nothing is left of that date, and nothing has been added.
+spec fn forgets(before: Memo, after: Memo, date: DateId) -> Bool {
+  (every queue, head in after.heads {
+    queue.date != date and before.heads.get(queue) == some(head)
+  })
+    and every other: DateId {
+      if after.reported.has(other) { other != date and before.reported.has(other) }
+    }
 }

@@ -4,7 +4,7 @@ part proofs/timeline
 
 import bitset { BitSet }
 
-const minutes_per_day = 24 * 60
+pub const minutes_per_day = 24 * 60
 
 // Minutes from sunrise to sunset. It's 0 in a polar night.
 pub type DayLength = Int where 0 <= it <= minutes_per_day
@@ -47,12 +47,16 @@ pub type Timeline {
   // Each minute's last reach, or empty until there's been one. A mark can't hold this, since a
   // minute may only get its mark long after the reach.
   pub readonly last_reaches: List<Batch> = [],
+  // The newest of those, so that a drag can be noticed without reading them all.
+  latest_reach: Batch = never_reached,
   // A slow drag can leave a mark on every minute. These follow from the marks, and are kept so that
   // no call has to read them all.
   due: BitSet,
   sunny: Int = 0,
   shaded: Int = 0,
 }
+  claim every batch in @last_reaches { batch <= @latest_reach }
+  claim @last_reaches.is_empty() or @last_reaches.has(@latest_reach)
   claim every minute: Int { @due.has(minute) == is_due(@marks, minute) }
   claim @sunny == minutes_before(@marks, @marks.size, :sun)
   claim @shaded == minutes_before(@marks, @marks.size, :shade)
@@ -176,11 +180,18 @@ pub fn Timeline.last_reach(self, minute: Minute) -> Batch {
   @last_reaches.get(minute) else never_reached
 }
 
+pub fn Timeline.is_reached_since(self, since: Batch) -> Bool {
+  claim result == any batch in @last_reaches { batch >= since }
+
+  not @last_reaches.is_empty() and @latest_reach >= since
+}
+
 // Drops the samples and requests from `first` to `last`, and makes the coarse times there due
 // again. The middle is due too. Otherwise a new shadow that falls between two sunny samples would
 // never be looked for, and its minutes would still count as sunny.
 pub fn Timeline.forget(edit self, first: Minute, last: Minute, batch: Batch) {
   proved require first <= last < @day.length
+  proved require never_reached <= batch and every earlier in @last_reaches { earlier <= batch }
   claim @day == old @day
   claim every mark in @marks {
     if first <= mark.minute <= last { mark.stage is :due }
@@ -239,6 +250,7 @@ pub fn Timeline.forget(edit self, first: Minute, last: Minute, batch: Batch) {
 
   @last_reaches.grow_to(@day.length, never_reached)
   @last_reaches[first..last + 1].fill(batch)
+  @latest_reach = batch
 }
 
 // Returns where the mark for this minute is, or would go.

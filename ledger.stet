@@ -1,0 +1,75 @@
+// One bed's totals on each date, with the season that they add up to.
+
+import ./timeline { Totals, minutes_per_day }
+
+// The design program's own number for a date, from 0 to 365.
+pub type DateId = Int
+
+pub const days_per_year = 366
+
+// How many days of the season a date stands for.
+pub type DayCount = Int where 0 <= it <= days_per_year
+
+pub data Entry { totals: Totals, days: DayCount }
+
+pub type Ledger {
+  pub readonly entries: Map<DateId, Entry> = Map(),
+  pub readonly season: Totals = Totals { sunny: 0, shaded: 0, unresolved: 0 },
+}
+  claim @season.sunny == @entries.values().sum(entry => entry.totals.sunny * entry.days)
+  claim @season.shaded == @entries.values().sum(entry => entry.totals.shaded * entry.days)
+  claim @season.unresolved == @entries.values().sum(entry => entry.totals.unresolved * entry.days)
+  claim every date, entry in @entries { 0 <= date < days_per_year and fits_in_a_day(entry.totals) }
+
+pub spec fn fits_in_a_day(totals: Totals) -> Bool {
+  0 <= totals.sunny <= minutes_per_day
+    and 0 <= totals.shaded <= minutes_per_day
+    and 0 <= totals.unresolved <= minutes_per_day
+}
+
+pub fn Ledger.new() -> Ledger {
+  claim result.entries.is_empty()
+
+  Ledger {}
+}
+
+// Returns whether the date's totals are new or have changed.
+pub fn Ledger.put(edit self, date: DateId, entry: Entry) -> Bool {
+  proved require 0 <= date < days_per_year and fits_in_a_day(entry.totals)
+  claim result == ((old @entries).get(date)?.totals != entry.totals)
+  claim @entries.get(date) == entry
+  claim every other: DateId {
+    other == date or @entries.get(other) == (old @entries).get(other)
+  }
+
+  proof season_fits_in_a_year(self)
+  replaced = @entries.put(date, entry)
+  if replaced is some(was) { add(edit @season, was.totals, -was.days) }
+  add(edit @season, entry.totals, entry.days)
+  replaced?.totals != entry.totals
+}
+
+pub fn Ledger.remove(edit self, date: DateId) {
+  claim not @entries.has(date)
+  claim every other: DateId {
+    other == date or @entries.get(other) == (old @entries).get(other)
+  }
+
+  proof season_fits_in_a_year(self)
+  if @entries.swap_remove(date) is some(was) { add(edit @season, was.totals, -was.days) }
+}
+
+inline fn add(edit season: Totals, totals: Totals, days: Int) {
+  season.sunny += totals.sunny * days
+  season.shaded += totals.shaded * days
+  season.unresolved += totals.unresolved * days
+}
+
+proof fn season_fits_in_a_year(ledger: Ledger) {
+  spec most = days_per_year * days_per_year * minutes_per_day
+  claim 0 <= ledger.season.sunny <= most
+  claim 0 <= ledger.season.shaded <= most
+  claim 0 <= ledger.season.unresolved <= most
+
+  pigeonhole_in_range(ledger.entries.keys(), date => date, 0, days_per_year)
+}
