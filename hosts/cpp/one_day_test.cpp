@@ -42,6 +42,24 @@ static void methods_can_be_passed_by_name() {
   CHECK(std::invoke(&shade::Director::totals, director, rose).unresolved == 121);
 }
 
+static std::int64_t minutes_of(const shade_BedTotals &plain) { return plain.totals.unresolved; }
+
+static void totals_can_be_passed_as_the_plain_record() {
+  shade::Director director({121, 60, 1});
+  director.add_bed(rose, true);
+  CHECK(minutes_of(director.update().totals.at(0)) == 121);
+}
+
+static void totals_can_be_in_a_union() {
+  union {
+    shade::BedTotals changed;
+    int key;
+  } event;
+
+  event.changed = {rose, {1, 2, 3}};
+  CHECK(event.changed.bed == rose && event.changed.totals.unresolved == 3);
+}
+
 // A program may have stored these.
 static_assert(shade_Problem_bad_day_length == 0 && shade_Problem_bad_light == 7);
 
@@ -49,4 +67,6 @@ int main() {
   results_can_be_taken_apart();
   values_can_be_built_by_position();
   methods_can_be_passed_by_name();
+  totals_can_be_passed_as_the_plain_record();
+  totals_can_be_in_a_union();
 }
