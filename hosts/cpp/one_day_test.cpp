@@ -60,6 +60,17 @@ static void totals_can_be_in_a_union() {
   CHECK(event.changed.bed == rose && event.changed.totals.unresolved == 3);
 }
 
+// These were the C interface's own records, so they have to go wherever those do.
+template <class Record, class Plain>
+constexpr bool stands_for = std::is_trivial_v<Record> && std::is_standard_layout_v<Record> &&
+                            sizeof(Record) == sizeof(Plain) && std::is_convertible_v<Record *, Plain *> &&
+                            std::is_convertible_v<Plain, Record>;
+
+static_assert(stands_for<shade::Settings, shade_Settings>);
+static_assert(stands_for<shade::Reach, shade_Reach>);
+static_assert(stands_for<shade::Totals, shade_Totals>);
+static_assert(stands_for<shade::BedTotals, shade_BedTotals>);
+
 // A program may have stored these.
 static_assert(shade_Problem_bad_day_length == 0 && shade_Problem_bad_light == 7);
 
