@@ -32,7 +32,8 @@ None.
   season that it stands for. A new Director has date 0, which has the settings' day length, stands for
   one day and is shown. Another place needs another Director.
 - A call that names no date means date 0, so it's refused while there's no date 0. A design program
-  that was written before there were dates still builds, and gets the same answers about as fast.
+  that was written before there were dates gets the same answers about as fast. It still builds,
+  unless it's one of the kinds that README.md lists with the change that each needs.
 - Adding a date is refused if a value is out of range or its number is in use. Any other call is
   refused if its date is unknown, and so is removing the shown date.
 - Showing a date or changing its days drops no sample and cancels nothing.

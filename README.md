@@ -111,6 +111,15 @@ it has no use for go to the other beds. There are two exceptions to its going fi
   between two samples that agree count as the same light. Whether it's found depends on the reaches
   that you reported and their order, so one garden can have different totals. A step of 1 is exact.
 
+## Programs from before there were dates
+They still build, and get the same answers, apart from three known kinds that need a small change.
+
+| If a program | Write this |
+|-|-|
+| Derives a type from `Request`, `BedTotals` or `Update`, and unpacks one with `auto [id, minute, beds] = job` | `auto [id, minute, beds] = static_cast<shade::Request &>(job)`, or read the fields by name |
+| Names the fields as it builds a `BedTotals`, as in `{.bed = 1, .totals = t}`, or leaves out the braces around each one in an array | `{1, t}` |
+| Unpacks one of shade.h's `shade_Request`, `shade_BedTotals` or `shade_Update`, which have gained a field | One more name, such as `auto [bed, totals, date]` |
+
 ## Shared libraries and plug-ins
 Each module that includes shade.hpp links libshade.a, with any visibility and optimization:
 

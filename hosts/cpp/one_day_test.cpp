@@ -30,6 +30,10 @@ static void values_can_be_built_by_position() {
   CHECK(update.canceled[0] == 4 && update.requests[0].minute == 60 && update.requests[0].beds[0] == rose);
   CHECK(update.totals[0].bed == rose && update.totals[0].totals.unresolved == 3);
 
+  CHECK(shade::BedTotals({rose, {1, 2, 3}}).bed == rose);
+  update.totals.push_back({rose, 4, 5, 6});
+  CHECK(update.totals[1].bed == rose && update.totals[1].totals.unresolved == 6);
+
   auto [day_length, coarse_step, max_renders] = shade::Settings{121, 60, 1};
   auto [bed, first, last] = shade::Reach{rose, 10, 20};
   CHECK(day_length == 121 && coarse_step == 60 && max_renders == 1 && bed == rose && first == 10 && last == 20);
@@ -60,6 +64,18 @@ static void totals_can_be_in_a_union() {
   CHECK(event.changed.bed == rose && event.changed.totals.unresolved == 3);
 }
 
+// These have the changes that README.md asks for.
+static void the_exceptions_build_once_changed() {
+  struct Job : shade::Request {};
+  Job job{{5, 60, {rose}}};
+  auto [id, minute, beds] = static_cast<shade::Request &>(job);
+  CHECK(id == 5 && minute == 60 && beds == std::vector{rose});
+
+  shade_BedTotals plain = shade::BedTotals{rose, {1, 2, 3}};
+  auto [bed, totals] = shade::BedTotals(plain);
+  CHECK(bed == rose && totals.unresolved == 3);
+}
+
 // These were the C interface's own records, so they have to go wherever those do.
 template <class Record, class Plain>
 constexpr bool stands_for = std::is_trivial_v<Record> && std::is_standard_layout_v<Record> &&
@@ -80,4 +96,5 @@ int main() {
   methods_can_be_passed_by_name();
   totals_can_be_passed_as_the_plain_record();
   totals_can_be_in_a_union();
+  the_exceptions_build_once_changed();
 }

@@ -36,10 +36,19 @@ struct Request {
   DateId date = 0;
 };
 
-struct BedTotals {
-  BedId bed;
-  Totals totals;
-  DateId date = 0;
+// It has the C record's fields, which are bed, totals and date. The constructors let a program leave
+// out the date with no warning. A default for the field would too, but would keep it out of a union.
+struct BedTotals : shade_BedTotals {
+  BedTotals() = default;
+  constexpr BedTotals(BedId of_bed, Totals its_totals = {}, DateId on_date = 0)
+      : shade_BedTotals{of_bed, its_totals, on_date} {}
+  constexpr BedTotals(BedId of_bed, std::int64_t sunny, std::int64_t shaded, std::int64_t unresolved,
+                      DateId on_date = 0)
+      : BedTotals(of_bed, {sunny, shaded, unresolved}, on_date) {}
+
+  // It's a template so that `BedTotals({bed, totals})` isn't ambiguous.
+  template <class Plain, class = std::enable_if_t<std::is_same_v<Plain, shade_BedTotals>>>
+  constexpr BedTotals(const Plain &plain) : shade_BedTotals(plain) {}
 };
 
 struct Update {
@@ -228,9 +237,7 @@ class Director {
     for (const shade_Request &request : to_vector(raw.requests)) {
       result.requests.push_back({request.id, request.minute, to_vector(request.beds), request.date});
     }
-    for (const shade_BedTotals &changed : to_vector(raw.totals)) {
-      result.totals.push_back({changed.bed, changed.totals, changed.date});
-    }
+    result.totals.assign(raw.totals.data, raw.totals.data + raw.totals.size);
     return result;
   }
 
