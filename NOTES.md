@@ -81,7 +81,8 @@ None.
 - A hidden bed shares a visible bed's render if it needs the same minute. If it loses its own render,
   it doesn't join a request that the same update has already made, which may cost a repeat.
 - The minutes between two samples that agree count as that light. So a spell that's shorter than the
-  coarse step can be missed, or be found and then lost under a later reach.
+  coarse step can be missed, or be found and then lost under a later reach. If such spells repeat, a
+  total can be wrong by hours with nothing unresolved.
 - An edit also asks for the middle of its reach, so that a shadow between two coarse times is looked
   for. A later reach that covers that minute replaces it with its own middle.
 - The minutes beside a reach are unresolved, as far as the nearest kept sample, until the reach has

@@ -109,7 +109,13 @@ it has no use for go to the other beds. There are two exceptions to its going fi
 - A mistaken call throws `shade::Refused`. Running out of memory ends the process.
 - **A spell of sun or shade that's shorter than `coarse_step` can be missed,** since the minutes
   between two samples that agree count as the same light. Whether it's found depends on the reaches
-  that you reported and their order, so one garden can have different totals. A step of 1 is exact.
+  that you reported and their order, so one garden can have different totals.
+- **Short spells that repeat can make a total wrong by hours,** with nothing shown as unresolved. Under
+  slats that shade minutes 5 to 24 of every half hour, a step of 30 only ever sees sun, and gives a day
+  of 720 minutes all 720, where the bed gets 240.
+- **For exact totals, choose a step that's no longer than the shortest spell of sun or of shade** on any
+  bed and date, leaving aside the day's first and last spells. Those slats let the sun through for 10
+  minutes at a time, so a step of 10 is exact. A step of 1 always is.
 
 ## Programs from before there were dates
 They still build, and get the same answers, apart from three known kinds that need a small change.

@@ -316,3 +316,17 @@ test "only removing the selected bed clears the selection" {
   director.add_bed(herb, is_visible: true)
   expect director.selected is none
 }
+
+test "repeated spells are missed by a longer step, and exact with one that's no longer" {
+  (coarse_step, sunny) = each((30, 720), (10, 240), (7, 240), (1, 240))
+  var director = Director.new(Settings { day_length: 720, coarse_step, max_renders: 4 })
+  director.add_bed(rose, is_visible: true)
+  while not director.is_settled() {
+    for request in director.update().requests {
+      is_under_slat = 5 <= request.minute % 30 <= 24
+      director.answer([request], if is_under_slat { :shade } else { :sun })
+    }
+  }
+
+  expect director.totals(rose) == Totals { sunny, shaded: 720 - sunny, unresolved: 0 }
+}
