@@ -15,7 +15,20 @@ fn Bed.new(dates: Map<DateId, Date>, is_visible: Bool) -> Bed {
   claim every date: DateId { result.is_new_on(date) }
 
   var timelines = Map<DateId, Timeline>()
-  for id, date in dates { timelines[id] = Timeline.new(date.day) }
+  for id, date in dates {
+    invariant every other: DateId {
+      timelines.get(other)?.day == if _rest.has(other) { none } else { dates.get(other)?.day }
+    }
+
+    invariant every _, timeline in timelines {
+      timeline.last_reaches.is_empty() and every mark in timeline.marks {
+        mark.stage is :due and timeline.day.is_coarse(mark.minute)
+      }
+    }
+
+    timelines[id] = Timeline.new(date.day)
+  }
+
   Bed { timelines, is_visible }
 }
 
@@ -33,6 +46,13 @@ fn Bed.add_date(edit self, date: DateId, day: Day) {
   claim every other: DateId { other == date or agree_on(old self, self, other) }
 
   @timelines[date] = Timeline.new(day)
+}
+
+fn Bed.remove_date(edit self, date: DateId) {
+  claim drops_date(old self, self, date)
+
+  @timelines.swap_remove(date)
+  @reported.remove(date)
 }
 
 // Drops the samples and requests from minute `first` to `last`, where those are within the day.

@@ -72,4 +72,8 @@ proof fn season_fits_in_a_year(ledger: Ledger) {
   claim 0 <= ledger.season.unresolved <= most
 
   pigeonhole_in_range(ledger.entries.keys(), date => date, 0, days_per_year)
+  spec all = ledger.entries.values()
+  sum_bounds(all, entry => entry.totals.sunny * entry.days, 0, days_per_year * minutes_per_day)
+  sum_bounds(all, entry => entry.totals.shaded * entry.days, 0, days_per_year * minutes_per_day)
+  sum_bounds(all, entry => entry.totals.unresolved * entry.days, 0, days_per_year * minutes_per_day)
 }

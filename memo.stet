@@ -24,6 +24,17 @@ fn Memo.forget(edit self, date: DateId) {
   @reported.remove(date)
 }
 
+fn Memo.note_reported(edit self, dates: Map<DateId, Date>) {
+  proved require every date, _ in dates { 0 <= date < days_per_year }
+  claim identical(@heads, old @heads)
+  claim every date, _ in dates { @reported.has(date) }
+  claim every date: DateId {
+    if (old @reported).has(date) { @reported.has(date) }
+  }
+
+  for date, _ in dates { @reported.add(date) }
+}
+
 fn Memo.head(edit self, queue: Queue, beds: Map<BedId, Bed>) -> Need? {
   proved require @has_true_heads(beds)
   claim @has_true_heads(beds) and identical(@reported, old @reported)

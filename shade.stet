@@ -318,6 +318,8 @@ export fn Director.add_date(edit self, id: DateId, day_length: Int, days: Int) f
 
     bed.add_date(id, day)
   }
+
+  proof memo_stays_true(old self, @memo, @beds, @dates, id)
 }
 
 // Stops studying a date, and drops its samples. The next update cancels its renders, and one that's
@@ -332,9 +334,19 @@ export fn Director.remove_date(edit self, id: DateId) fails Problem {
   _ = @dates.swap_remove(id) else fail :unknown_date
   @memo.forget(id)
   for _, edit bed in @beds {
-    bed.timelines.swap_remove(id)
-    bed.reported.remove(id)
+    invariant every other: BedId {
+      if (old @beds).get(other) is some(was) {
+        @beds.get(other) is some(now)
+          and if _rest.has(other) { identical(now, was) } else { drops_date(was, now, id) }
+      } else {
+        not @beds.has(other)
+      }
+    }
+
+    bed.remove_date(id)
   }
+
+  proof memo_stays_true(old self, @memo, @beds, @dates, id)
 }
 
 // Changes how many days of the season a date stands for. It's studied even if that's none.
@@ -389,6 +401,7 @@ export fn Director.report_edit_on(edit self, date: DateId, reach: Reach) fails P
   if not @dates.has(date) { fail :unknown_date }
   bed.forget(date, reach.first, reach.last, @batch)
   @memo.forget(date)
+  proof memo_stays_true(old self, @memo, @beds, @dates, date)
 }
 
 // Reports a finished render, with one light for each of the request's beds, in the same order.
@@ -471,6 +484,8 @@ export fn Director.report_render(edit self, id: RequestId, lights: [Light]) -> I
       }
     }
 
+    invariant differ_only_on(old @beds, @beds, request.date)
+
     // Recording one sample never drops another.
     invariant gains_no_sample(self, old self)
 
@@ -478,6 +493,7 @@ export fn Director.report_render(edit self, id: RequestId, lights: [Light]) -> I
     if bed.record(request, lights[index]) { counted += 1 }
   }
 
+  proof memo_stays_true(old self, @memo, @beds, @dates, request.date)
   counted
 }
 
@@ -748,6 +764,7 @@ fn Director.priority(self, is_visible: Bool) -> Priority {
 
 fn Director.most_urgent_need(edit self, is_visible: Bool) -> DatedNeed? {
   claim identical(self, Director { ..old self, memo: @memo })
+  claim has_same_work(old self, self)
   claim (result is not none) == @has_waiting_bed(is_visible)
   claim if result is some(next) { @is_due_for(next.date, next.need.minute, is_visible) }
   claim if result is some(next) { @is_most_urgent(next, is_visible) }
@@ -765,11 +782,19 @@ fn Director.most_urgent_need(edit self, is_visible: Bool) -> DatedNeed? {
     // And that one is a real bed's.
     invariant if best is some(need) { (old self).needs(need, is_visible) }
 
+    invariant @memo.has_true_heads(@beds) and identical(@memo.reported, old @memo.reported)
+
     need = @memo.head(Queue { date, is_visible, priority }, @beds) else continue
     dated = DatedNeed { date, need }
     if dated.outranks(best, priority, @shown) { best = dated }
   }
 
+  proof waiting_is_needing(self, is_visible)
+  prove every need: DatedNeed {
+    @needs(need, is_visible) == (old self).needs(need, is_visible)
+  }
+
+  proof reports_change_no_work(old self, self)
   best
 }
 
@@ -898,9 +923,12 @@ fn Director.start_request(edit self, choice: Choice, is_visible: Bool) -> Reques
       }
     }
 
+    invariant differ_only_on(old @beds, @beds, date)
+
     if bed.ask(date, minute, id) { beds.push(bed_id) }
   }
 
+  proof memo_stays_true(old self, @memo, @beds, @dates, date)
   request = Request { id, minute, beds, date }
   @in_progress.push(request)
   prove every other in request.beds { @has(other, date, request.mark()) }
@@ -967,10 +995,13 @@ fn Director.withdraw_request(edit self, at: Size) -> RequestId {
       if bed.is_visible { identical(bed, (old @beds)[id]) }
     }
 
+    invariant differ_only_on(old @beds, @beds, request.date)
+
     edit bed = @beds.get(bed_id) else continue
     bed.withdraw(request)
   }
 
+  proof memo_stays_true(old self, @memo, @beds, @dates, request.date)
   request.id
 }
 
@@ -982,6 +1013,14 @@ fn Director.collect_changed_totals(edit self) -> List<BedTotals> {
   claim has_same_work(old self, self)
 
   unreported = @dates.filter((date, _) => not @memo.reported.has(date))
+  prove every date: DateId {
+    unreported.get(date) == if @memo.reported.has(date) { none } else { @dates.get(date) }
+  }
+
+  prove every _, bed in @beds {
+    every date, found in @dates { unreported.has(date) or bed.is_reported_on(date, found.days) }
+  }
+
   var changed = List<BedTotals>()
   for id, edit bed in @beds {
     invariant every other: BedId {
@@ -996,10 +1035,21 @@ fn Director.collect_changed_totals(edit self) -> List<BedTotals> {
       }
     }
 
+    invariant every other, done in @beds {
+      if not _rest.has(other) {
+        every date, found in @dates { done.is_reported_on(date, found.days) }
+      }
+    }
+
+    invariant every entry in changed {
+      not _rest.has(entry.bed) and @has_totals(entry.bed, entry.date, entry.totals)
+    }
+
     bed.collect_changed_totals(id, unreported, edit changed)
   }
 
-  for date, _ in unreported { @memo.reported.add(date) }
+  @memo.note_reported(unreported)
+  proof heads_outlast_reports(old self, @beds)
   proof reports_change_no_work(old self, self)
   changed
 }
@@ -1026,6 +1076,7 @@ fn Director.collect_changed_seasons(edit self) -> List<BedSeason> {
       }
     }
 
+    proof ledger_has_season(bed, @dates)
     totals = bed.reported.season
     if bed.reported_season == totals { continue }
     bed.reported_season = totals

@@ -54,6 +54,26 @@ spec fn agree_except(one: Bed, other: Bed, date: DateId) -> Bool {
   every on: DateId { on == date or agree_on(one, other, on) }
 }
 
+// Nothing is left of that date, and all else is as it was.
+spec fn drops_date(before: Bed, after: Bed, date: DateId) -> Bool {
+  identical(after, Bed { ..before, timelines: after.timelines, reported: after.reported })
+    and agree_except(before, after, date)
+    and every on: DateId {
+      if on == date {
+        not after.timelines.has(on)
+          and after.day(on) is none
+          and after.last_reaches(on).is_empty()
+          and not after.reported.entries.has(on)
+          and every mark: Mark { not after.has(on, mark) }
+      } else {
+        after.day(on) == before.day(on)
+          and after.last_reaches(on) == before.last_reaches(on)
+          and after.reported.entries.get(on) == before.reported.entries.get(on)
+          and every mark: Mark { after.has(on, mark) == before.has(on, mark) }
+      }
+    }
+}
+
 // One mark has gone from one stage to another, and the rest are as they were.
 spec fn restages(
   before: Bed,
@@ -607,4 +627,20 @@ spec fn forgets(before: Memo, after: Memo, date: DateId) -> Bool {
     and every other: DateId {
       if after.reported.has(other) { other != date and before.reported.has(other) }
     }
+}
+
+// The same beds are visible and hidden, and on every other date they're as they were.
+spec fn differ_only_on(before: Map<BedId, Bed>, after: Map<BedId, Bed>, date: DateId) -> Bool {
+  every id: BedId {
+    if before.get(id) is some(was) {
+      after.get(id) is some(now)
+        and now.is_visible == was.is_visible
+        and agree_except(was, now, date)
+        and every other: DateId {
+          other == date or now.reported.entries.get(other) == was.reported.entries.get(other)
+        }
+    } else {
+      not after.has(id)
+    }
+  }
 }

@@ -57,9 +57,8 @@ pub type Timeline {
 }
   claim every batch in @last_reaches { batch <= @latest_reach }
   claim @last_reaches.is_empty() or @last_reaches.has(@latest_reach)
-  claim every minute: Int { @due.has(minute) == is_due(@marks, minute) }
-  claim @sunny == minutes_before(@marks, @marks.size, :sun)
-  claim @shaded == minutes_before(@marks, @marks.size, :shade)
+  claim lists_due(@due, @marks)
+  claim counts_light(@sunny, @marks, :sun) and counts_light(@shaded, @marks, :shade)
   claim is_in_order(@marks)
   claim every mark in @marks { mark.minute < @day.length }
   claim if @day.length > 0 {
@@ -81,8 +80,24 @@ spec fn is_in_order(marks: [Mark]) -> Bool {
   }
 }
 
-spec fn is_due(marks: [Mark], minute: Int) -> Bool {
-  0 <= minute < minutes_per_day and marks.has(Mark { minute, stage: :due })
+spec fn lists_due(due: BitSet, marks: [Mark]) -> Bool {
+  opaque
+  (every mark in marks {
+    if mark.stage is :due { due.has(mark.minute) }
+  })
+    and every minute: Int {
+      if due.has(minute) {
+        any mark in marks { mark.minute == minute and mark.stage is :due }
+      }
+    }
+}
+
+spec fn counts_light(minutes: Int, marks: [Mark], light: Light) -> Bool {
+  opaque
+
+  claim if result { minutes.abs() <= minutes_per_day * marks.size }
+
+  minutes == minutes_before(marks, marks.size, light)
 }
 
 spec fn hides_change(earlier: Mark, later: Mark) -> Bool {
@@ -172,6 +187,8 @@ pub fn Timeline.new(day: Day) -> Timeline {
     due.add(minute)
   }
 
+  proof due_marks_count_nothing(marks, 0, marks.size, :sun)
+  proof due_marks_count_nothing(marks, 0, marks.size, :shade)
   Timeline { day, marks, due }
 }
 
@@ -224,6 +241,7 @@ pub fn Timeline.forget(edit self, first: Minute, last: Minute, batch: Batch) {
 
     invariant every mark in fresh { first <= mark.minute < minute and mark.stage is :due }
     invariant is_in_order(fresh)
+    invariant every mark in fresh { @day.is_coarse(mark.minute) or mark.minute == middle }
     invariant if minute > middle { fresh.has(Mark { minute: middle, stage: :due }) }
     invariant every skipped in from..minute { not @day.is_coarse(skipped) }
     invariant if fresh.size > 0 {
@@ -237,20 +255,41 @@ pub fn Timeline.forget(edit self, first: Minute, last: Minute, batch: Batch) {
     if @day.is_coarse(minute) or minute == middle { fresh.push(Mark { minute, stage: :due }) }
   }
 
-  for mark in @marks[start..end] { @due.remove(mark.minute) }
-  for mark in fresh { @due.add(mark.minute) }
+  replace_due(edit @due, @marks[start..end], fresh)
 
   // The mark before the reach is kept, but the minutes after it no longer count.
   previous = max(start - 1, 0)
   @sunny -= minutes_in(@marks, previous, end, :sun)
   @shaded -= minutes_in(@marks, previous, end, :shade)
+  spec added = fresh
   @marks.replace_range(start, end, fresh)
   @sunny += minutes_in(@marks, previous, start, :sun)
   @shaded += minutes_in(@marks, previous, start, :shade)
+  proof reach_is_counted(old @marks, @marks, start, end, added, :sun)
+  proof reach_is_counted(old @marks, @marks, start, end, added, :shade)
+  proof reach_is_listed(old @marks, @marks, start, end, added, old @due, @due)
+  proof reach_skips_no_coarse_time(old self, @marks, first, last, start, end, added)
 
   @last_reaches.grow_to(@day.length, never_reached)
   @last_reaches[first..last + 1].fill(batch)
   @latest_reach = batch
+  prove @last_reaches[first] == batch
+}
+
+fn replace_due(edit due: BitSet, dropped: [Mark], added: [Mark]) {
+  claim replaces_due(old due, due, dropped, added)
+
+  for at, mark in dropped {
+    invariant replaces_due(old due, due, dropped[..at], [])
+
+    due.remove(mark.minute)
+  }
+
+  for at, mark in added {
+    invariant replaces_due(old due, due, dropped, added[..at])
+
+    due.add(mark.minute)
+  }
 }
 
 // Returns where the mark for this minute is, or would go.
@@ -381,7 +420,14 @@ inline fn Timeline.next_due(self, start: Size) -> Size? {
     if @marks[at].stage is :due { return at }
   }
 
-  @position(try @due.first_from((try @marks.get(far)).minute))
+  mark = try @marks.get(far)
+  prove every later in @marks {
+    if later.stage is :due { @due.has(later.minute) }
+  }
+
+  minute = try @due.first_from(mark.minute)
+  prove any at in far..@marks.size { @marks[at].minute == minute and @marks[at].stage is :due }
+  @position(minute)
 }
 
 pub fn Timeline.awaits(self, minute: Minute, request: RequestId) -> Bool {
@@ -402,6 +448,7 @@ pub fn Timeline.ask(edit self, minute: Minute, request: RequestId) -> Bool {
   at = @find(Mark { minute, stage: :due }) else return false
   @marks[at].stage = :asked(request)
   @due.remove(minute)
+  proof restaging_is_tracked(old self, @marks, @due, at)
   true
 }
 
@@ -417,6 +464,7 @@ pub fn Timeline.withdraw(edit self, minute: Minute, request: RequestId) {
   at = @find(Mark { minute, stage: :asked(request) }) else return
   @marks[at].stage = :due
   @due.add(minute)
+  proof restaging_is_tracked(old self, @marks, @due, at)
 }
 
 // Counts a sample, if this minute is waiting for that request. Returns whether it was.
@@ -460,18 +508,44 @@ pub fn Timeline.record(edit self, minute: Minute, request: RequestId, light: Lig
     :shade => @shaded += gained
   }
 
+  proof restaging_is_tracked(old self, @marks, @due, at)
+
   // The later side goes first, since an insertion moves the marks after it.
   if at + 1 < @marks.size and bisection(@marks[at], @marks[at + 1]) is some(mark) {
-    @marks.insert(at + 1, mark)
-    @due.add(mark.minute)
+    insert_due(edit @marks, edit @due, at + 1, mark)
   }
 
   if at > 0 and bisection(@marks[at - 1], @marks[at]) is some(mark) {
-    @marks.insert(at, mark)
-    @due.add(mark.minute)
+    insert_due(edit @marks, edit @due, at, mark)
+  }
+
+  prove lists_due(@due, @marks)
+  prove counts_light(@sunny, @marks, :sun) and counts_light(@shaded, @marks, :shade)
+  prove is_in_order(@marks)
+  prove every mark in @marks { mark.minute < @day.length }
+  prove every index in 1..@marks.size { not hides_change(@marks[index - 1], @marks[index]) }
+  prove every index in 1..@marks.size {
+    skips_no_coarse_time(@day, @marks[index - 1].minute, @marks[index].minute)
   }
 
   true
+}
+
+fn insert_due(edit marks: List<Mark>, edit due: BitSet, at: Size, mark: Mark) {
+  proved require 0 < at < marks.size and marks[at - 1].stage != marks[at].stage
+  proved require mark.stage is :due and lists_due(due, marks)
+  claim marks == (old marks)[..at] + [mark] + (old marks)[at..]
+  claim lists_due(due, marks)
+  claim every minutes: Int {
+    every light: Light {
+      if counts_light(minutes, old marks, light) { counts_light(minutes, marks, light) }
+    }
+  }
+
+  marks.insert(at, mark)
+  due.add(mark.minute)
+  proof bisection_counts_nothing(old marks, marks, at, mark, :sun)
+  proof bisection_counts_nothing(old marks, marks, at, mark, :shade)
 }
 
 // Returns the minute to sample next, if the light changes at an unknown time between two marks.

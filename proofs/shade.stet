@@ -379,3 +379,154 @@ proof fn minutes_only_grow(
     }
   }
 }
+
+proof fn memo_stays_true(
+  before: Director,
+  memo: Memo,
+  beds: Map<BedId, Bed>,
+  dates: Map<DateId, Date>,
+  date: DateId,
+) {
+  require forgets(before.memo, memo, date) and differ_only_on(before.beds, beds, date)
+  require every other: DateId { other == date or dates.get(other) == before.dates.get(other) }
+  claim memo.has_true_heads(beds) and memo.has_true_reports(beds, dates)
+
+  prove every queue, head in memo.heads { queue.has_head(beds, head) } by {
+    head_is_kept(queue, head, before.beds, beds)
+  }
+}
+
+proof fn head_is_kept(queue: Queue, head: Need?, before: Map<BedId, Bed>, after: Map<BedId, Bed>) {
+  require queue.has_head(before, head)
+  require every id: BedId {
+    after.get(id)?.is_visible == before.get(id)?.is_visible
+      and if before.has(id) { agree_on(before[id], after[id], queue.date) } else { true }
+  }
+
+  claim queue.has_head(after, head)
+
+  prove every id, bed in before {
+    after.has(id) and every need: Need {
+      queue.has_need_of(after[id], need) == queue.has_need_of(bed, need)
+    }
+  }
+}
+
+proof fn heads_outlast_reports(before: Director, beds: Map<BedId, Bed>) {
+  require every id: BedId {
+    beds.get(id)?.is_visible == before.beds.get(id)?.is_visible
+      and identical(beds.get(id)?.timelines, before.beds.get(id)?.timelines)
+  }
+
+  claim before.memo.has_true_heads(beds)
+
+  prove every queue, head in before.memo.heads { queue.has_head(beds, head) } by {
+    head_is_kept(queue, head, before.beds, beds)
+  }
+}
+
+proof fn waiting_is_needing(director: Director, is_visible: Bool) {
+  claim director.has_waiting_bed(is_visible)
+    == any need: DatedNeed { director.needs(need, is_visible) }
+  claim every next: DatedNeed {
+    if director.needs(next, is_visible) {
+      director.is_due_for(next.date, next.need.minute, is_visible)
+    }
+  }
+
+  prove every _, bed in director.beds {
+    every date: DateId {
+      every mark: Mark {
+        if mark.stage is :due and bed.has(date, mark) {
+          any dated: DatedNeed { bed.needs(dated) }
+        }
+      }
+    }
+  } by {
+    due_is_needed_on(bed, date, mark)
+  }
+
+  prove every _, bed in director.beds {
+    every next: DatedNeed {
+      if bed.needs(next) {
+        bed.has(next.date, Mark { minute: next.need.minute, stage: :due })
+      }
+    }
+  }
+}
+
+proof fn ledger_has_season(bed: Bed, dates: Map<DateId, Date>) {
+  require bed.follows(dates) and every id, date in dates { bed.is_reported_on(id, date.days) }
+  claim bed.has_season(dates, bed.reported.season)
+
+  spec all = dates.entry_list()
+  spec entries = bed.reported.entries
+  prove every date in all {
+    entries.has(date.key)
+      and entries[date.key].days == date.value.days
+      and entries[date.key].totals.sunny == bed.minutes_in(date.key, :sun)
+      and entries[date.key].totals.shaded == bed.minutes_in(date.key, :shade)
+      and entries[date.key].totals.unresolved == bed.minutes_unresolved(date.key)
+      and (bed.minutes_in(date.key, :sun) * date.value.days
+          + bed.minutes_in(date.key, :shade) * date.value.days
+          + bed.minutes_unresolved(date.key) * date.value.days
+        == date.value.day.length * date.value.days)
+  } by {
+    totals_fit_in_day(bed, date.key, entries[date.key].totals, date.value.days)
+  }
+
+  sums_by_date(
+    entries,
+    dates,
+    entry => entry.totals.sunny * entry.days,
+    date => bed.minutes_in(date.key, :sun) * date.value.days,
+  )
+  sums_by_date(
+    entries,
+    dates,
+    entry => entry.totals.shaded * entry.days,
+    date => bed.minutes_in(date.key, :shade) * date.value.days,
+  )
+  sums_by_date(
+    entries,
+    dates,
+    entry => entry.totals.unresolved * entry.days,
+    date => bed.minutes_unresolved(date.key) * date.value.days,
+  )
+}
+
+// The two Maps have the same dates, though maybe in different orders.
+proof fn sums_by_date(
+  entries: Map<DateId, Entry>,
+  dates: Map<DateId, Date>,
+  of_entry: fn(Entry) -> Int,
+  of_date: fn(MapEntry<DateId, Date>) -> Int,
+) {
+  require every id: DateId { entries.has(id) == dates.has(id) }
+  require every date in dates.entry_list() { of_date(date) == of_entry(entries[date.key]) }
+  claim entries.values().sum(of_entry) == dates.entry_list().sum(of_date)
+
+  prove every id: DateId { entries.keys().count_of(id) == dates.keys().count_of(id) } by {
+    distinct_is_counted_once(entries.keys(), id)
+    distinct_is_counted_once(dates.keys(), id)
+  }
+
+  permutation_sum(entries.keys(), dates.keys(), id => if entries.get(id) is some(entry) {
+    of_entry(entry)
+  } else {
+    0
+  })
+
+  prove entries.keys().map(id => if entries.get(id) is some(entry) { of_entry(entry) } else { 0 })
+    == entries.values().map(of_entry)
+  prove dates.keys().map(id => if entries.get(id) is some(entry) { of_entry(entry) } else { 0 })
+    == dates.entry_list().map(of_date)
+}
+
+proof fn distinct_is_counted_once(ids: [DateId], id: DateId) {
+  require ids.all_distinct(each => each)
+  decreases ids.size
+  claim ids.count_of(id) == if ids.has(id) { 1 } else { 0 }
+
+  if ids.size > 0 { distinct_is_counted_once(ids[..ids.size - 1], id) }
+}

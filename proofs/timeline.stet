@@ -52,6 +52,211 @@ proof fn marks_count_minutes(timeline: Timeline, end: Int, light: Light) {
   }
 }
 
+proof fn due_marks_count_nothing(marks: [Mark], start: Int, end: Int, light: Light) {
+  require 0 <= start <= end <= marks.size
+  require every at in start..end { marks[at].stage is :due }
+  decreases end
+  claim minutes_before(marks, end, light) == minutes_before(marks, start, light)
+
+  if end > start { due_marks_count_nothing(marks, start, end - 1, light) }
+}
+
+// `after` has the same marks from `start` to `end` as `before`, but `shift` places later.
+proof fn same_marks_count_alike(
+  before: [Mark],
+  after: [Mark],
+  start: Int,
+  end: Int,
+  shift: Int,
+  light: Light,
+) {
+  require 0 <= start <= end and 0 <= start + shift
+  require every at in start..end {
+    minutes_from(after, at + shift, light) == minutes_from(before, at, light)
+  }
+
+  decreases end
+  claim minutes_before(after, end + shift, light) - minutes_before(after, start + shift, light)
+    == minutes_before(before, end, light) - minutes_before(before, start, light)
+
+  if end > start {
+    same_marks_count_alike(before, after, start, end - 1, shift, light)
+  }
+}
+
+// Replacing the marks from `start` to `end` only changes what they count, and the one before them.
+proof fn change_is_local(before: [Mark], after: [Mark], start: Int, end: Int, light: Light) {
+  spec shift = after.size - before.size
+  spec previous = max(start - 1, 0)
+
+  require 0 <= start <= end <= before.size and start <= end + shift
+  require every at in 0..start { after[at] == before[at] }
+  require every at in end..before.size { after[at + shift] == before[at] }
+
+  claim minutes_before(after, previous, light) == minutes_before(before, previous, light)
+  claim minutes_before(after, after.size, light) - minutes_before(after, end + shift, light)
+    == minutes_before(before, before.size, light) - minutes_before(before, end, light)
+
+  same_marks_count_alike(before, after, 0, previous, 0, light)
+  same_marks_count_alike(before, after, end, before.size, shift, light)
+}
+
+proof fn reach_is_counted(
+  before: [Mark],
+  after: [Mark],
+  start: Int,
+  end: Int,
+  added: [Mark],
+  light: Light,
+) {
+  spec previous = max(start - 1, 0)
+
+  require 0 <= start <= end <= before.size and after == before[..start] + added + before[end..]
+  require every mark in added { mark.stage is :due }
+
+  claim minutes_before(after, previous, light) == minutes_before(before, previous, light)
+  claim minutes_before(after, after.size, light) - minutes_before(after, start, light)
+    == minutes_before(before, before.size, light) - minutes_before(before, end, light)
+
+  change_is_local(before, after, start, end, light)
+  due_marks_count_nothing(after, start, start + added.size, light)
+}
+
+spec fn replaces_due(before: BitSet, after: BitSet, dropped: [Mark], added: [Mark]) -> Bool {
+  every minute: Int {
+    after.has(minute)
+      == (added.any(mark => mark.minute == minute)
+        or (before.has(minute) and not dropped.any(mark => mark.minute == minute)))
+  }
+}
+
+proof fn reach_is_listed(
+  before: [Mark],
+  after: [Mark],
+  start: Int,
+  end: Int,
+  added: [Mark],
+  was: BitSet,
+  now: BitSet,
+) {
+  require 0 <= start <= end <= before.size and after == before[..start] + added + before[end..]
+  require is_in_order(before) and every mark in added { mark.stage is :due }
+  require lists_due(was, before) and replaces_due(was, now, before[start..end], added)
+  claim lists_due(now, after)
+
+  prove every mark in added { after.has(mark) and now.has(mark.minute) }
+  prove every at, mark in before { start <= at < end or after.has(mark) }
+  prove every at, mark in before {
+    before[start..end].any(other => other.minute == mark.minute) == (start <= at < end)
+  }
+}
+
+proof fn reach_skips_no_coarse_time(
+  before: Timeline,
+  after: [Mark],
+  first: Minute,
+  last: Minute,
+  start: Int,
+  end: Int,
+  added: [Mark],
+) {
+  require 0 <= start <= end <= before.marks.size and added.size > 0
+  require after == before.marks[..start] + added + before.marks[end..]
+  require every at, mark in before.marks {
+    (mark.minute < first) == (at < start) and (mark.minute <= last) == (at < end)
+  }
+
+  require first <= last < before.day.length
+  require every skipped in first..added[0].minute { not before.day.is_coarse(skipped) }
+  require every skipped in added[added.size - 1].minute + 1..last + 1 {
+    not before.day.is_coarse(skipped)
+  }
+
+  require every mark in added { first <= mark.minute <= last }
+  require every at in 1..added.size {
+    skips_no_coarse_time(before.day, added[at - 1].minute, added[at].minute)
+  }
+
+  claim every at in 1..after.size {
+    skips_no_coarse_time(before.day, after[at - 1].minute, after[at].minute)
+  }
+
+  spec marks = before.marks
+  if start > 0 {
+    prove skips_no_coarse_time(before.day, marks[start - 1].minute, marks[start].minute)
+    prove skips_no_coarse_time(before.day, marks[start - 1].minute, added[0].minute)
+  }
+
+  if end < marks.size {
+    prove skips_no_coarse_time(before.day, marks[end - 1].minute, marks[end].minute)
+    prove skips_no_coarse_time(before.day, added[added.size - 1].minute, marks[end].minute)
+  }
+}
+
+proof fn restaging_is_counted(before: [Mark], after: [Mark], at: Int, light: Light) {
+  spec previous = max(at - 1, 0)
+
+  require 0 <= at < before.size == after.size and after == before.with_item_at(at, after[at])
+  require before[at].stage is not :seen(_)
+
+  claim minutes_before(after, previous, light) == minutes_before(before, previous, light)
+  claim minutes_before(after, after.size, light) - minutes_before(before, before.size, light)
+    == if after[at].stage == :seen(light) {
+      minutes_before(after, at + 1, light) - minutes_before(before, at + 1, light)
+    } else {
+      0
+    }
+
+  change_is_local(before, after, at, at + 1, light)
+}
+
+// One mark that wasn't a sample has a new stage.
+proof fn restaging_is_tracked(before: Timeline, marks: [Mark], due: BitSet, at: Int) {
+  require 0 <= at < before.marks.size == marks.size and before.marks[at].stage is not :seen(_)
+  require marks == before.marks.with_item_at(at, marks[at])
+    and marks[at].minute == before.marks[at].minute
+  require every minute: Int {
+    if minute == marks[at].minute {
+      if marks[at].stage is :seen(_) and before.marks[at].stage is not :due {
+        due.has(minute) == before.due.has(minute)
+      } else {
+        due.has(minute) == (marks[at].stage is :due)
+      }
+    } else {
+      due.has(minute) == before.due.has(minute)
+    }
+  }
+
+  claim lists_due(due, marks)
+  claim counts_light(before.sunny + gain(before.marks, marks, at, :sun), marks, :sun)
+  claim counts_light(before.shaded + gain(before.marks, marks, at, :shade), marks, :shade)
+
+  restaging_is_counted(before.marks, marks, at, :sun)
+  restaging_is_counted(before.marks, marks, at, :shade)
+}
+
+spec fn gain(before: [Mark], after: [Mark], at: Int, light: Light) -> Int {
+  if not (after.get(at) is some(mark) and mark.stage == :seen(light)) { return 0 }
+  previous = max(at - 1, 0)
+  minutes_before(after, at + 1, light)
+    - minutes_before(after, previous, light)
+    - (minutes_before(before, at + 1, light) - minutes_before(before, previous, light))
+}
+
+proof fn bisection_counts_nothing(
+  before: [Mark],
+  after: [Mark],
+  at: Int,
+  mark: Mark,
+  light: Light,
+) {
+  require 0 < at < before.size and after == before[..at] + [mark] + before[at..]
+  require mark.stage is :due and before[at - 1].stage != before[at].stage
+  claim minutes_before(after, after.size, light) == minutes_before(before, before.size, light)
+
+  change_is_local(before, after, at, at, light)
+}
+
 proof fn every_minute_has_one_kind(timeline: Timeline, end: Int) {
   require end >= 0
   decreases end
