@@ -55,7 +55,6 @@ pub fn Ledger.remove(edit self, date: DateId) {
     other == date or @entries.get(other) == (old @entries).get(other)
   }
 
-  proof season_fits_in_a_year(self)
   if @entries.swap_remove(date) is some(was) { add(edit @season, was.totals, -was.days) }
 }
 

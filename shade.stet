@@ -782,8 +782,6 @@ fn Director.most_urgent_need(edit self, is_visible: Bool) -> DatedNeed? {
     // And that one is a real bed's.
     invariant if best is some(need) { (old self).needs(need, is_visible) }
 
-    invariant @memo.has_true_heads(@beds) and identical(@memo.reported, old @memo.reported)
-
     need = @memo.head(Queue { date, is_visible, priority }, @beds) else continue
     dated = DatedNeed { date, need }
     if dated.outranks(best, priority, @shown) { best = dated }

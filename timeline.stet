@@ -80,6 +80,7 @@ spec fn is_in_order(marks: [Mark]) -> Bool {
   }
 }
 
+// The set has just the minutes of the marks that are due.
 spec fn lists_due(due: BitSet, marks: [Mark]) -> Bool {
   opaque
   (every mark in marks {
@@ -239,25 +240,17 @@ pub fn Timeline.forget(edit self, first: Minute, last: Minute, batch: Batch) {
   for minute in first..last + 1 {
     spec from = if fresh.last() is some(mark) { mark.minute + 1 } else { first }
 
-    invariant every mark in fresh { first <= mark.minute < minute and mark.stage is :due }
     invariant is_in_order(fresh)
-    invariant every mark in fresh { @day.is_coarse(mark.minute) or mark.minute == middle }
     invariant if minute > middle { fresh.has(Mark { minute: middle, stage: :due }) }
     invariant every skipped in from..minute { not @day.is_coarse(skipped) }
-    invariant if fresh.size > 0 {
-      every skipped in first..fresh[0].minute { not @day.is_coarse(skipped) }
-    }
-
-    invariant every at in 1..fresh.size {
-      skips_no_coarse_time(@day, fresh[at - 1].minute, fresh[at].minute)
-    }
 
     if @day.is_coarse(minute) or minute == middle { fresh.push(Mark { minute, stage: :due }) }
   }
 
   replace_due(edit @due, @marks[start..end], fresh)
 
-  // The mark before the reach is kept, but the minutes after it no longer count.
+  // The mark before the reach is kept, but the minutes after it no longer count. The new marks are
+  // all due, so they add nothing.
   previous = max(start - 1, 0)
   @sunny -= minutes_in(@marks, previous, end, :sun)
   @shaded -= minutes_in(@marks, previous, end, :shade)
@@ -276,6 +269,7 @@ pub fn Timeline.forget(edit self, first: Minute, last: Minute, batch: Batch) {
   prove @last_reaches[first] == batch
 }
 
+// Takes the dropped marks' minutes out of the set, and puts the added ones' in.
 fn replace_due(edit due: BitSet, dropped: [Mark], added: [Mark]) {
   claim replaces_due(old due, due, dropped, added)
 
@@ -426,7 +420,6 @@ inline fn Timeline.next_due(self, start: Size) -> Size? {
   }
 
   minute = try @due.first_from(mark.minute)
-  prove any at in far..@marks.size { @marks[at].minute == minute and @marks[at].stage is :due }
   @position(minute)
 }
 
@@ -499,6 +492,8 @@ pub fn Timeline.record(edit self, minute: Minute, request: RequestId, light: Lig
   }
 
   at = @find(Mark { minute, stage: :asked(request) }) else return false
+
+  // Only this minute and the gaps on either side of it can start to count.
   previous = max(at - 1, 0)
   counted = minutes_in(@marks, previous, at + 1, light)
   @marks[at].stage = :seen(light)
@@ -519,10 +514,6 @@ pub fn Timeline.record(edit self, minute: Minute, request: RequestId, light: Lig
     insert_due(edit @marks, edit @due, at, mark)
   }
 
-  prove lists_due(@due, @marks)
-  prove counts_light(@sunny, @marks, :sun) and counts_light(@shaded, @marks, :shade)
-  prove is_in_order(@marks)
-  prove every mark in @marks { mark.minute < @day.length }
   prove every index in 1..@marks.size { not hides_change(@marks[index - 1], @marks[index]) }
   prove every index in 1..@marks.size {
     skips_no_coarse_time(@day, @marks[index - 1].minute, @marks[index].minute)
@@ -531,6 +522,7 @@ pub fn Timeline.record(edit self, minute: Minute, request: RequestId, light: Lig
   true
 }
 
+// Inserts a mark between two that disagree, which leaves the totals as they are.
 fn insert_due(edit marks: List<Mark>, edit due: BitSet, at: Size, mark: Mark) {
   proved require 0 < at < marks.size and marks[at - 1].stage != marks[at].stage
   proved require mark.stage is :due and lists_due(due, marks)
@@ -575,8 +567,6 @@ fn minutes_in(marks: [Mark], start: Size, end: Size, light: Light) -> Int {
 
   var minutes = 0
   for at in start..end {
-    invariant minutes == minutes_before(marks, at, light) - minutes_before(marks, start, light)
-
     if marks[at].stage != :seen(light) { continue }
     next_agrees = at + 1 < marks.size and marks[at + 1].stage == :seen(light)
     minutes += if next_agrees { marks[at + 1].minute - marks[at].minute } else { 1 }

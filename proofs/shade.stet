@@ -404,12 +404,6 @@ proof fn head_is_kept(queue: Queue, head: Need?, before: Map<BedId, Bed>, after:
   }
 
   claim queue.has_head(after, head)
-
-  prove every id, bed in before {
-    after.has(id) and every need: Need {
-      queue.has_need_of(after[id], need) == queue.has_need_of(bed, need)
-    }
-  }
 }
 
 proof fn heads_outlast_reports(before: Director, beds: Map<BedId, Bed>) {
@@ -471,8 +465,6 @@ proof fn ledger_has_season(bed: Bed, dates: Map<DateId, Date>) {
           + bed.minutes_in(date.key, :shade) * date.value.days
           + bed.minutes_unresolved(date.key) * date.value.days
         == date.value.day.length * date.value.days)
-  } by {
-    totals_fit_in_day(bed, date.key, entries[date.key].totals, date.value.days)
   }
 
   sums_by_date(

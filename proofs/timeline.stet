@@ -118,6 +118,7 @@ proof fn reach_is_counted(
   claim minutes_before(after, after.size, light) - minutes_before(after, start, light)
     == minutes_before(before, before.size, light) - minutes_before(before, end, light)
 
+  // The marks outside the reach count what they did, and the new ones count nothing.
   change_is_local(before, after, start, end, light)
   due_marks_count_nothing(after, start, start + added.size, light)
 }
@@ -143,12 +144,6 @@ proof fn reach_is_listed(
   require is_in_order(before) and every mark in added { mark.stage is :due }
   require lists_due(was, before) and replaces_due(was, now, before[start..end], added)
   claim lists_due(now, after)
-
-  prove every mark in added { after.has(mark) and now.has(mark.minute) }
-  prove every at, mark in before { start <= at < end or after.has(mark) }
-  prove every at, mark in before {
-    before[start..end].any(other => other.minute == mark.minute) == (start <= at < end)
-  }
 }
 
 proof fn reach_skips_no_coarse_time(
@@ -180,17 +175,6 @@ proof fn reach_skips_no_coarse_time(
   claim every at in 1..after.size {
     skips_no_coarse_time(before.day, after[at - 1].minute, after[at].minute)
   }
-
-  spec marks = before.marks
-  if start > 0 {
-    prove skips_no_coarse_time(before.day, marks[start - 1].minute, marks[start].minute)
-    prove skips_no_coarse_time(before.day, marks[start - 1].minute, added[0].minute)
-  }
-
-  if end < marks.size {
-    prove skips_no_coarse_time(before.day, marks[end - 1].minute, marks[end].minute)
-    prove skips_no_coarse_time(before.day, added[added.size - 1].minute, marks[end].minute)
-  }
 }
 
 proof fn restaging_is_counted(before: [Mark], after: [Mark], at: Int, light: Light) {
@@ -207,6 +191,7 @@ proof fn restaging_is_counted(before: [Mark], after: [Mark], at: Int, light: Lig
       0
     }
 
+  // Only this mark and the one before it can count differently.
   change_is_local(before, after, at, at + 1, light)
 }
 
@@ -254,6 +239,7 @@ proof fn bisection_counts_nothing(
   require mark.stage is :due and before[at - 1].stage != before[at].stage
   claim minutes_before(after, after.size, light) == minutes_before(before, before.size, light)
 
+  // The minutes between two marks that disagree weren't counted before either.
   change_is_local(before, after, at, at, light)
 }
 
