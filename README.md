@@ -146,7 +146,7 @@ another module's copy of the library", however small the garden.
 
 ## What's proved
 The proofs are about the Stet library. They stop at its C interface, and take your reaches and your
-lights on trust.
+lights on trust. They assume that each call is made in the copy of the library that made the Director.
 - **No stale samples.** After an edit, no minute in its reach counts as sun or shade on that date. A
   sample there can only come from a request made after the edit, and is the light that you reported
   for that bed.
@@ -160,6 +160,8 @@ lights on trust.
   minutes of their kind, and sum to the day's length. An update lists all that are new or have changed.
 - **A season agrees with its dates.** Each of its totals is every date's times its days, and they sum to
   the season's length. An update lists every season that's new or has changed.
+- **Nothing that's kept for speed is ever out of date.** Every total and season that a call returns is
+  that of the samples which count at that moment.
 - **The totals are true,** if a bed's samples are right and none of its spells is shorter than the
   coarse step. Its real minutes of sun are then always between `sunny` and `sunny + unresolved`.
 - **Visible beds come first.** After an update, a visible bed only waits for a request if all
@@ -210,8 +212,9 @@ These are tested by examples and by random sessions against a plain model (tests
 - A whole study comes to an end, and a visible bed that a drag doesn't reach is fully resolved while the
   drag goes on. Only the progress of each step is proved.
 - The count of the visible beds' requests carries on across the times when none of them is waiting.
-- An update lists its requests once each, in the order that they were chosen. It lists no totals or
-  seasons that are unchanged, and cancels nothing that wasn't in progress.
+- An update lists its requests once each, in the order that they were chosen, and its totals a bed at a
+  time. It lists no totals or seasons that are unchanged, and cancels nothing that wasn't in
+  progress.
 - No more of the hidden beds' renders give way than the visible beds need, and the newest does so first.
 - The count that `report_render` returns.
 - A frame of a drag costs the selected bed no more than one request, and changing the selection during a
@@ -226,20 +229,38 @@ rendering threads, a Director that several threads share under a mutex, studies 
 drags in gardens of up to 1,000, and a drag of 100,000 frames whose memory has to stay bounded.
 test/season.sh runs drags with 12 dates and with 366. test/selection.sh waits for a selected bed among
 60 on 8 dates, and drags over one. test/modules.sh makes each call from a program, two shared libraries
-and a plug-in, under three sets of flags.
+and a plug-in, under three sets of flags. test/speed.sh compares the time for many dates with that for
+one, and the time after a slow drag with that after a single move. The heap's limit is only tested too.
 
 ## Time and memory
 These are for 24-hour days with a step of 30, and 16 renders at a time.
 
-**A drag with 12 dates and 100 beds takes 6 to 8 ms a frame, and the whole process peaks at 12 MB.**
+A report and its update take time for each bed, but very little for the dates that haven't changed.
+
+| A report and update, in ms | No selection | With a selected bed | With one that was edited on every date |
+|-|-|-|-|
+| 100 beds on 1 date | 0.05 | 0.05 | 0.05 |
+| 1,000 beds on 1 date | 0.7 | 0.7 | 0.7 |
+| 100 beds on 12 dates | 0.07 | 0.08 | 0.08 |
+| 100 beds on 366 dates | 0.06 | 0.09 | 0.15 |
+
+It's up to a third more after every bed has been edited. The first update after a bed is added, removed,
+shown or hidden has to look at every date, which takes 2 to 4 ms for 100 beds on 366.
+
+With days of 900 minutes and one shadow on each of 100 beds, 52 dates settle in under a second, and all
+366 in 6 s. A selected bed's 366 dates take about a second.
+
+**A drag with 12 dates and 100 beds takes about 4 ms a frame, and the whole process peaks at 13 MB.**
 Each of those frames reaches the whole day of 50 beds on all 12 dates, updates, and reports 16 renders.
-test/season.sh measures it.
+test/season.sh measures it. With 366 dates it takes about 130 ms and 280 MB, so if the designer will
+drag, let each date stand for some weeks.
 
-The library's work grows with the number of beds times the number of dates. With one date, a render's
-report and update take about 0.07 ms for 100 beds, and 0.8 ms for 1,000. It's up to twice that after
-every bed has been edited. With all 366 dates and 100 beds, they take 11 ms or more, and a frame of that
-drag takes 130 ms and 260 MB, so let each date stand for some weeks. A bed's first reach on a date takes
-8 bytes for each minute of the day, and later ones reuse them.
+A slow drag with tight reaches leaves a sample on every minute that it passes. Moving a shadow across
+100 beds by a minute a frame, with an update after each render, takes 0.5 ms a frame at first. That rises
+to 0.6 ms, or to 1.2 if it moves toward the morning. Afterwards a report and update on one bed take
+0.013 ms, against 0.009 if the shadow got there in one move.
 
-A selection adds little to that. With 366 dates, a selected bed that has been edited on all of them adds
-about 4 ms to an update.
+**The heap is limited to 85 KB for each bed on each date,** however long the drag, apart from the
+requests in progress. That's 8.5 MB for each date of 100 beds, and the slow drag takes them from 1.5 MB
+to 5. A bed's first reach on a date takes 12 KB of it, and the rest is room for a sample on every minute.
+It's only given back when the bed or the date is removed.
