@@ -26,6 +26,8 @@ test "a bed has to be added, and only once" {
   expect director.totals(rose) fails :unknown_bed
   director.add_bed(rose, is_visible: true)
   expect director.add_bed(rose, is_visible: true) fails :duplicate_bed
+  expect director.set_visible(9, true) fails :unknown_bed
+  expect director.select_bed(9) fails :unknown_bed
 }
 
 test "beds share the coarse renders, and only as many run as were allowed" {
@@ -276,8 +278,6 @@ test "a bed that comes into view keeps its renders" {
   director.report_edit(Reach { bed: rose, first: 20, last: 30 })
   update = director.update()
   expect update.canceled.is_empty() and update.requests.is_empty()
-  expect director.set_visible(9, true) fails :unknown_bed
-  expect director.select_bed(9) fails :unknown_bed
 }
 
 test "a refused call changes nothing" {

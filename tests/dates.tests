@@ -1,14 +1,8 @@
 // Studies of several dates. The coarse step is always an hour.
 
-import /shade { BedSeason, BedTotals, DateId, Director, Reach, Request, Settings, Update }
+import /shade { BedId, BedSeason, BedTotals, DateId, Director, Reach, Request, Update }
 import /timeline { Light, Minute, Totals }
-
-const rose = 1
-const herb = 2
-
-fn totals(sunny: Int, shaded: Int, unresolved: Int) -> Totals {
-  Totals { sunny, shaded, unresolved }
-}
+import ./helpers { answer, garden, herb, render, rose, settle, totals }
 
 fn rose_on(date: DateId, totals: Totals) -> BedTotals { BedTotals { bed: rose, totals, date } }
 
@@ -18,7 +12,7 @@ fn only_season(totals: Totals) -> Update {
   Update { canceled: [], requests: [], totals: [], seasons: rose_season(totals) }
 }
 
-fn light_at(date: DateId, minute: Minute) -> Light {
+fn light_on(_bed: BedId, date: DateId, minute: Minute) -> Light {
   match date {
     5 if minute >= 30 => :shade
     3 | 9 if minute > 0 => :shade
@@ -26,34 +20,13 @@ fn light_at(date: DateId, minute: Minute) -> Light {
   }
 }
 
-// Reports each request, and returns their times, in which 5:30 is minute 30 of date 5.
-fn answer(edit director: Director, requests: [Request]) -> List<Text> {
-  for request in requests {
-    light = light_at(request.date, request.minute)
-    _ = director.report_render(request.id, request.beds.map(_ => light))
-  }
-
-  requests.map(request => "{request.date}:{request.minute}")
-}
-
-fn render(edit director: Director) -> List<Text> {
-  answer(edit director, director.update().requests)
-}
-
-// Ends with an update that has nothing to ask for.
-fn settle(edit director: Director) -> Text {
-  var times = List<Text>()
-  while not director.is_settled() { times.append(render(edit director)) }
-  expect director.update().requests.is_empty()
-  times.join(" ")
-}
-
-fn one_day(day_length: Int, max_renders: Int = 1) -> Director {
-  Director.new(Settings { day_length, coarse_step: 60, max_renders })
+// 5:30 is minute 30 of date 5.
+fn times(requests: [Request]) -> Text {
+  requests.map(request => "{request.date}:{request.minute}").join(" ")
 }
 
 fn small_garden() -> Director {
-  var director = one_day(121)
+  var director = garden(121, [])
   director.add_date(5, day_length: 61, days: 30)
   director.add_bed(rose, is_visible: true)
   director
@@ -61,7 +34,7 @@ fn small_garden() -> Director {
 
 fn settled_garden() -> Director {
   var director = small_garden()
-  _ = settle(edit director)
+  _ = settle(edit director, light_on)
   director
 }
 
@@ -70,8 +43,10 @@ test "a bed is studied on each date, beginning with the shown one" {
   first = director.update()
   expect first.totals == [rose_on(0, totals(0, 0, 121)), rose_on(5, totals(0, 0, 61))]
   expect first.seasons == rose_season(totals(0, 0, 1951))
-  expect answer(edit director, first.requests) == ["0:0"]
-  expect settle(edit director) == "0:60 0:120 5:0 5:60 5:30 5:15 5:22 5:26 5:28 5:29"
+  expect times(first.requests) == "0:0"
+  expect answer(edit director, light_on, first.requests) == 1
+  expect times(settle(edit director, light_on))
+    == "0:60 0:120 5:0 5:60 5:30 5:15 5:22 5:26 5:28 5:29"
   expect director.totals(rose) == totals(121, 0, 0)
   expect director.totals_on(0, rose) == totals(121, 0, 0)
   expect director.totals_on(5, rose) == totals(30, 31, 0)
@@ -84,29 +59,30 @@ test "a reach only touches its own date" {
   expect director.totals_on(0, rose) == totals(121, 0, 0)
   expect director.totals_on(5, rose) == totals(30, 1, 30)
   expect director.season(rose) == totals(1021, 30, 900)
-  expect settle(edit director) == "5:60 5:55"
+  expect times(settle(edit director, light_on)) == "5:60 5:55"
   expect director.season(rose) == totals(1021, 930, 0)
 }
 
 test "the other dates' coarse times go by date number, and then their gaps go by width" {
-  var director = one_day(61)
+  var director = garden(61, [])
   director.add_date(9, day_length: 61, days: 1)
   director.add_date(3, day_length: 41, days: 1)
   director.add_date(7, day_length: 61, days: 0)
   director.show_date(7)
   director.add_bed(rose, is_visible: true)
-  expect settle(edit director)
+  expect times(settle(edit director, light_on))
     == "7:0 7:60 0:0 0:60 3:0 3:40 9:0 9:60 9:30 3:20 9:15 3:10 9:7 3:5 9:3 3:2 9:1 3:1"
 
   expect director.season(rose) == totals(63, 100, 0)
 }
 
 test "the shown date is refined before another date's coarse times" {
-  var director = one_day(121)
+  var director = garden(121, [])
   director.add_date(5, day_length: 61, days: 30)
   director.show_date(5)
   director.add_bed(rose, is_visible: each(true, false))
-  expect settle(edit director) == "5:0 5:60 5:30 5:15 5:22 5:26 5:28 5:29 0:0 0:60 0:120"
+  expect times(settle(edit director, light_on))
+    == "5:0 5:60 5:30 5:15 5:22 5:26 5:28 5:29 0:0 0:60 0:120"
 }
 
 test "showing another date cancels nothing, and only changes what's asked for next" {
@@ -116,13 +92,12 @@ test "showing another date cancels nothing, and only changes what's asked for ne
   update = director.update()
   expect update.canceled.is_empty() and update.requests.is_empty() and update.totals.is_empty()
   expect director.report_render(running[0].id, [:sun]) == 1
-  expect render(edit director) == ["5:0"]
+  expect times(render(edit director, light_on)) == "5:0"
 }
 
 test "a visible bed on any date takes a hidden bed's render on the shown one" {
-  var director = one_day(121, max_renders: 2)
-  director.add_bed(rose, is_visible: true)
-  _ = settle(edit director)
+  var director = garden(121, [rose], max_renders: 2)
+  _ = settle(edit director, light_on)
   director.add_bed(herb, is_visible: false)
   expect director.update().requests
     == [Request { id: 4, minute: 0, beds: [herb] }, Request { id: 5, minute: 60, beds: [herb] }]
@@ -162,9 +137,8 @@ test "the season follows the dates, and without date 0 a call has to name its da
 
 // Date 0 is settled, and minute 0 of date 5 is being rendered, as request 4.
 fn garden_busy_with_new_date() -> Director {
-  var director = one_day(121)
-  director.add_bed(rose, is_visible: true)
-  _ = settle(edit director)
+  var director = garden(121, [rose])
+  _ = settle(edit director, light_on)
   director.add_date(5, day_length: 61, days: 30)
   expect director.update().requests == [Request { id: 4, minute: 0, beds: [rose], date: 5 }]
   director
@@ -194,23 +168,22 @@ test "a new date doesn't get the samples of a removed one that had its number" {
 
 test "a drag on the shown date doesn't stop another from improving" {
   var director = small_garden()
-  var times = List<Text>()
+  var requests = List<Request>()
   for _ in 0..16 {
     director.report_edit_on(0, Reach { bed: rose, first: 0, last: 120 })
-    times.append(render(edit director))
+    requests.append(render(edit director, light_on))
   }
 
-  expect times.join(" ") == "0:0 5:0 0:0 5:60 0:0 5:30 0:0 5:15 0:0 5:22 0:0 5:26 0:0 5:28 0:0 5:29"
+  expect times(requests) == "0:0 5:0 0:0 5:60 0:0 5:30 0:0 5:15 0:0 5:22 0:0 5:26 0:0 5:28 0:0 5:29"
   expect director.totals_on(5, rose) == totals(30, 31, 0)
 }
 
 test "adding a date isn't a reach" {
-  var director = one_day(121)
-  director.add_bed(rose, is_visible: true)
+  var director = garden(121, [rose])
   director.report_edit(Reach { bed: rose, first: 0, last: 120 })
-  expect render(edit director) == ["0:0"]
+  expect times(render(edit director, light_on)) == "0:0"
   director.add_date(7, day_length: 61, days: 1)
-  expect settle(edit director) == "7:0 0:60 7:60 0:120"
+  expect times(settle(edit director, light_on)) == "7:0 0:60 7:60 0:120"
 }
 
 test "a mistake about a date is refused, and changes nothing" {
@@ -243,7 +216,7 @@ test "a season is only listed if it differs from the last one that was" {
 }
 
 test "a new bed's season is listed, even if it has no length" {
-  var director = one_day(121)
+  var director = garden(121, [])
   director.set_days(0, 0)
   expect director.season(rose) fails :unknown_bed
   director.add_bed(rose, is_visible: true)
@@ -251,7 +224,7 @@ test "a new bed's season is listed, even if it has no length" {
 }
 
 test "the longest season adds up" {
-  var director = one_day(1440)
+  var director = garden(1440, [])
   director.set_days(0, 366)
   director.add_bed(rose, is_visible: true)
   for date in 1..=365 { director.add_date(date, day_length: 1440, days: 366) }

@@ -1,37 +1,11 @@
 // The order of requests while the designer drags something. The coarse step is always an hour.
 
-import /shade { Director, Reach, Request, Settings }
+import /shade { BedId, DateId, Director, Reach }
 import /timeline { Light, Minute, Totals }
+import ./helpers { garden, herb, minutes, render, rose, settle }
 
-const rose = 1
-const herb = 2
-
-fn garden(day_length: Int, visible_beds: [Int], max_renders: Int = 1) -> Director {
-  var director = Director.new(Settings { day_length, coarse_step: 60, max_renders })
-  for bed in visible_beds { director.add_bed(bed, is_visible: true) }
-  director
-}
-
-fn light_on(bed: Int, minute: Minute) -> Light {
+fn light_on(bed: BedId, _date: DateId, minute: Minute) -> Light {
   if bed == herb and minute >= 400 { :shade } else { :sun }
-}
-
-// Updates, and reports each new request.
-fn render(edit director: Director) -> List<Request> {
-  requests = director.update().requests
-  for request in requests {
-    _ = director.report_render(request.id, request.beds.map(bed => light_on(bed, request.minute)))
-  }
-
-  requests
-}
-
-fn minutes(requests: [Request]) -> List<Minute> { requests.map(request => request.minute) }
-
-fn settle(edit director: Director) -> List<Request> {
-  var requests = List<Request>()
-  while not director.is_settled() { requests.append(render(edit director)) }
-  requests
 }
 
 // Each frame reaches the rose's first two hours. Returns the minutes that were asked for.
@@ -39,7 +13,7 @@ fn drag(edit director: Director, frames: Int) -> List<Minute> {
   var asked = List<Minute>()
   for _ in 0..frames {
     director.report_edit(Reach { bed: rose, first: 0, last: 119 })
-    asked.append(minutes(render(edit director)))
+    asked.append(minutes(render(edit director, light_on)))
   }
 
   asked
@@ -63,7 +37,7 @@ test "a drag over one bed doesn't stop another from improving" {
 
 test "a study with no edits asks for its coarse times, and then bisects" {
   var director = garden(720, [rose, herb])
-  expect minutes(settle(edit director)) == [0] + rest_of_study
+  expect minutes(settle(edit director, light_on)) == [0] + rest_of_study
 }
 
 test "the requests of one update take turns, but only for a visible bed" {
@@ -77,28 +51,28 @@ test "the requests of one update take turns, but only for a visible bed" {
 
 test "an earlier reach's refinement goes before a later one's" {
   var director = garden(121, [rose, herb])
-  expect settle(edit director).size == 3
+  expect settle(edit director, light_on).size == 3
   director.report_edit(Reach { bed: rose, first: 100, last: 120 })
-  expect minutes(render(edit director)) == [120]
+  expect minutes(render(edit director, light_on)) == [120]
   director.report_edit(Reach { bed: herb, first: 0, last: 20 })
-  expect minutes(settle(edit director)) == [0, 110, 10]
+  expect minutes(settle(edit director, light_on)) == [0, 110, 10]
 }
 
 test "the reaches between two updates are equally old" {
   var director = garden(121, [rose, herb])
-  expect settle(edit director).size == 3
+  expect settle(edit director, light_on).size == 3
   director.report_edit(Reach { bed: rose, first: 100, last: 120 })
   director.report_edit(Reach { bed: herb, first: 0, last: 20 })
-  expect minutes(settle(edit director)) == [0, 120, 10, 110]
+  expect minutes(settle(edit director, light_on)) == [0, 120, 10, 110]
 }
 
 test "a request that's chosen for a hidden bed doesn't use a turn" {
   var director = garden(121, [])
   director.add_bed(rose, is_visible: false)
-  expect minutes(render(edit director)) == [0]
+  expect minutes(render(edit director, light_on)) == [0]
   director.add_bed(herb, is_visible: true)
   director.report_edit(Reach { bed: herb, first: 0, last: 60 })
-  expect settle(edit director).map(request => (request.minute, request.beds))
+  expect settle(edit director, light_on).map(request => (request.minute, request.beds))
     == [(0, [herb]), (120, [rose, herb]), (60, [rose, herb]), (30, [herb])]
 }
 
@@ -128,5 +102,5 @@ test "a new bed doesn't get the reaches of a removed one that had its number" {
   director.report_edit(Reach { bed: rose, first: 0, last: 60 })
   director.remove_bed(rose)
   director.add_bed(rose, is_visible: true)
-  expect minutes(settle(edit director)) == [0, 60, 120]
+  expect minutes(settle(edit director, light_on)) == [0, 60, 120]
 }
