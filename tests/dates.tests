@@ -230,3 +230,65 @@ test "the longest season adds up" {
   for date in 1..=365 { director.add_date(date, day_length: 1440, days: 366) }
   expect director.season(rose) == totals(0, 0, 366 * 366 * 1440)
 }
+
+fn sun_on_date_0(_bed: BedId, date: DateId, _minute: Minute) -> Light {
+  if date == 0 { :sun } else { :shade }
+}
+
+fn garden_shaded_on_date_5() -> Director {
+  var director = small_garden()
+  _ = settle(edit director, sun_on_date_0)
+  expect director.season(rose) == totals(121, 1830, 0)
+  director
+}
+
+test "a season is up to date before the update that lists it" {
+  var director = garden_shaded_on_date_5()
+  director.set_days(5, 10)
+  director.report_edit_on(5, Reach { bed: rose, first: 60, last: 60 })
+  expect director.season(rose) == totals(121, 10, 600)
+
+  update = director.update()
+  expect update.seasons == rose_season(totals(121, 10, 600))
+  expect update.totals == [rose_on(5, totals(0, 1, 60))]
+  expect times(update.requests) == "5:60"
+}
+
+test "a date that's added again is listed as new, and its season only if that changed" {
+  var director = garden_shaded_on_date_5()
+  for seasons in [rose_season(totals(121, 0, 0)), []] {
+    director.remove_date(5)
+    director.add_date(5, day_length: 0, days: 30)
+    expect director.is_settled()
+    expect director.update()
+      == Update { canceled: [], requests: [], totals: [rose_on(5, totals(0, 0, 0))], seasons }
+  }
+}
+
+test "hiding a bed gives its render to a visible bed on another date" {
+  var director = garden(121, [rose, herb])
+  director.add_date(5, day_length: 61, days: 1)
+  _ = settle(edit director, (_, _, _) => :sun)
+  for date in [0, 5] {
+    director.report_edit_on(date, Reach { bed: rose, first: 0, last: 0 })
+  }
+
+  director.report_edit_on(5, Reach { bed: herb, first: 60, last: 60 })
+  expect director.update().requests == [Request { id: 6, minute: 0, beds: [rose] }]
+
+  director.set_visible(rose, false)
+  update = director.update()
+  expect update.canceled == [6]
+  expect update.requests == [Request { id: 7, minute: 60, beds: [herb], date: 5 }]
+}
+
+test "a call with several mistakes gives one reason" {
+  var director = garden(121, [rose])
+  expect director.add_date(366, day_length: 1441, days: 367) fails :bad_date
+  expect director.add_date(0, day_length: 1441, days: 367) fails :bad_day_length
+  expect director.add_date(0, day_length: 61, days: 367) fails :bad_day_count
+  expect director.set_days(9, 367) fails :bad_day_count
+  expect director.report_edit_on(9, Reach { bed: 9, first: 5, last: 4 }) fails :backward_reach
+  expect director.report_edit_on(9, Reach { bed: 9, first: 4, last: 5 }) fails :unknown_bed
+  expect director.totals_on(9, 9) fails :unknown_bed
+}
