@@ -1,12 +1,16 @@
 // Chooses which sun positions to render next while a designer edits a garden.
 //
 // The design program tells a Director what has happened, and then calls `update` to learn what to
-// do about it.
+// do about it. This file has those calls, and the rules that a Director keeps. Its parts are:
+// - bed.stet, which has one bed's timelines.
+// - requests.stet, which starts and cancels requests, and choice.stet, which says what's next.
+// - changes.stet, which gathers the totals that an update lists.
+// - memo.stet, which spares an update from looking at the dates that haven't changed.
 
 // A panic would end the design program.
 must only panic explicitly
 
-part bed, memo, terms, proofs/shade
+part bed, changes, choice, memo, requests, terms, proofs/shade
 
 import bitset { BitSet }
 import ./ledger { DayCount, Entry, Ledger, days_per_year }
@@ -725,362 +729,4 @@ export fn Director.is_settled(self) -> Bool {
 
   @maker.check()
   @beds.all((_, bed) => bed.timelines.all((_, timeline) => timeline.totals().unresolved == 0))
-}
-
-// A request goes on for as long as any of its beds can still count its sample.
-fn Director.cancel_useless_requests(edit self) -> List<RequestId> {
-  claim every request in @in_progress { @is_awaited(request) }
-  claim every request in old @in_progress {
-    if (old self).is_awaited(request) { @in_progress.has(request) }
-  }
-
-  canceled = @in_progress.filter(request => not @is_useful(request)).map(request => request.id)
-  prove every request in @in_progress { canceled.has(request.id) == not @is_awaited(request) }
-  @in_progress.retain(request => not canceled.has(request.id))
-  prove every request: Request { @is_awaited(request) == (old self).is_awaited(request) }
-  proof answers_are_awaited(old self)
-  canceled
-}
-
-fn Director.is_useful(self, request: Request) -> Bool {
-  claim result == @is_awaited(request)
-
-  request.beds.any(id => @beds.get(id) is some(bed) and bed.awaits(request))
-}
-
-fn Director.serves_visible_bed(self, request: Request) -> Bool {
-  claim result == @is_for_visible_bed(request)
-
-  request.beds.any(id => @beds.get(id) is some(bed) and bed.is_visible and bed.awaits(request))
-}
-
-// A drag makes the same coarse times due on each frame, and they could take every render. So every
-// second request for the visible beds goes to the minute that has been left alone longest.
-fn Director.priority(self, is_visible: Bool) -> Priority {
-  claim (result is :oldest_first) == (is_visible and (@visible_requests + 1) % 2 == 0)
-
-  if is_visible and @visible_requests % 2 != 0 { :oldest_first } else { :coarse_first }
-}
-
-fn Director.most_urgent_need(edit self, is_visible: Bool) -> DatedNeed? {
-  claim identical(self, Director { ..old self, memo: @memo })
-  claim has_same_work(old self, self)
-  claim (result is not none) == @has_waiting_bed(is_visible)
-  claim if result is some(next) { @is_due_for(next.date, next.need.minute, is_visible) }
-  claim if result is some(next) { @is_most_urgent(next, is_visible) }
-
-  priority = @priority(is_visible)
-  var best: DatedNeed? = none
-  for date, _ in @dates {
-    // No date that has been looked at has a more urgent need than the best so far.
-    invariant every other: DatedNeed {
-      if not _rest.has(other.date) and (old self).needs(other, is_visible) {
-        best is some(need) and not other.goes_before(need, priority, @shown)
-      }
-    }
-
-    // And that one is a real bed's.
-    invariant if best is some(need) { (old self).needs(need, is_visible) }
-
-    need = @memo.head(Queue { date, is_visible, priority }, @beds) else continue
-    dated = DatedNeed { date, need }
-    if dated.outranks(best, priority, @shown) { best = dated }
-  }
-
-  proof waiting_is_needing(self, is_visible)
-  prove every need: DatedNeed {
-    @needs(need, is_visible) == (old self).needs(need, is_visible)
-  }
-
-  proof reports_change_no_work(old self, self)
-  best
-}
-
-fn Director.selected_need(self, is_visible: Bool) -> DatedNeed? {
-  claim (result is not none) == @is_selected_bed_waiting(is_visible)
-  claim if result is some(next) { @is_due_for(next.date, next.need.minute, is_visible) }
-  claim if result is some(next) { @is_most_urgent_on_selected_bed(next, is_visible) }
-
-  bed = @beds[try @selected]
-  if bed.is_visible != is_visible { return none }
-  bed.most_urgent_need(@priority(is_visible), @shown)
-}
-
-// One edit only gives the selected bed so much work. It takes a drag to keep the others waiting.
-fn Director.is_selected_bed_dragged(self) -> Bool {
-  claim result == @is_dragged()
-
-  @selected is some(id) and @lead is some(since) and @beds[id].is_reached_since(since)
-}
-
-// What to request next, and the Director's `lead` once that's done.
-data Choice { date: DateId, minute: Minute, lead: Batch? }
-
-fn Choice.new(next: DatedNeed, lead: Batch?) -> Choice {
-  Choice { date: next.date, minute: next.need.minute, lead }
-}
-
-// `usual` is what would be next with no selection. The selected bed goes before it, unless that's
-// an older minute's turn and a drag over the selected bed could otherwise take every render.
-fn Director.choose(self, usual: DatedNeed, is_visible: Bool) -> Choice {
-  proved require is_visible == @has_waiting_bed(is_visible: true)
-  proved require @is_most_urgent(usual, is_visible)
-    and @is_due_for(usual.date, usual.need.minute, is_visible)
-  claim @is_next_in_line(result.date, result.minute)
-  claim @is_due_for(result.date, result.minute, is_visible)
-  claim result.lead == @next_lead(is_visible)
-
-  next = @selected_need(is_visible) else usual
-  proof contest_is_decided(self, usual, next, is_visible)
-  if @priority(is_visible) is :coarse_first { return Choice(next, lead: @lead) }
-  if next.need.last_reach <= usual.need.last_reach { return Choice(next, lead: none) }
-  if @is_selected_bed_dragged() { return Choice(usual, lead: @batch) }
-  Choice(next, lead: @lead else @batch)
-}
-
-// `is_visible` says which beds the minute was chosen for. Any bed that needs it on that date
-// shares the render.
-fn Director.start_request(edit self, choice: Choice, is_visible: Bool) -> Request {
-  // **The most urgent minute is asked for first,** and the selected bed's before the others'.
-  proved require @is_next_in_line(choice.date, choice.minute)
-  proved require choice.lead == @next_lead(is_visible)
-  proved require is_visible == @has_waiting_bed(is_visible: true)
-    and @is_due_for(choice.date, choice.minute, is_visible)
-  proved require @in_progress.size < @max_renders
-  claim result.id == old @next_request
-    and result.date == choice.date
-    and result.minute == choice.minute
-  claim @next_request == old @next_request + 1
-  claim @visible_requests == old @visible_requests + if is_visible { 1 } else { 0 }
-  claim @in_progress == old @in_progress + [result]
-  claim spares_visible_beds(old self, self)
-  claim if (old self).is_due_for(result.date, result.minute, is_visible: true) {
-    @is_for_visible_bed(result)
-  }
-
-  claim every bed: BedId {
-    result.beds.has(bed)
-      == (old self).has(bed, result.date, Mark { minute: result.minute, stage: :due })
-  }
-
-  claim gains_no_backlog(old self, self)
-  claim if is_visible and old @visible_requests % 2 == 1 {
-    uses_lead(old self, self) or every since: Batch {
-      if (old self).has_backlog(since) { (old self).is_for_backlog(result, since) }
-    }
-  } else {
-    @lead == old @lead
-  }
-
-  claim if @is_selected_bed_waiting(is_visible: true) {
-    is_visible and (old self).is_selected_bed_waiting(is_visible: true)
-  }
-
-  claim if (old self).is_selected_bed_waiting(is_visible: true) and not (old self).is_dragged() {
-    @is_for_selected_bed(result)
-  }
-
-  claim @lead is none or @lead == old @lead or @lead == @batch
-  claim @is_awaited(result)
-  claim every request: Request {
-    if (old self).is_awaited(request) { @is_awaited(request) }
-  }
-
-  Choice { date, minute, lead } = choice
-  id = @next_request
-  @next_request += 1
-  if is_visible { @visible_requests += 1 }
-  @lead = lead
-  @memo.forget(date)
-
-  prove @dates.has(date)
-  var beds = List<BedId>()
-  for bed_id, edit bed in @beds {
-    invariant every other, now in @beds {
-      (old @beds).get(other) is some(was) and knows_as_much(was, now)
-    }
-
-    invariant every other: BedId {
-      beds.has(other)
-        == (not _rest.has(other) and (old self).has(other, date, Mark { minute, stage: :due }))
-    }
-
-    invariant every other: BedId {
-      every on: DateId {
-        every mark: Mark {
-          @has(other, on, mark)
-            == if beds.has(other)
-                and on == date
-                and mark.minute == minute
-                and (mark.stage is :due or mark.stage == :asked(id)) {
-                  mark.stage == :asked(id)
-                } else {
-                  (old self).has(other, on, mark)
-                }
-        }
-      }
-    }
-
-    invariant differ_only_on(old @beds, @beds, date)
-
-    if bed.ask(date, minute, id) { beds.push(bed_id) }
-  }
-
-  proof memo_stays_true(old self, @memo, @beds, @dates, date)
-  request = Request { id, minute, beds, date }
-  @in_progress.push(request)
-  prove every other in request.beds { @has(other, date, request.mark()) }
-  prove every other, _ in old @beds {
-    if (old self).has(other, date, Mark { minute, stage: :due }) { request.beds.has(other) }
-  }
-
-  proof oldest_is_next(old self, request)
-  proof selected_is_next(old self, date, minute)
-  proof backlog_only_shrinks(old self, self)
-  proof renders_stay_awaited(old self, self)
-  request
-}
-
-fn Director.withdraw_request(edit self, at: Size) -> RequestId {
-  proved require at < @in_progress.size and not @is_for_visible_bed(@in_progress[at])
-  claim result == old @in_progress[at].id
-  claim gains_no_backlog(old self, self)
-  claim @next_request == old @next_request
-  claim @is_selected_bed_waiting(is_visible: true)
-    == (old self).is_selected_bed_waiting(is_visible: true)
-  claim @in_progress == old @in_progress[..at] + old @in_progress[at + 1..]
-  claim every date: DateId {
-    every minute: Minute {
-      if (old self).is_due_for(date, minute, is_visible: true) {
-        @is_due_for(date, minute, is_visible: true)
-      }
-    }
-  }
-
-  claim every need: DatedNeed {
-    if (old self).is_most_urgent(need, is_visible: true) { @is_most_urgent(need, is_visible: true) }
-  }
-
-  claim spares_visible_beds(old self, self)
-  claim if (old self).has_waiting_bed(is_visible: true) { @has_waiting_bed(is_visible: true) }
-  claim every request in @in_progress {
-    if (old self).is_awaited(request) { @is_awaited(request) }
-  }
-
-  request = @in_progress.remove(at)
-  @memo.forget(request.date)
-  for index, bed_id in request.beds {
-    invariant every done in request.beds[..index] { not @has(done, request.date, request.mark()) }
-
-    invariant every id: BedId {
-      every date: DateId {
-        every mark: Mark {
-          if mark.stage is not :due { not is_gained(old self, self, id, date, mark) }
-        }
-      }
-    }
-
-    invariant every id: BedId {
-      every date: DateId {
-        every mark: Mark {
-          if mark != request.mark() { not is_gained(self, old self, id, date, mark) }
-        }
-      }
-    }
-
-    invariant every id: BedId { @beds.get(id)?.is_visible == (old @beds).get(id)?.is_visible }
-    invariant every id, bed in @beds {
-      if bed.is_visible { identical(bed, (old @beds)[id]) }
-    }
-
-    invariant differ_only_on(old @beds, @beds, request.date)
-
-    edit bed = @beds.get(bed_id) else continue
-    bed.withdraw(request)
-  }
-
-  proof memo_stays_true(old self, @memo, @beds, @dates, request.date)
-  request.id
-}
-
-fn Director.collect_changed_totals(edit self) -> List<BedTotals> {
-  claim every entry in result { @has_totals(entry.bed, entry.date, entry.totals) }
-  claim has_told_totals(old self, self, result)
-  claim every date, _ in @dates { @memo.reported.has(date) }
-  claim only_reports(old self, self)
-  claim has_same_work(old self, self)
-
-  unreported = @dates.filter((date, _) => not @memo.reported.has(date))
-  prove every date: DateId {
-    unreported.get(date) == if @memo.reported.has(date) { none } else { @dates.get(date) }
-  }
-
-  prove every _, bed in @beds {
-    every date, found in @dates { unreported.has(date) or bed.is_reported_on(date, found.days) }
-  }
-
-  var changed = List<BedTotals>()
-  for id, edit bed in @beds {
-    invariant every other: BedId {
-      if _rest.has(other) { identical(@beds.get(other), (old @beds).get(other)) }
-    }
-
-    invariant every other: BedId {
-      every date: DateId {
-        if @beds.has(other) and not _rest.has(other) and @dates.has(date) {
-          has_told(old self, self, changed, other, date)
-        }
-      }
-    }
-
-    invariant every other, done in @beds {
-      if not _rest.has(other) {
-        every date, found in @dates { done.is_reported_on(date, found.days) }
-      }
-    }
-
-    invariant every entry in changed {
-      not _rest.has(entry.bed) and @has_totals(entry.bed, entry.date, entry.totals)
-    }
-
-    bed.collect_changed_totals(id, unreported, edit changed)
-  }
-
-  @memo.note_reported(unreported)
-  proof heads_outlast_reports(old self, @beds)
-  proof reports_change_no_work(old self, self)
-  changed
-}
-
-fn Director.collect_changed_seasons(edit self) -> List<BedSeason> {
-  proved require every date, _ in @dates { @memo.reported.has(date) }
-  claim every entry in result { @has_season(entry.bed, entry.totals) }
-  claim every id: BedId {
-    if @beds.has(id) { has_told_season(old self, self, result, id) }
-  }
-
-  claim only_reports(old self, self)
-  claim has_same_work(old self, self)
-
-  var changed = List<BedSeason>()
-  for id, edit bed in @beds {
-    invariant every other: BedId {
-      if _rest.has(other) { identical(@beds.get(other), (old @beds).get(other)) }
-    }
-
-    invariant every other: BedId {
-      if @beds.has(other) and not _rest.has(other) {
-        has_told_season(old self, self, changed, other)
-      }
-    }
-
-    proof ledger_has_season(bed, @dates)
-    totals = bed.reported.season
-    if bed.reported_season == totals { continue }
-    bed.reported_season = totals
-    changed.push(BedSeason { bed: id, totals })
-  }
-
-  proof reports_change_no_work(old self, self)
-  changed
 }

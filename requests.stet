@@ -1,0 +1,195 @@
+// Starts and cancels an update's requests.
+
+part of shade
+
+// A request goes on for as long as any of its beds can still count its sample.
+fn Director.cancel_useless_requests(edit self) -> List<RequestId> {
+  claim every request in @in_progress { @is_awaited(request) }
+  claim every request in old @in_progress {
+    if (old self).is_awaited(request) { @in_progress.has(request) }
+  }
+
+  canceled = @in_progress.filter(request => not @is_useful(request)).map(request => request.id)
+  prove every request in @in_progress { canceled.has(request.id) == not @is_awaited(request) }
+  @in_progress.retain(request => not canceled.has(request.id))
+  prove every request: Request { @is_awaited(request) == (old self).is_awaited(request) }
+  proof answers_are_awaited(old self)
+  canceled
+}
+
+fn Director.is_useful(self, request: Request) -> Bool {
+  claim result == @is_awaited(request)
+
+  request.beds.any(id => @beds.get(id) is some(bed) and bed.awaits(request))
+}
+
+fn Director.serves_visible_bed(self, request: Request) -> Bool {
+  claim result == @is_for_visible_bed(request)
+
+  request.beds.any(id => @beds.get(id) is some(bed) and bed.is_visible and bed.awaits(request))
+}
+
+// `is_visible` says which beds the minute was chosen for. Any bed that needs it on that date
+// shares the render.
+fn Director.start_request(edit self, choice: Choice, is_visible: Bool) -> Request {
+  // **The most urgent minute is asked for first,** and the selected bed's before the others'.
+  proved require @is_next_in_line(choice.date, choice.minute)
+  proved require choice.lead == @next_lead(is_visible)
+  proved require is_visible == @has_waiting_bed(is_visible: true)
+    and @is_due_for(choice.date, choice.minute, is_visible)
+  proved require @in_progress.size < @max_renders
+  claim result.id == old @next_request
+    and result.date == choice.date
+    and result.minute == choice.minute
+  claim @next_request == old @next_request + 1
+  claim @visible_requests == old @visible_requests + if is_visible { 1 } else { 0 }
+  claim @in_progress == old @in_progress + [result]
+  claim spares_visible_beds(old self, self)
+  claim if (old self).is_due_for(result.date, result.minute, is_visible: true) {
+    @is_for_visible_bed(result)
+  }
+
+  claim every bed: BedId {
+    result.beds.has(bed)
+      == (old self).has(bed, result.date, Mark { minute: result.minute, stage: :due })
+  }
+
+  claim gains_no_backlog(old self, self)
+  claim if is_visible and old @visible_requests % 2 == 1 {
+    uses_lead(old self, self) or every since: Batch {
+      if (old self).has_backlog(since) { (old self).is_for_backlog(result, since) }
+    }
+  } else {
+    @lead == old @lead
+  }
+
+  claim if @is_selected_bed_waiting(is_visible: true) {
+    is_visible and (old self).is_selected_bed_waiting(is_visible: true)
+  }
+
+  claim if (old self).is_selected_bed_waiting(is_visible: true) and not (old self).is_dragged() {
+    @is_for_selected_bed(result)
+  }
+
+  claim @lead is none or @lead == old @lead or @lead == @batch
+  claim @is_awaited(result)
+  claim every request: Request {
+    if (old self).is_awaited(request) { @is_awaited(request) }
+  }
+
+  Choice { date, minute, lead } = choice
+  id = @next_request
+  @next_request += 1
+  if is_visible { @visible_requests += 1 }
+  @lead = lead
+  @memo.forget(date)
+
+  prove @dates.has(date)
+  var beds = List<BedId>()
+  for bed_id, edit bed in @beds {
+    invariant every other, now in @beds {
+      (old @beds).get(other) is some(was) and knows_as_much(was, now)
+    }
+
+    invariant every other: BedId {
+      beds.has(other)
+        == (not _rest.has(other) and (old self).has(other, date, Mark { minute, stage: :due }))
+    }
+
+    invariant every other: BedId {
+      every on: DateId {
+        every mark: Mark {
+          @has(other, on, mark)
+            == if beds.has(other)
+                and on == date
+                and mark.minute == minute
+                and (mark.stage is :due or mark.stage == :asked(id)) {
+                  mark.stage == :asked(id)
+                } else {
+                  (old self).has(other, on, mark)
+                }
+        }
+      }
+    }
+
+    invariant differ_only_on(old @beds, @beds, date)
+
+    if bed.ask(date, minute, id) { beds.push(bed_id) }
+  }
+
+  proof memo_stays_true(old self, @memo, @beds, @dates, date)
+  request = Request { id, minute, beds, date }
+  @in_progress.push(request)
+  prove every other in request.beds { @has(other, date, request.mark()) }
+  prove every other, _ in old @beds {
+    if (old self).has(other, date, Mark { minute, stage: :due }) { request.beds.has(other) }
+  }
+
+  proof oldest_is_next(old self, request)
+  proof selected_is_next(old self, date, minute)
+  proof backlog_only_shrinks(old self, self)
+  proof renders_stay_awaited(old self, self)
+  request
+}
+
+fn Director.withdraw_request(edit self, at: Size) -> RequestId {
+  proved require at < @in_progress.size and not @is_for_visible_bed(@in_progress[at])
+  claim result == old @in_progress[at].id
+  claim gains_no_backlog(old self, self)
+  claim @next_request == old @next_request
+  claim @is_selected_bed_waiting(is_visible: true)
+    == (old self).is_selected_bed_waiting(is_visible: true)
+  claim @in_progress == old @in_progress[..at] + old @in_progress[at + 1..]
+  claim every date: DateId {
+    every minute: Minute {
+      if (old self).is_due_for(date, minute, is_visible: true) {
+        @is_due_for(date, minute, is_visible: true)
+      }
+    }
+  }
+
+  claim every need: DatedNeed {
+    if (old self).is_most_urgent(need, is_visible: true) { @is_most_urgent(need, is_visible: true) }
+  }
+
+  claim spares_visible_beds(old self, self)
+  claim if (old self).has_waiting_bed(is_visible: true) { @has_waiting_bed(is_visible: true) }
+  claim every request in @in_progress {
+    if (old self).is_awaited(request) { @is_awaited(request) }
+  }
+
+  request = @in_progress.remove(at)
+  @memo.forget(request.date)
+  for index, bed_id in request.beds {
+    invariant every done in request.beds[..index] { not @has(done, request.date, request.mark()) }
+
+    invariant every id: BedId {
+      every date: DateId {
+        every mark: Mark {
+          if mark.stage is not :due { not is_gained(old self, self, id, date, mark) }
+        }
+      }
+    }
+
+    invariant every id: BedId {
+      every date: DateId {
+        every mark: Mark {
+          if mark != request.mark() { not is_gained(self, old self, id, date, mark) }
+        }
+      }
+    }
+
+    invariant every id: BedId { @beds.get(id)?.is_visible == (old @beds).get(id)?.is_visible }
+    invariant every id, bed in @beds {
+      if bed.is_visible { identical(bed, (old @beds)[id]) }
+    }
+
+    invariant differ_only_on(old @beds, @beds, request.date)
+
+    edit bed = @beds.get(bed_id) else continue
+    bed.withdraw(request)
+  }
+
+  proof memo_stays_true(old self, @memo, @beds, @dates, request.date)
+  request.id
+}
