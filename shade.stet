@@ -6,11 +6,14 @@
 // - requests.stet, which starts and cancels requests, and choice.stet, which says what's next.
 // - changes.stet, which gathers the totals that an update lists.
 // - memo.stet, which spares an update from looking at the dates that haven't changed.
+// - terms/, which defines the words that the claims use, and proofs/, which has the lemmas.
 
 // A panic would end the design program.
 must only panic explicitly
 
-part bed, changes, choice, memo, requests, terms, proofs/shade
+part bed, changes, choice, memo, requests, proofs/shade
+part terms/garden, terms/samples, terms/reaches, terms/requests
+part terms/order, terms/selection, terms/totals, terms/memo
 
 import bitset { BitSet }
 import ./ledger { DayCount, Entry, Ledger, days_per_year }

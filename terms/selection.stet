@@ -1,0 +1,88 @@
+// Terms for when the selected bed goes first, and when a drag over it makes it give way.
+
+part of shade
+
+spec fn Director.selected_bed_needs(self, need: DatedNeed, is_visible: Bool) -> Bool {
+  @selected is some(id)
+    and @beds.get(id) is some(bed)
+    and bed.is_visible == is_visible
+    and bed.needs(need)
+}
+
+spec fn Director.is_selected_bed_waiting(self, is_visible: Bool) -> Bool {
+  opaque
+  @selected is some(id)
+    and @beds.get(id) is some(bed)
+    and bed.is_visible == is_visible
+    and bed.is_waiting()
+}
+
+spec fn Director.is_for_selected_bed(self, request: Request) -> Bool {
+  @selected is some(id) and request.beds.has(id)
+}
+
+spec fn Director.is_most_urgent_on_selected_bed(self, need: DatedNeed, is_visible: Bool) -> Bool {
+  opaque
+  @selected_bed_needs(need, is_visible) and every other: DatedNeed {
+    if @selected_bed_needs(other, is_visible) {
+      not other.goes_before(need, @priority(is_visible), @shown)
+    }
+  }
+}
+
+// The next request is an even one, and a visible bed has an older need than any of the selected
+// one's.
+spec fn Director.is_contested(self) -> Bool {
+  opaque
+  @visible_requests % 2 == 1
+    and @is_selected_bed_waiting(is_visible: true)
+    and any older: DatedNeed {
+      @needs(older, is_visible: true) and every own: DatedNeed {
+        if @selected_bed_needs(own, is_visible: true) {
+          older.need.last_reach < own.need.last_reach
+        }
+      }
+    }
+}
+
+// The selected bed has been reached since the lead began.
+spec fn Director.is_dragged(self) -> Bool {
+  @selected is some(id)
+    and @lead is some(since)
+    and @beds.get(id) is some(bed)
+    and bed.has_reach_since(since)
+}
+
+// A visible bed was selected and wasn't being dragged over. It has begun a lead, or kept the same
+// one.
+spec fn uses_lead(before: Director, after: Director) -> Bool {
+  before.selected is some(id)
+    and before.beds.get(id)?.is_visible == true
+    and not before.is_dragged()
+    and after.lead == (before.lead else after.batch)
+}
+
+spec fn Director.next_lead(self, is_visible: Bool) -> Batch? {
+  if not is_visible or @visible_requests % 2 == 0 { return @lead }
+  if not @is_contested() { return none }
+  if @is_dragged() or @lead is none { @batch } else { @lead }
+}
+
+// The hidden beds only get a turn when no visible one is waiting. In each group the selected bed
+// goes first, unless it's being dragged over and the request is contested.
+spec fn Director.is_next_in_line(self, date: DateId, minute: Minute) -> Bool {
+  opaque
+  any next: DatedNeed {
+    next.date == date
+      and next.need.minute == minute
+      and @goes_next(next, is_visible: @has_waiting_bed(is_visible: true))
+  }
+}
+
+spec fn Director.goes_next(self, need: DatedNeed, is_visible: Bool) -> Bool {
+  if @is_selected_bed_waiting(is_visible) and not (@is_contested() and @is_dragged()) {
+    @is_most_urgent_on_selected_bed(need, is_visible)
+  } else {
+    @is_most_urgent(need, is_visible)
+  }
+}
