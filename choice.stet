@@ -5,9 +5,10 @@ part of shade
 // A drag makes the same coarse times due on each frame, and they could take every render. So every
 // second request for the visible beds goes to the minute that has been left alone longest.
 fn Director.priority(self, is_visible: Bool) -> Priority {
-  claim (result is :oldest_first) == (is_visible and (@visible_requests + 1) % 2 == 0)
+  claim (result is :oldest_first) == (is_visible and @is_oldest_turn())
 
-  if is_visible and @visible_requests % 2 != 0 { :oldest_first } else { :coarse_first }
+  next_is_even = @visible_requests % 2 != 0
+  if is_visible and next_is_even { :oldest_first } else { :coarse_first }
 }
 
 fn Director.most_urgent_need(edit self, is_visible: Bool) -> DatedNeed? {

@@ -55,7 +55,7 @@ fn Director.start_request(edit self, choice: Choice, is_visible: Bool) -> Reques
   }
 
   claim gains_no_backlog(old self, self)
-  claim if is_visible and old @visible_requests % 2 == 1 {
+  claim if is_visible and (old self).is_oldest_turn() {
     uses_lead(old self, self) or every since: Batch {
       if (old self).has_backlog(since) { (old self).is_for_backlog(result, since) }
     }

@@ -550,7 +550,7 @@ export fn Director.update(edit self) -> Update {
     @visible_requests == old @visible_requests + result.requests.size
   }
 
-  claim if @visible_requests / 2 > old @visible_requests / 2 {
+  claim if passes_oldest_turn(old self, self) {
     serves_backlog(old self, self, result.requests) or uses_lead(old self, self)
   } else {
     @lead == old @lead
@@ -613,7 +613,7 @@ export fn Director.update(edit self) -> Update {
     invariant every request in requests { @in_progress.has(request) }
     invariant every request in requests { @is_for_visible_bed(request) }
     invariant @visible_requests == old @visible_requests + requests.size
-    invariant if @visible_requests / 2 > old @visible_requests / 2 {
+    invariant if passes_oldest_turn(old self, self) {
       serves_backlog(old self, self, requests) or uses_lead(old self, self)
     } else {
       @lead == old @lead
@@ -654,7 +654,7 @@ export fn Director.update(edit self) -> Update {
       @visible_requests == old @visible_requests + requests.size
     }
 
-    invariant if @visible_requests / 2 > old @visible_requests / 2 {
+    invariant if passes_oldest_turn(old self, self) {
       serves_backlog(old self, self, requests) or uses_lead(old self, self)
     } else {
       @lead == old @lead

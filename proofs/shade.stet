@@ -31,9 +31,7 @@ proof fn contest_is_decided(
   }
 
   claim director.is_contested()
-    == (is_visible
-      and director.visible_requests % 2 == 1
-      and usual.need.last_reach < own.need.last_reach)
+    == (is_visible and director.is_oldest_turn() and usual.need.last_reach < own.need.last_reach)
   claim if director.is_contested() and director.is_dragged() {
     director.is_next_in_line(usual.date, usual.need.minute)
   } else {
@@ -43,8 +41,7 @@ proof fn contest_is_decided(
 
 proof fn next_is_oldest(director: Director, next: DatedNeed, other: DatedNeed) {
   require director.goes_next(next, is_visible: true) and director.needs(other, is_visible: true)
-  require director.visible_requests % 2 == 1
-    and (director.is_dragged() or not director.is_contested())
+  require director.is_oldest_turn() and (director.is_dragged() or not director.is_contested())
   claim director.needs(next, is_visible: true) and next.need.last_reach <= other.need.last_reach
 }
 
@@ -82,7 +79,7 @@ proof fn oldest_is_next(director: Director, request: Request) {
   }
 
   claim every since: Batch {
-    if director.visible_requests % 2 == 1
+    if director.is_oldest_turn()
         and (director.is_dragged() or not director.is_contested())
         and director.has_backlog(since) {
       director.is_for_backlog(request, since)
@@ -91,7 +88,7 @@ proof fn oldest_is_next(director: Director, request: Request) {
 
   prove every next: DatedNeed {
     every other: DatedNeed {
-      if director.visible_requests % 2 == 1
+      if director.is_oldest_turn()
           and (director.is_dragged() or not director.is_contested())
           and director.goes_next(next, is_visible: true)
           and director.needs(other, is_visible: true) {

@@ -3,6 +3,16 @@
 
 part of shade
 
+// The next request for a visible bed is the oldest minute's turn. That's every second one.
+spec fn Director.is_oldest_turn(self) -> Bool { (@visible_requests + 1) % 2 == 0 }
+
+spec fn Director.oldest_turns_so_far(self) -> Int { @visible_requests / 2 }
+
+// At least one of the requests in between was made on the oldest minute's turn.
+spec fn passes_oldest_turn(before: Director, after: Director) -> Bool {
+  after.oldest_turns_so_far() > before.oldest_turns_so_far()
+}
+
 spec fn DatedNeed.goes_before(self, other: DatedNeed, priority: Priority, shown: DateId) -> Bool {
   if priority is :oldest_first and @need.last_reach != other.need.last_reach {
     @need.last_reach < other.need.last_reach

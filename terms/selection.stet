@@ -30,19 +30,15 @@ spec fn Director.is_most_urgent_on_selected_bed(self, need: DatedNeed, is_visibl
   }
 }
 
-// The next request is an even one, and a visible bed has an older need than any of the selected
+// It's the oldest minute's turn, and a visible bed has an older need than any of the selected
 // one's.
 spec fn Director.is_contested(self) -> Bool {
   opaque
-  @visible_requests % 2 == 1
-    and @is_selected_bed_waiting(is_visible: true)
-    and any older: DatedNeed {
-      @needs(older, is_visible: true) and every own: DatedNeed {
-        if @selected_bed_needs(own, is_visible: true) {
-          older.need.last_reach < own.need.last_reach
-        }
-      }
+  @is_oldest_turn() and @is_selected_bed_waiting(is_visible: true) and any older: DatedNeed {
+    @needs(older, is_visible: true) and every own: DatedNeed {
+      if @selected_bed_needs(own, is_visible: true) { older.need.last_reach < own.need.last_reach }
     }
+  }
 }
 
 // The selected bed has been reached since the lead began.
@@ -63,7 +59,7 @@ spec fn uses_lead(before: Director, after: Director) -> Bool {
 }
 
 spec fn Director.next_lead(self, is_visible: Bool) -> Batch? {
-  if not is_visible or @visible_requests % 2 == 0 { return @lead }
+  if not is_visible or not @is_oldest_turn() { return @lead }
   if not @is_contested() { return none }
   if @is_dragged() or @lead is none { @batch } else { @lead }
 }
