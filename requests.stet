@@ -17,6 +17,82 @@ fn Director.cancel_useless_requests(edit self) -> List<RequestId> {
   canceled
 }
 
+// Makes requests for the visible beds until none is waiting, or every render is at work for one.
+// Renders that only hidden beds need give way, and are added to `canceled`.
+fn Director.request_for_visible_beds(edit self, edit canceled: List<RequestId>) -> List<Request> {
+  proved require @awaits_every_render() and @has_empty_batch()
+  proved require accounts_for_requests(self, self, canceled, [])
+  claim accounts_for_requests(old self, self, canceled, result)
+  claim every id in old canceled { canceled.has(id) }
+  claim @awaits_every_render() and @puts_visible_beds_first()
+  claim keeps_visible_renders(old self, self) and displaces_only_if_needed(old self, self)
+  claim @visible_requests == old @visible_requests + result.size
+  claim honors_turns(old self, self, result) and honors_selection(old self, self, result)
+
+  var requests = List<Request>()
+  while @most_urgent_need(is_visible: true) is some(usual) {
+    // The new requests are last in the list, and never give way, so the places run out.
+    decreases @max_renders - requests.size
+    invariant requests.size <= @in_progress.size
+    invariant every at in @in_progress.size - requests.size..@in_progress.size {
+      @is_for_visible_bed(@in_progress[at])
+    }
+
+    invariant every request in requests { @is_for_visible_bed(request) }
+    invariant accounts_for_requests(old self, self, canceled, requests)
+    invariant every id in old canceled { canceled.has(id) }
+    invariant only_reschedules(old self, self) and keeps_last_seasons(old self, self)
+    invariant @awaits_every_render()
+    invariant keeps_visible_renders(old self, self) and displaces_only_if_needed(old self, self)
+    invariant if @has_waiting_bed(is_visible: true) { (old self).has_waiting_bed(is_visible: true) }
+    invariant @visible_requests == old @visible_requests + requests.size
+    invariant honors_turns(old self, self, requests)
+    invariant honors_selection(old self, self, requests)
+    invariant @lead is none or @lead == old @lead or @lead == @batch
+
+    if @in_progress.size == @max_renders {
+      // The newest request has the least work to lose.
+      at = @in_progress.find_last_where(request => not @serves_visible_bed(request)) else break
+      canceled.push(@withdraw_request(at))
+    }
+
+    proof ages_are_kept(old self, self)
+    proof reaches_are_kept(old self, self)
+    proof update_starts_no_drag(old self, self)
+    spec before = self
+    request = @start_request(@choose(usual, is_visible: true), is_visible: true)
+    proof turn_is_honored(old self, before, self, requests, request)
+    requests.push(request)
+  }
+
+  requests
+}
+
+// Gives the hidden beds the places that are left, and adds their requests to the list.
+fn Director.request_for_hidden_beds(edit self, edit requests: List<Request>) {
+  proved require @awaits_every_render() and @puts_visible_beds_first()
+  claim starts_only(old self, self, old requests, requests)
+  claim @awaits_every_render() and keeps_visible_renders(old self, self)
+  claim gains_no_backlog(old self, self)
+  claim if @has_waiting_bed(is_visible: false) { @in_progress.size == @max_renders }
+
+  // No place is free while a visible bed waits, so a hidden bed can't take one from it.
+  claim if old @in_progress.size == @max_renders {
+    identical(self, old self) and requests == old requests
+  } else {
+    not @has_waiting_bed(is_visible: true)
+  }
+
+  while @in_progress.size < @max_renders {
+    invariant starts_only(old self, self, old requests, requests)
+    invariant only_reschedules(old self, self) and keeps_last_seasons(old self, self)
+    invariant keeps_visible_renders(old self, self)
+
+    usual = @most_urgent_need(is_visible: false) else break
+    requests.push(@start_request(@choose(usual, is_visible: false), is_visible: false))
+  }
+}
+
 fn Director.is_useful(self, request: Request) -> Bool {
   claim result == @is_awaited(request)
 
@@ -56,9 +132,7 @@ fn Director.start_request(edit self, choice: Choice, is_visible: Bool) -> Reques
 
   claim gains_no_backlog(old self, self)
   claim if is_visible and (old self).is_oldest_turn() {
-    uses_lead(old self, self) or every since: Batch {
-      if (old self).has_backlog(since) { (old self).is_for_backlog(result, since) }
-    }
+    uses_lead(old self, self) or (old self).is_for_oldest_minute(result)
   } else {
     @lead == old @lead
   }

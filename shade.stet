@@ -128,7 +128,9 @@ pub type Director {
   claim every method except [select_bed, clear_selection, remove_bed] { @selected == old @selected }
   claim @in_progress.size <= @max_renders
   claim @visible_requests >= 0
-  claim every method except [update, start_request] { @visible_requests == old @visible_requests }
+  claim every method except [update, request_for_visible_beds, start_request] {
+    @visible_requests == old @visible_requests
+  }
   // **A refused call changes nothing.**
   claim every method {
     if fails { identical(self, old self) }
@@ -153,7 +155,7 @@ pub type Director {
   }
   claim every method except [update] { @batch == old @batch }
   claim never_reached < @batch
-  claim every method except [update, start_request] { @lead == old @lead }
+  claim every method except [update, request_for_visible_beds, start_request] { @lead == old @lead }
   claim if @lead is some(since) { since <= @batch }
   claim every _, bed in @beds {
     every date: DateId { none_is_after(bed.last_reaches(date), @batch) }
@@ -508,39 +510,16 @@ export fn Director.report_render(edit self, id: RequestId, lights: [Light]) -> I
 export fn Director.update(edit self) -> Update {
   claim terminates
   claim @batch == old @batch + 1
-  claim every request in result.requests { old @next_request <= request.id < @next_request }
 
   // The requests in progress are the ones that the caller has been told to run.
-  claim every request in result.requests { @in_progress.has(request) }
-  claim every request in old @in_progress {
-    @in_progress.has(request) or result.canceled.has(request.id)
-  }
-
-  claim every request in @in_progress {
-    (old @in_progress).has(request) or result.requests.has(request)
-  }
-
-  claim every request in @in_progress { not result.canceled.has(request.id) }
+  claim accounts_for_requests(old self, self, result.canceled, result.requests)
 
   // A render that no bed can count is canceled, and one that a visible bed is waiting for never is.
-  claim every request in @in_progress { @is_awaited(request) }
-  claim every request in old @in_progress {
-    if (old self).is_for_visible_bed(request) { @in_progress.has(request) }
-  }
+  claim @awaits_every_render() and keeps_visible_renders(old self, self)
+  claim displaces_only_if_needed(old self, self)
 
-  // A hidden bed only loses its render if a visible bed was waiting, and no place is left free.
-  claim every request in old @in_progress {
-    if (old self).is_awaited(request) and not @in_progress.has(request) {
-      (old self).has_waiting_bed(is_visible: true) and @in_progress.size == @max_renders
-    }
-  }
-
-  // **Visible beds first.** One only waits if every render is at work for a visible bed.
-  claim if @has_waiting_bed(is_visible: true) {
-    @in_progress.size == @max_renders
-      and every request in @in_progress { @is_for_visible_bed(request) }
-  }
-
+  // **Visible beds first.** Hidden ones get every place that's left.
+  claim @puts_visible_beds_first()
   claim if @has_waiting_bed(is_visible: false) { @in_progress.size == @max_renders }
 
   // **A drag can't take every render.** While a visible bed waits for a minute, no two requests in
@@ -550,16 +529,10 @@ export fn Director.update(edit self) -> Update {
     @visible_requests == old @visible_requests + result.requests.size
   }
 
-  claim if passes_oldest_turn(old self, self) {
-    serves_backlog(old self, self, result.requests) or uses_lead(old self, self)
-  } else {
-    @lead == old @lead
-  }
+  claim honors_turns(old self, self, result.requests)
 
   // **The selected bed isn't kept waiting** by a new request that's no use to it, outside a drag.
-  claim if @is_selected_bed_waiting(is_visible: true) and not (old self).is_dragged() {
-    every request in result.requests { @is_for_selected_bed(request) }
-  }
+  claim honors_selection(old self, self, result.requests)
 
   // It never stops asking while any minute is unresolved.
   claim if @in_progress.is_empty() {
@@ -579,99 +552,19 @@ export fn Director.update(edit self) -> Update {
   @maker.check()
   @batch += 1
   var canceled = @cancel_useless_requests()
-  var requests = List<Request>()
-
-  // A visible bed doesn't wait behind a render that only hidden beds need.
-  while @most_urgent_need(is_visible: true) is some(usual) {
-    decreases @max_renders - requests.size
-    invariant requests.size <= @in_progress.size
-    invariant every at in @in_progress.size - requests.size..@in_progress.size {
-      @is_for_visible_bed(@in_progress[at])
-    }
-
-    invariant every request in old @in_progress {
-      @in_progress.has(request) or canceled.has(request.id)
-    }
-
-    invariant every id in canceled { id < @next_request }
-    invariant every request in @in_progress { not canceled.has(request.id) }
-    invariant only_reschedules(old self, self)
-    invariant keeps_last_seasons(old self, self)
-    invariant every request in @in_progress { @is_awaited(request) }
-    invariant every request in old @in_progress {
-      if (old self).is_for_visible_bed(request) {
-        @in_progress.has(request) and @is_for_visible_bed(request)
-      }
-    }
-
-    invariant if not (old self).has_waiting_bed(is_visible: true) {
-      not @has_waiting_bed(is_visible: true) and every request in old @in_progress {
-        if (old self).is_awaited(request) { @in_progress.has(request) }
-      }
-    }
-
-    invariant every request in requests { @in_progress.has(request) }
-    invariant every request in requests { @is_for_visible_bed(request) }
-    invariant @visible_requests == old @visible_requests + requests.size
-    invariant if passes_oldest_turn(old self, self) {
-      serves_backlog(old self, self, requests) or uses_lead(old self, self)
-    } else {
-      @lead == old @lead
-    }
-
-    invariant @lead is none or @lead == old @lead or @lead == @batch
-    invariant if @is_selected_bed_waiting(is_visible: true) and not (old self).is_dragged() {
-      every request in requests { @is_for_selected_bed(request) }
-    }
-
-    if @in_progress.size == @max_renders {
-      // The newest request has the least work to lose.
-      at = @in_progress.find_last_where(request => not @serves_visible_bed(request)) else break
-      canceled.push(@withdraw_request(at))
-    }
-
-    proof ages_are_kept(old self, self)
-    proof reaches_are_kept(old self, self)
-    proof update_starts_no_drag(old self, self)
-    requests.push(@start_request(@choose(usual, is_visible: true), is_visible: true))
-  }
-
-  while @in_progress.size < @max_renders {
-    invariant keeps_last_seasons(old self, self)
-    invariant every request in old @in_progress {
-      if (old self).is_awaited(request) and not @in_progress.has(request) {
-        (old self).has_waiting_bed(is_visible: true) and @in_progress.size == @max_renders
-      }
-    }
-
-    // No place is free while a visible bed waits, so a hidden bed can't take one from it.
-    invariant if @has_waiting_bed(is_visible: true) {
-      @in_progress.size == @max_renders
-        and every request in @in_progress { @is_for_visible_bed(request) }
-    }
-
-    invariant if @has_waiting_bed(is_visible: true) {
-      @visible_requests == old @visible_requests + requests.size
-    }
-
-    invariant if passes_oldest_turn(old self, self) {
-      serves_backlog(old self, self, requests) or uses_lead(old self, self)
-    } else {
-      @lead == old @lead
-    }
-
-    invariant if @is_selected_bed_waiting(is_visible: true) and not (old self).is_dragged() {
-      every request in requests { @is_for_selected_bed(request) }
-    }
-
-    usual = @most_urgent_need(is_visible: false) else break
-    requests.push(@start_request(@choose(usual, is_visible: false), is_visible: false))
-  }
+  spec begun = self
+  var requests = @request_for_visible_beds(edit canceled)
+  spec served = self
+  spec for_visible = requests
+  @request_for_hidden_beds(edit requests)
 
   spec scheduled = self
   totals = @collect_changed_totals()
   spec counted = self
   seasons = @collect_changed_seasons()
+
+  proof renders_stay_awaited(old self, begun)
+  proof turns_stay_honored(old self, begun, served, self, for_visible, requests)
   proof totals_stay_told(old self, scheduled, counted, self, totals)
   proof seasons_stay_told(old self, counted, self, seasons)
   proof idle_is_fully_seen(self)

@@ -54,10 +54,59 @@ proof fn selected_is_next(director: Director, date: DateId, minute: Minute) {
 
 proof fn update_starts_no_drag(before: Director, after: Director) {
   require keeps_last_reaches(before, after) and after.selected == before.selected
-  require after.lead is none or after.lead == before.lead or after.lead == before.batch + 1
+  require after.lead is none or after.lead == before.lead or after.lead == before.batch
+  require before.has_empty_batch()
   claim if after.is_dragged() { before.is_dragged() }
+}
 
-  prove every _, bed in before.beds { not bed.has_reach_since(before.batch + 1) }
+// One more request for a visible bed, from `before` to `after`, in the update that began at
+// `first`.
+proof fn turn_is_honored(
+  first: Director,
+  before: Director,
+  after: Director,
+  earlier: [Request],
+  request: Request,
+) {
+  require honors_turns(first, before, earlier) and gains_no_backlog(before, after)
+  require first.visible_requests <= before.visible_requests
+  require after.visible_requests == before.visible_requests + 1
+  require keeps_last_reaches(first, before) and first.selected == before.selected
+  require first.batch == before.batch == after.batch
+  require every id: BedId {
+    before.beds.get(id)?.is_visible == first.beds.get(id)?.is_visible
+  }
+
+  require if before.is_oldest_turn() {
+    uses_lead(before, after) or before.is_for_oldest_minute(request)
+  } else {
+    after.lead == before.lead
+  }
+
+  claim honors_turns(first, after, earlier + [request])
+
+  ages_are_kept(first, before)
+  reaches_are_kept(first, before)
+}
+
+// What an update does before and after the visible beds' requests makes no difference to the turns.
+proof fn turns_stay_honored(
+  first: Director,
+  before: Director,
+  after: Director,
+  last: Director,
+  for_visible: [Request],
+  requests: [Request],
+) {
+  require honors_turns(before, after, for_visible)
+  require every request in for_visible { requests.has(request) }
+  require identical(first.beds, before.beds) and first.selected == before.selected
+  require first.lead == before.lead and first.visible_requests == before.visible_requests
+  require last.lead == after.lead and last.visible_requests == after.visible_requests
+  require last.batch == after.batch and gains_no_backlog(after, last)
+  claim honors_turns(first, last, requests)
+
+  ages_are_kept(first, before)
 }
 
 proof fn reaches_are_kept(before: Director, after: Director) {

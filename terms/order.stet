@@ -75,6 +75,13 @@ spec fn Director.is_for_backlog(self, request: Request, since: Batch) -> Bool {
   }
 }
 
+// No visible bed is waiting for a minute that's older than the request's.
+spec fn Director.is_for_oldest_minute(self, request: Request) -> Bool {
+  every since: Batch {
+    if @has_backlog(since) { @is_for_backlog(request, since) }
+  }
+}
+
 spec fn gains_no_backlog(before: Director, after: Director) -> Bool {
   every since: Batch {
     if after.has_backlog(since) { before.has_backlog(since) }

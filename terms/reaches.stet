@@ -67,3 +67,8 @@ spec fn none_is_after(batches: [Batch], latest: Batch) -> Bool {
   opaque
   every batch in batches { batch <= latest }
 }
+
+// No reach has been reported since the current batch began.
+spec fn Director.has_empty_batch(self) -> Bool {
+  every _, bed in @beds { not bed.has_reach_since(@batch) }
+}

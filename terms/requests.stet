@@ -88,3 +88,59 @@ spec fn has_same_work(before: Director, after: Director) -> Bool {
       after.is_for_visible_bed(request) == before.is_for_visible_bed(request)
     }
 }
+
+// The requests in progress are the ones that were, less those canceled and plus those started.
+spec fn accounts_for_requests(
+  before: Director,
+  after: Director,
+  canceled: [RequestId],
+  started: [Request],
+) -> Bool {
+  before.next_request <= after.next_request
+    and (every request in started {
+      after.in_progress.has(request) and before.next_request <= request.id < after.next_request
+    })
+    and (every request in before.in_progress {
+      after.in_progress.has(request) or canceled.has(request.id)
+    })
+    and (every request in after.in_progress {
+      (before.in_progress.has(request) or started.has(request)) and not canceled.has(request.id)
+    })
+    and every id in canceled { id < after.next_request }
+}
+
+// The list of requests has gained just those that were started, and none was canceled.
+spec fn starts_only(before: Director, after: Director, was: [Request], now: [Request]) -> Bool {
+  was.is_prefix_of(now)
+    and after.in_progress == before.in_progress + now[was.size..]
+    and every request in now[was.size..] { before.next_request <= request.id }
+}
+
+spec fn Director.awaits_every_render(self) -> Bool {
+  every request in @in_progress { @is_awaited(request) }
+}
+
+// Every render that a visible bed was waiting for goes on.
+spec fn keeps_visible_renders(before: Director, after: Director) -> Bool {
+  every request in before.in_progress {
+    if before.is_for_visible_bed(request) {
+      after.in_progress.has(request) and after.is_for_visible_bed(request)
+    }
+  }
+}
+
+// A bed only loses its render if a visible bed was waiting, and no place is left free.
+spec fn displaces_only_if_needed(before: Director, after: Director) -> Bool {
+  every request in before.in_progress {
+    if before.is_awaited(request) and not after.in_progress.has(request) {
+      before.has_waiting_bed(is_visible: true) and after.in_progress.size == after.max_renders
+    }
+  }
+}
+
+// A visible bed only waits if every render is at work for a visible bed.
+spec fn Director.puts_visible_beds_first(self) -> Bool {
+  not @has_waiting_bed(is_visible: true)
+    or (@in_progress.size == @max_renders
+      and every request in @in_progress { @is_for_visible_bed(request) })
+}

@@ -82,3 +82,22 @@ spec fn Director.goes_next(self, need: DatedNeed, is_visible: Bool) -> Bool {
     @is_most_urgent(need, is_visible)
   }
 }
+
+// If one of the requests had the oldest minute's turn, then the backlog was served or the selected
+// bed used its lead. Nothing else changes the lead.
+spec fn honors_turns(before: Director, after: Director, requests: [Request]) -> Bool {
+  if passes_oldest_turn(before, after) {
+    serves_backlog(before, after, requests) or uses_lead(before, after)
+  } else {
+    after.lead == before.lead
+  }
+}
+
+// A visible selected bed that's still waiting shares every request, unless it was dragged over.
+spec fn honors_selection(before: Director, after: Director, requests: [Request]) -> Bool {
+  if after.is_selected_bed_waiting(is_visible: true) and not before.is_dragged() {
+    every request in requests { after.is_for_selected_bed(request) }
+  } else {
+    true
+  }
+}
