@@ -55,34 +55,27 @@ fn Director.selected_need(self, is_visible: Bool) -> DatedNeed? {
   bed.most_urgent_need(@priority(is_visible), @shown)
 }
 
-// One edit only gives the selected bed so much work. It takes a drag to keep the others waiting.
-fn Director.is_selected_bed_dragged(self) -> Bool {
-  claim result == @is_dragged()
+// What to request next, and how that was decided.
+data Choice { date: DateId, minute: Minute, outcome: Outcome }
 
-  @selected is some(id) and @lead is some(since) and @beds[id].is_reached_since(since)
-}
-
-// What to request next, and the Director's `lead` once that's done.
-data Choice { date: DateId, minute: Minute, lead: Batch? }
-
-fn Choice.new(next: DatedNeed, lead: Batch?) -> Choice {
-  Choice { date: next.date, minute: next.need.minute, lead }
+fn Choice.new(next: DatedNeed, outcome: Outcome) -> Choice {
+  Choice { date: next.date, minute: next.need.minute, outcome }
 }
 
 // `usual` is what would be next with no selection. The selected bed goes before it, unless that's
-// an older minute's turn and a drag over the selected bed could otherwise take every render.
+// the oldest minute's turn and a drag over the selected bed could otherwise take every render.
 fn Director.choose(self, usual: DatedNeed, is_visible: Bool) -> Choice {
   proved require is_visible == @has_waiting_bed(is_visible: true)
   proved require @is_most_urgent(usual, is_visible)
     and @is_due_for(usual.date, usual.need.minute, is_visible)
   claim @is_next_in_line(result.date, result.minute)
   claim @is_due_for(result.date, result.minute, is_visible)
-  claim result.lead == @next_lead(is_visible)
+  claim @lead.after(result.outcome, @batch) == @next_lead(is_visible)
 
   next = @selected_need(is_visible) else usual
   proof contest_is_decided(self, usual, next, is_visible)
-  if @priority(is_visible) is :coarse_first { return Choice(next, lead: @lead) }
-  if next.need.last_reach <= usual.need.last_reach { return Choice(next, lead: none) }
-  if @is_selected_bed_dragged() { return Choice(usual, lead: @batch) }
-  Choice(next, lead: @lead else @batch)
+  if @priority(is_visible) is :coarse_first { return Choice(next, :usual_turn) }
+  if next.need.last_reach <= usual.need.last_reach { return Choice(next, :uncontested) }
+  if @is_selected_bed_dragged() { return Choice(usual, :selected_bed_gives_way) }
+  Choice(next, :selected_bed_leads)
 }

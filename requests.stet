@@ -48,7 +48,7 @@ fn Director.request_for_visible_beds(edit self, edit canceled: List<RequestId>) 
     invariant @visible_requests == old @visible_requests + requests.size
     invariant honors_turns(old self, self, requests)
     invariant honors_selection(old self, self, requests)
-    invariant @lead is none or @lead == old @lead or @lead == @batch
+    invariant keeps_or_resets_lead(old self, self)
 
     if @in_progress.size == @max_renders {
       // The newest request has the least work to lose.
@@ -110,7 +110,7 @@ fn Director.serves_visible_bed(self, request: Request) -> Bool {
 fn Director.start_request(edit self, choice: Choice, is_visible: Bool) -> Request {
   // **The most urgent minute is asked for first,** and the selected bed's before the others'.
   proved require @is_next_in_line(choice.date, choice.minute)
-  proved require choice.lead == @next_lead(is_visible)
+  proved require @lead.after(choice.outcome, @batch) == @next_lead(is_visible)
   proved require is_visible == @has_waiting_bed(is_visible: true)
     and @is_due_for(choice.date, choice.minute, is_visible)
   proved require @in_progress.size < @max_renders
@@ -145,17 +145,17 @@ fn Director.start_request(edit self, choice: Choice, is_visible: Bool) -> Reques
     @is_for_selected_bed(result)
   }
 
-  claim @lead is none or @lead == old @lead or @lead == @batch
+  claim @lead == (old self).next_lead(is_visible) and keeps_or_resets_lead(old self, self)
   claim @is_awaited(result)
   claim every request: Request {
     if (old self).is_awaited(request) { @is_awaited(request) }
   }
 
-  Choice { date, minute, lead } = choice
+  Choice { date, minute, outcome } = choice
   id = @next_request
   @next_request += 1
   if is_visible { @visible_requests += 1 }
-  @lead = lead
+  @lead = @lead.after(outcome, @batch)
   @memo.forget(date)
 
   prove @dates.has(date)

@@ -4,6 +4,7 @@
 // do about it. This file has those calls, and the rules that a Director keeps. Its parts are:
 // - bed.stet, which has one bed's timelines.
 // - requests.stet, which starts and cancels requests, and choice.stet, which says what's next.
+// - lead.stet, which notices a drag over the selected bed.
 // - changes.stet, which gathers the totals that an update lists.
 // - memo.stet, which spares an update from looking at the dates that haven't changed.
 // - terms/, which defines the words that the claims use, and proofs/, which has the lemmas.
@@ -11,7 +12,7 @@
 // A panic would end the design program.
 must only panic explicitly
 
-part bed, changes, choice, memo, requests, proofs/shade
+part bed, changes, choice, lead, memo, requests, proofs/shade
 part terms/garden, terms/samples, terms/reaches, terms/requests
 part terms/order, terms/selection, terms/totals, terms/memo
 
@@ -99,9 +100,7 @@ pub type Director {
   visible_requests: Int = 0,
   // The batch that a reach is in if it's reported now.
   batch: Batch = 1,
-  // While the selection is taking the even requests from older minutes, this is the first batch
-  // after it began to. Selecting leaves it alone, or a drag could hide behind a change of bed.
-  lead: Batch? = none,
+  lead: Lead = :absent,
   memo: Memo = Memo {},
   maker: LibraryCopy,
 }
@@ -156,7 +155,7 @@ pub type Director {
   claim every method except [update] { @batch == old @batch }
   claim never_reached < @batch
   claim every method except [update, request_for_visible_beds, start_request] { @lead == old @lead }
-  claim if @lead is some(since) { since <= @batch }
+  claim if @lead is :since(began) { began <= @batch }
   claim every _, bed in @beds {
     every date: DateId { none_is_after(bed.last_reaches(date), @batch) }
   }
@@ -197,7 +196,7 @@ export fn Director.new(settings: Settings) -> Director fails Problem {
   claim if succeeds { result.coarse_step == settings.coarse_step }
   claim if succeeds { result.max_renders == settings.max_renders }
   claim if succeeds {
-    result.visible_requests == 0 and result.selected is none and result.lead is none
+    result.visible_requests == 0 and result.selected is none and result.lead is :absent
   }
 
   length = DayLength.of(settings.day_length) else fail :bad_day_length
@@ -399,7 +398,7 @@ export fn Director.report_edit_on(edit self, date: DateId, reach: Reach) fails P
 
   // To reach a selected bed that has a lead is to drag over it.
   claim every minute in 0..@day_length(date) {
-    if succeeds and @lead is not none and @selected is some(id) and reach.touches(id, minute) {
+    if succeeds and @lead is :since(_) and @selected is some(id) and reach.touches(id, minute) {
       @is_dragged()
     }
   }

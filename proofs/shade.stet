@@ -54,7 +54,7 @@ proof fn selected_is_next(director: Director, date: DateId, minute: Minute) {
 
 proof fn update_starts_no_drag(before: Director, after: Director) {
   require keeps_last_reaches(before, after) and after.selected == before.selected
-  require after.lead is none or after.lead == before.lead or after.lead == before.batch
+  require keeps_or_resets_lead(before, after) and after.batch == before.batch
   require before.has_empty_batch()
   claim if after.is_dragged() { before.is_dragged() }
 }

@@ -30,8 +30,8 @@ spec fn Director.is_most_urgent_on_selected_bed(self, need: DatedNeed, is_visibl
   }
 }
 
-// It's the oldest minute's turn, and a visible bed has an older need than any of the selected
-// one's.
+// It's the oldest minute's turn, and the selected bed can only take it by passing over another
+// visible bed's older minute. Its Outcome is then to lead, or to give way.
 spec fn Director.is_contested(self) -> Bool {
   opaque
   @is_oldest_turn() and @is_selected_bed_waiting(is_visible: true) and any older: DatedNeed {
@@ -44,24 +44,30 @@ spec fn Director.is_contested(self) -> Bool {
 // The selected bed has been reached since the lead began.
 spec fn Director.is_dragged(self) -> Bool {
   @selected is some(id)
-    and @lead is some(since)
+    and @lead is :since(began)
     and @beds.get(id) is some(bed)
-    and bed.has_reach_since(since)
+    and bed.has_reach_since(began)
 }
 
-// A visible bed was selected and wasn't being dragged over. It has begun a lead, or kept the same
-// one.
+// A visible bed was selected and wasn't being dragged over, so it was free to pass over older
+// minutes. It has begun a lead, or kept the same one.
 spec fn uses_lead(before: Director, after: Director) -> Bool {
   before.selected is some(id)
     and before.beds.get(id)?.is_visible == true
     and not before.is_dragged()
-    and after.lead == (before.lead else after.batch)
+    and after.lead == if before.lead is :absent { Lead.since(after.batch) } else { before.lead }
 }
 
-spec fn Director.next_lead(self, is_visible: Bool) -> Batch? {
+// What the lead has to be after the next request. Only the oldest minute's turn changes it.
+spec fn Director.next_lead(self, is_visible: Bool) -> Lead {
   if not is_visible or not @is_oldest_turn() { return @lead }
-  if not @is_contested() { return none }
-  if @is_dragged() or @lead is none { @batch } else { @lead }
+  if not @is_contested() { return :absent }
+  if not @is_dragged() and @lead is :since(_) { @lead } else { :since(@batch) }
+}
+
+// The lead is as it was, has ended, or has only just begun.
+spec fn keeps_or_resets_lead(before: Director, after: Director) -> Bool {
+  after.lead == before.lead or after.lead is :absent or after.lead == :since(after.batch)
 }
 
 // The hidden beds only get a turn when no visible one is waiting. In each group the selected bed
