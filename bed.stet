@@ -5,13 +5,15 @@ part of shade
 type Bed {
   timelines: Map<DateId, Timeline>,
   is_visible: Bool,
-  // What the caller was last told.
-  reported: Ledger = Ledger.new(),
-  reported_season: Totals? = none,
+  // The totals that an update last told the caller, on each date.
+  ledger: Ledger = Ledger.new(),
+  // The season that an update last told the caller. The ledger's sum can't stand in for it, since
+  // that changes as soon as a date is removed, and the next update has to see the difference.
+  told_season: Totals? = none,
 }
 
 fn Bed.new(dates: Map<DateId, Date>, is_visible: Bool) -> Bed {
-  claim result.is_visible == is_visible and result.follows(dates) and result.reported_season is none
+  claim result.is_visible == is_visible and result.follows(dates) and result.told_season is none
   claim every date: DateId { result.is_new_on(date) }
 
   var timelines = Map<DateId, Timeline>()
@@ -33,7 +35,7 @@ fn Bed.new(dates: Map<DateId, Date>, is_visible: Bool) -> Bed {
 }
 
 fn Bed.add_date(edit self, date: DateId, day: Day) {
-  proved require @day(date) is none and not @reported.entries.has(date)
+  proved require @day(date) is none and not @ledger.entries.has(date)
   claim every on: DateId { @last_reaches(on) == (old self).last_reaches(on) }
   claim every on: DateId {
     every mark: Mark {
@@ -52,7 +54,7 @@ fn Bed.remove_date(edit self, date: DateId) {
   claim drops_date(old self, self, date)
 
   @timelines.swap_remove(date)
-  @reported.remove(date)
+  @ledger.remove(date)
 }
 
 // Drops the samples and requests from minute `first` to `last`, where those are within the day.
@@ -211,12 +213,12 @@ fn Bed.collect_changed_totals(
   edit changed: List<BedTotals>,
 ) {
   proved require every date, _ in dates { 0 <= date < days_per_year and @day(date) is not none }
-  claim identical(self, Bed { ..old self, reported: @reported })
+  claim identical(self, Bed { ..old self, ledger: @ledger })
   claim every date: DateId {
     if dates.get(date) is some(found) {
-      @is_reported_on(date, found.days)
+      @is_told_on(date, found.days)
     } else {
-      @reported.entries.get(date) == (old @reported).entries.get(date)
+      @ledger.entries.get(date) == (old @ledger).entries.get(date)
     }
   }
 
@@ -225,18 +227,20 @@ fn Bed.collect_changed_totals(
     changed.has(entry)
       == ((old changed).has(entry)
         or (entry.bed == id
-          and @last_reported(entry.date) == entry.totals
-          and (old self).last_reported(entry.date) != entry.totals))
+          and @told_totals(entry.date) == entry.totals
+          and (old self).told_totals(entry.date) != entry.totals))
   }
 
   for date, found in dates {
     totals = @timelines[date].totals()
-    if @reported.put(date, Entry { totals, days: found.days }) {
+    if @ledger.put(date, Entry { totals, days: found.days }) {
       changed.push(BedTotals { bed: id, totals, date })
     }
   }
 }
 
+// The ledger has a sum too, but that's only as new as the last update. This has to count all that's
+// happened since, and it can't bring the ledger up to date, or the next update would miss a change.
 fn Bed.season(self, dates: Map<DateId, Date>) -> Totals {
   proved require @follows(dates) and dates.size <= days_per_year
   claim @has_season(dates, result)

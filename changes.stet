@@ -5,17 +5,17 @@ part of shade
 fn Director.collect_changed_totals(edit self) -> List<BedTotals> {
   claim every entry in result { @has_totals(entry.bed, entry.date, entry.totals) }
   claim has_told_totals(old self, self, result)
-  claim every date, _ in @dates { @memo.reported.has(date) }
-  claim only_reports(old self, self)
+  claim every date, _ in @dates { @memo.told_dates.has(date) }
+  claim changes_only_bookkeeping(old self, self)
   claim has_same_work(old self, self)
 
-  unreported = @dates.filter((date, _) => not @memo.reported.has(date))
+  untold = @dates.filter((date, _) => not @memo.told_dates.has(date))
   prove every date: DateId {
-    unreported.get(date) == if @memo.reported.has(date) { none } else { @dates.get(date) }
+    untold.get(date) == if @memo.told_dates.has(date) { none } else { @dates.get(date) }
   }
 
   prove every _, bed in @beds {
-    every date, found in @dates { unreported.has(date) or bed.is_reported_on(date, found.days) }
+    every date, found in @dates { untold.has(date) or bed.is_told_on(date, found.days) }
   }
 
   var changed = List<BedTotals>()
@@ -34,7 +34,7 @@ fn Director.collect_changed_totals(edit self) -> List<BedTotals> {
 
     invariant every other, done in @beds {
       if not _rest.has(other) {
-        every date, found in @dates { done.is_reported_on(date, found.days) }
+        every date, found in @dates { done.is_told_on(date, found.days) }
       }
     }
 
@@ -42,23 +42,23 @@ fn Director.collect_changed_totals(edit self) -> List<BedTotals> {
       not _rest.has(entry.bed) and @has_totals(entry.bed, entry.date, entry.totals)
     }
 
-    bed.collect_changed_totals(id, unreported, edit changed)
+    bed.collect_changed_totals(id, untold, edit changed)
   }
 
-  @memo.note_reported(unreported)
-  proof heads_outlast_reports(old self, @beds)
-  proof reports_change_no_work(old self, self)
+  @memo.note_told(untold)
+  proof heads_outlast_telling(old self, @beds)
+  proof bookkeeping_changes_no_work(old self, self)
   changed
 }
 
 fn Director.collect_changed_seasons(edit self) -> List<BedSeason> {
-  proved require every date, _ in @dates { @memo.reported.has(date) }
+  proved require every date, _ in @dates { @memo.told_dates.has(date) }
   claim every entry in result { @has_season(entry.bed, entry.totals) }
   claim every id: BedId {
     if @beds.has(id) { has_told_season(old self, self, result, id) }
   }
 
-  claim only_reports(old self, self)
+  claim changes_only_bookkeeping(old self, self)
   claim has_same_work(old self, self)
 
   var changed = List<BedSeason>()
@@ -74,12 +74,12 @@ fn Director.collect_changed_seasons(edit self) -> List<BedSeason> {
     }
 
     proof ledger_has_season(bed, @dates)
-    totals = bed.reported.season
-    if bed.reported_season == totals { continue }
-    bed.reported_season = totals
+    totals = bed.ledger.weighted_sum
+    if bed.told_season == totals { continue }
+    bed.told_season = totals
     changed.push(BedSeason { bed: id, totals })
   }
 
-  proof reports_change_no_work(old self, self)
+  proof bookkeeping_changes_no_work(old self, self)
   changed
 }

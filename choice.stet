@@ -41,7 +41,7 @@ fn Director.most_urgent_need(edit self, is_visible: Bool) -> DatedNeed? {
     @needs(need, is_visible) == (old self).needs(need, is_visible)
   }
 
-  proof reports_change_no_work(old self, self)
+  proof bookkeeping_changes_no_work(old self, self)
   best
 }
 

@@ -1,4 +1,4 @@
-// One bed's totals on each date, with the season that they add up to.
+// The totals that the caller was last told of one bed on each date, and what they add up to.
 
 import ./timeline { Totals, minutes_per_day }
 
@@ -14,11 +14,13 @@ pub data Entry { totals: Totals, days: DayCount }
 
 pub type Ledger {
   pub readonly entries: Map<DateId, Entry> = Map(),
-  pub readonly season: Totals = Totals { sunny: 0, shaded: 0, unresolved: 0 },
+  // Each entry's totals times its days. It's the bed's season whenever every entry is up to date.
+  pub readonly weighted_sum: Totals = Totals { sunny: 0, shaded: 0, unresolved: 0 },
 }
-  claim @season.sunny == @entries.values().sum(entry => entry.totals.sunny * entry.days)
-  claim @season.shaded == @entries.values().sum(entry => entry.totals.shaded * entry.days)
-  claim @season.unresolved == @entries.values().sum(entry => entry.totals.unresolved * entry.days)
+  claim @weighted_sum.sunny == @entries.values().sum(entry => entry.totals.sunny * entry.days)
+  claim @weighted_sum.shaded == @entries.values().sum(entry => entry.totals.shaded * entry.days)
+  claim @weighted_sum.unresolved
+    == @entries.values().sum(entry => entry.totals.unresolved * entry.days)
   claim every date, entry in @entries { 0 <= date < days_per_year and fits_in_a_day(entry.totals) }
 
 pub spec fn fits_in_a_day(totals: Totals) -> Bool {
@@ -42,10 +44,10 @@ pub fn Ledger.put(edit self, date: DateId, entry: Entry) -> Bool {
     other == date or @entries.get(other) == (old @entries).get(other)
   }
 
-  proof season_fits_in_a_year(self)
+  proof sum_fits_in_a_year(self)
   replaced = @entries.put(date, entry)
-  if replaced is some(was) { add(edit @season, was.totals, -was.days) }
-  add(edit @season, entry.totals, entry.days)
+  if replaced is some(was) { add(edit @weighted_sum, was.totals, -was.days) }
+  add(edit @weighted_sum, entry.totals, entry.days)
   replaced?.totals != entry.totals
 }
 
@@ -55,20 +57,20 @@ pub fn Ledger.remove(edit self, date: DateId) {
     other == date or @entries.get(other) == (old @entries).get(other)
   }
 
-  if @entries.swap_remove(date) is some(was) { add(edit @season, was.totals, -was.days) }
+  if @entries.swap_remove(date) is some(was) { add(edit @weighted_sum, was.totals, -was.days) }
 }
 
-inline fn add(edit season: Totals, totals: Totals, days: Int) {
-  season.sunny += totals.sunny * days
-  season.shaded += totals.shaded * days
-  season.unresolved += totals.unresolved * days
+inline fn add(edit sum: Totals, totals: Totals, days: Int) {
+  sum.sunny += totals.sunny * days
+  sum.shaded += totals.shaded * days
+  sum.unresolved += totals.unresolved * days
 }
 
-proof fn season_fits_in_a_year(ledger: Ledger) {
+proof fn sum_fits_in_a_year(ledger: Ledger) {
   spec most = days_per_year * days_per_year * minutes_per_day
-  claim 0 <= ledger.season.sunny <= most
-  claim 0 <= ledger.season.shaded <= most
-  claim 0 <= ledger.season.unresolved <= most
+  claim 0 <= ledger.weighted_sum.sunny <= most
+  claim 0 <= ledger.weighted_sum.shaded <= most
+  claim 0 <= ledger.weighted_sum.unresolved <= most
 
   pigeonhole_in_range(ledger.entries.keys(), date => date, 0, days_per_year)
   spec all = ledger.entries.values()

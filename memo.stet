@@ -9,8 +9,8 @@ data Queue { date: DateId, is_visible: Bool, priority: Priority }
 type Memo {
   // The most urgent need of each queue that has been searched.
   heads: Map<Queue, Need?> = Map(),
-  // The dates on which every bed's ledger is up to date.
-  reported: BitSet = BitSet.new(),
+  // The dates on which the caller has been told every bed's totals, so the ledgers are up to date.
+  told_dates: BitSet = BitSet.new(),
 }
 
 // Call this whenever a date, or any bed's timeline on it, has changed.
@@ -21,23 +21,23 @@ fn Memo.forget(edit self, date: DateId) {
     for priority in Priority.all { @heads.swap_remove(Queue { date, is_visible, priority }) }
   }
 
-  @reported.remove(date)
+  @told_dates.remove(date)
 }
 
-fn Memo.note_reported(edit self, dates: Map<DateId, Date>) {
+fn Memo.note_told(edit self, dates: Map<DateId, Date>) {
   proved require every date, _ in dates { 0 <= date < days_per_year }
   claim identical(@heads, old @heads)
-  claim every date, _ in dates { @reported.has(date) }
+  claim every date, _ in dates { @told_dates.has(date) }
   claim every date: DateId {
-    if (old @reported).has(date) { @reported.has(date) }
+    if (old @told_dates).has(date) { @told_dates.has(date) }
   }
 
-  for date, _ in dates { @reported.add(date) }
+  for date, _ in dates { @told_dates.add(date) }
 }
 
 fn Memo.head(edit self, queue: Queue, beds: Map<BedId, Bed>) -> Need? {
   proved require @has_true_heads(beds)
-  claim @has_true_heads(beds) and identical(@reported, old @reported)
+  claim @has_true_heads(beds) and identical(@told_dates, old @told_dates)
   claim queue.has_head(beds, result)
 
   if @heads.get(queue) is some(head) { return head }

@@ -41,7 +41,7 @@ fn Director.request_for_visible_beds(edit self, edit canceled: List<RequestId>) 
     invariant every request in requests { @is_for_visible_bed(request) }
     invariant accounts_for_requests(old self, self, canceled, requests)
     invariant every id in old canceled { canceled.has(id) }
-    invariant only_reschedules(old self, self) and keeps_last_seasons(old self, self)
+    invariant only_reschedules(old self, self) and keeps_told_seasons(old self, self)
     invariant @awaits_every_render()
     invariant keeps_visible_renders(old self, self) and displaces_only_if_needed(old self, self)
     invariant if @has_waiting_bed(is_visible: true) { (old self).has_waiting_bed(is_visible: true) }
@@ -85,7 +85,7 @@ fn Director.request_for_hidden_beds(edit self, edit requests: List<Request>) {
 
   while @in_progress.size < @max_renders {
     invariant starts_only(old self, self, old requests, requests)
-    invariant only_reschedules(old self, self) and keeps_last_seasons(old self, self)
+    invariant only_reschedules(old self, self) and keeps_told_seasons(old self, self)
     invariant keeps_visible_renders(old self, self)
 
     usual = @most_urgent_need(is_visible: false) else break

@@ -113,7 +113,7 @@ pub type Director {
   }
   claim @dates.has(@shown)
   // **Nothing that's remembered is out of date.**
-  claim @memo.has_true_heads(@beds) and @memo.has_true_reports(@beds, @dates)
+  claim @memo.has_true_heads(@beds) and @memo.has_true_told_dates(@beds, @dates)
   claim every method {
     @coarse_step == old @coarse_step and @max_renders == old @max_renders
   }
@@ -161,10 +161,10 @@ pub type Director {
   }
   // Only an update changes what the caller was last told of a bed.
   claim every method except [update, collect_changed_totals, add_bed, remove_bed, remove_date] {
-    keeps_last_reported(old self, self)
+    keeps_told_totals(old self, self)
   }
   claim every method except [update, collect_changed_seasons, add_bed, remove_bed] {
-    keeps_last_seasons(old self, self)
+    keeps_told_seasons(old self, self)
   }
   // **No work is lost.** Whatever a bed is waiting for is in progress, and a request only starts or
   // ends when the caller hears of it.
@@ -212,7 +212,7 @@ export fn Director.add_bed(edit self, id: BedId, is_visible: Bool) fails Problem
   claim fails == (old @beds).has(id)
   claim if succeeds {
     @beds[id].is_visible == is_visible
-      and @last_season(id) is none
+      and @told_season(id) is none
       and every date: DateId { @beds[id].is_new_on(date) }
   }
 
@@ -368,7 +368,7 @@ export fn Director.set_days(edit self, id: DateId, days: Int) fails Problem {
   day_count = DayCount.of(days) else fail :bad_day_count
   edit date = @dates.get(id) else fail :unknown_date
   date.days = day_count
-  @memo.reported.remove(id)
+  @memo.told_dates.remove(id)
 }
 
 // Says which date the designer is looking at, so that its work goes before the other dates'.

@@ -314,8 +314,8 @@ proof fn renders_stay_awaited(before: Director, after: Director) {
   }
 }
 
-proof fn reports_change_no_work(before: Director, after: Director) {
-  require only_reports(before, after)
+proof fn bookkeeping_changes_no_work(before: Director, after: Director) {
+  require changes_only_bookkeeping(before, after)
   claim has_same_work(before, after)
   claim every id: BedId {
     every date: DateId {
@@ -364,9 +364,9 @@ proof fn totals_stay_told(
   sent: [BedTotals],
 ) {
   require has_told_totals(before, after, sent)
-  require keeps_last_reported(first, before)
-    and keeps_last_reported(after, last)
-    and only_reports(after, last)
+  require keeps_told_totals(first, before)
+    and keeps_told_totals(after, last)
+    and changes_only_bookkeeping(after, last)
   claim has_told_totals(first, last, sent)
 
   prove every id: BedId {
@@ -383,7 +383,7 @@ proof fn seasons_stay_told(first: Director, before: Director, after: Director, s
     if after.beds.has(id) { has_told_season(before, after, sent, id) }
   }
 
-  require keeps_last_seasons(first, before)
+  require keeps_told_seasons(first, before)
   claim every id: BedId {
     if after.beds.has(id) { has_told_season(first, after, sent, id) }
   }
@@ -435,7 +435,7 @@ proof fn memo_stays_true(
 ) {
   require forgets(before.memo, memo, date) and differ_only_on(before.beds, beds, date)
   require every other: DateId { other == date or dates.get(other) == before.dates.get(other) }
-  claim memo.has_true_heads(beds) and memo.has_true_reports(beds, dates)
+  claim memo.has_true_heads(beds) and memo.has_true_told_dates(beds, dates)
 
   prove every queue, head in memo.heads { queue.has_head(beds, head) } by {
     head_is_kept(queue, head, before.beds, beds)
@@ -452,7 +452,7 @@ proof fn head_is_kept(queue: Queue, head: Need?, before: Map<BedId, Bed>, after:
   claim queue.has_head(after, head)
 }
 
-proof fn heads_outlast_reports(before: Director, beds: Map<BedId, Bed>) {
+proof fn heads_outlast_telling(before: Director, beds: Map<BedId, Bed>) {
   require every id: BedId {
     beds.get(id)?.is_visible == before.beds.get(id)?.is_visible
       and identical(beds.get(id)?.timelines, before.beds.get(id)?.timelines)
@@ -496,11 +496,11 @@ proof fn waiting_is_needing(director: Director, is_visible: Bool) {
 }
 
 proof fn ledger_has_season(bed: Bed, dates: Map<DateId, Date>) {
-  require bed.follows(dates) and every id, date in dates { bed.is_reported_on(id, date.days) }
-  claim bed.has_season(dates, bed.reported.season)
+  require bed.follows(dates) and every id, date in dates { bed.is_told_on(id, date.days) }
+  claim bed.has_season(dates, bed.ledger.weighted_sum)
 
   spec all = dates.entry_list()
-  spec entries = bed.reported.entries
+  spec entries = bed.ledger.entries
   prove every date in all {
     entries.has(date.key)
       and entries[date.key].days == date.value.days

@@ -16,13 +16,13 @@ spec fn Director.timeline(self, id: BedId, date: DateId) -> Timeline? {
 // The bed has a timeline for each date's day, and keeps nothing for any other date.
 spec fn Bed.follows(self, dates: Map<DateId, Date>) -> Bool {
   every date: DateId {
-    @day(date) == dates.get(date)?.day and (dates.has(date) or not @reported.entries.has(date))
+    @day(date) == dates.get(date)?.day and (dates.has(date) or not @ledger.entries.has(date))
   }
 }
 
-// Only the coarse times are due. Nothing has been asked, seen, reached or reported.
+// Only the coarse times are due. Nothing has been asked, seen, reached or told to the caller.
 spec fn Bed.is_new_on(self, date: DateId) -> Bool {
-  not @reported.entries.has(date) and @last_reaches(date).is_empty() and every mark: Mark {
+  not @ledger.entries.has(date) and @last_reaches(date).is_empty() and every mark: Mark {
     if @has(date, mark) {
       mark.stage is :due and @day(date) is some(day) and day.is_coarse(mark.minute)
     }
@@ -40,19 +40,19 @@ spec fn agree_except(one: Bed, other: Bed, date: DateId) -> Bool {
 
 // Nothing is left of that date, and all else is as it was.
 spec fn drops_date(before: Bed, after: Bed, date: DateId) -> Bool {
-  identical(after, Bed { ..before, timelines: after.timelines, reported: after.reported })
+  identical(after, Bed { ..before, timelines: after.timelines, ledger: after.ledger })
     and agree_except(before, after, date)
     and every on: DateId {
       if on == date {
         not after.timelines.has(on)
           and after.day(on) is none
           and after.last_reaches(on).is_empty()
-          and not after.reported.entries.has(on)
+          and not after.ledger.entries.has(on)
           and every mark: Mark { not after.has(on, mark) }
       } else {
         after.day(on) == before.day(on)
           and after.last_reaches(on) == before.last_reaches(on)
-          and after.reported.entries.get(on) == before.reported.entries.get(on)
+          and after.ledger.entries.get(on) == before.ledger.entries.get(on)
           and every mark: Mark { after.has(on, mark) == before.has(on, mark) }
       }
     }
@@ -71,7 +71,7 @@ spec fn changes_only_date(before: Director, after: Director, date: DateId) -> Bo
     other == date
       or (after.dates.get(other) == before.dates.get(other) and every id: BedId {
         after.timeline(id, other) == before.timeline(id, other)
-          and after.last_reported(id, other) == before.last_reported(id, other)
+          and after.told_totals(id, other) == before.told_totals(id, other)
       })
   }
 }

@@ -28,11 +28,11 @@ spec fn Memo.has_true_heads(self, beds: Map<BedId, Bed>) -> Bool {
   every queue, head in @heads { queue.has_head(beds, head) }
 }
 
-spec fn Memo.has_true_reports(self, beds: Map<BedId, Bed>, dates: Map<DateId, Date>) -> Bool {
+spec fn Memo.has_true_told_dates(self, beds: Map<BedId, Bed>, dates: Map<DateId, Date>) -> Bool {
   opaque
   every id, date in dates {
-    if @reported.has(id) {
-      every _, bed in beds { bed.is_reported_on(id, date.days) }
+    if @told_dates.has(id) {
+      every _, bed in beds { bed.is_told_on(id, date.days) }
     }
   }
 }
@@ -43,7 +43,7 @@ spec fn forgets(before: Memo, after: Memo, date: DateId) -> Bool {
     queue.date != date and before.heads.get(queue) == some(head)
   })
     and every other: DateId {
-      if after.reported.has(other) { other != date and before.reported.has(other) }
+      if after.told_dates.has(other) { other != date and before.told_dates.has(other) }
     }
 }
 
@@ -55,7 +55,7 @@ spec fn differ_only_on(before: Map<BedId, Bed>, after: Map<BedId, Bed>, date: Da
         and now.is_visible == was.is_visible
         and agree_except(was, now, date)
         and every other: DateId {
-          other == date or now.reported.entries.get(other) == was.reported.entries.get(other)
+          other == date or now.ledger.entries.get(other) == was.ledger.entries.get(other)
         }
     } else {
       not after.has(id)

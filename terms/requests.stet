@@ -62,7 +62,7 @@ spec fn only_reschedules(before: Director, after: Director) -> Bool {
     and asks_only_anew(before, after)
     and gains_no_sample(before, after)
     and gains_no_sample(after, before)
-    and keeps_last_reported(before, after)
+    and keeps_told_totals(before, after)
     and every id: BedId {
       after.beds.get(id)?.is_visible == before.beds.get(id)?.is_visible
     }

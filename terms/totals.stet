@@ -40,23 +40,21 @@ spec fn Director.has_season(self, id: BedId, season: Totals) -> Bool {
 }
 
 // The ledger has the bed's true totals on that date, and the days that it stands for.
-spec fn Bed.is_reported_on(self, date: DateId, days: DayCount) -> Bool {
-  @reported.entries.get(date) is some(entry)
+spec fn Bed.is_told_on(self, date: DateId, days: DayCount) -> Bool {
+  @ledger.entries.get(date) is some(entry)
     and entry.days == days
     and @has_totals(date, entry.totals)
 }
 
-spec fn Bed.last_reported(self, date: DateId) -> Totals? { @reported.entries.get(date)?.totals }
+spec fn Bed.told_totals(self, date: DateId) -> Totals? { @ledger.entries.get(date)?.totals }
 
-spec fn Director.last_reported(self, id: BedId, date: DateId) -> Totals? {
-  if @beds.get(id) is some(bed) { bed.last_reported(date) } else { none }
+spec fn Director.told_totals(self, id: BedId, date: DateId) -> Totals? {
+  if @beds.get(id) is some(bed) { bed.told_totals(date) } else { none }
 }
 
-spec fn keeps_last_reported(before: Director, after: Director) -> Bool {
+spec fn keeps_told_totals(before: Director, after: Director) -> Bool {
   every id: BedId {
-    every date: DateId {
-      after.last_reported(id, date) == before.last_reported(id, date)
-    }
+    every date: DateId { after.told_totals(id, date) == before.told_totals(id, date) }
   }
 }
 
@@ -68,9 +66,9 @@ spec fn has_told(
   id: BedId,
   date: DateId,
 ) -> Bool {
-  after.last_reported(id, date) is some(totals)
+  after.told_totals(id, date) is some(totals)
     and after.has_totals(id, date, totals)
-    and (before.last_reported(id, date) == totals or sent.has(BedTotals { bed: id, totals, date }))
+    and (before.told_totals(id, date) == totals or sent.has(BedTotals { bed: id, totals, date }))
 }
 
 spec fn has_told_totals(before: Director, after: Director, sent: [BedTotals]) -> Bool {
@@ -81,24 +79,24 @@ spec fn has_told_totals(before: Director, after: Director, sent: [BedTotals]) ->
   }
 }
 
-spec fn Director.last_season(self, id: BedId) -> Totals? {
-  if @beds.get(id) is some(bed) { bed.reported_season } else { none }
+spec fn Director.told_season(self, id: BedId) -> Totals? {
+  if @beds.get(id) is some(bed) { bed.told_season } else { none }
 }
 
-spec fn keeps_last_seasons(before: Director, after: Director) -> Bool {
+spec fn keeps_told_seasons(before: Director, after: Director) -> Bool {
   opaque
-  every id: BedId { after.last_season(id) == before.last_season(id) }
+  every id: BedId { after.told_season(id) == before.told_season(id) }
 }
 
 // The bed's true season is among those sent, or else is the last one that was.
 spec fn has_told_season(before: Director, after: Director, sent: [BedSeason], id: BedId) -> Bool {
-  after.last_season(id) is some(totals)
+  after.told_season(id) is some(totals)
     and after.has_season(id, totals)
-    and (before.last_season(id) == totals or sent.has(BedSeason { bed: id, totals }))
+    and (before.told_season(id) == totals or sent.has(BedSeason { bed: id, totals }))
 }
 
-// Nothing has changed but what the caller was last told.
-spec fn only_reports(before: Director, after: Director) -> Bool {
+// Nothing has changed but the memo, and what the caller was last told of each bed.
+spec fn changes_only_bookkeeping(before: Director, after: Director) -> Bool {
   identical(after, Director { ..before, beds: after.beds, memo: after.memo }) and every id: BedId {
     after.beds.get(id)?.is_visible == before.beds.get(id)?.is_visible
       and identical(after.beds.get(id)?.timelines, before.beds.get(id)?.timelines)
