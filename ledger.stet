@@ -1,14 +1,7 @@
 // The totals that the caller was last told of one bed on each date, and what they add up to.
 
+import ./calendar { DateId, DayCount, days_per_year }
 import ./timeline { Totals, minutes_per_day }
-
-// The design program's own number for a date, from 0 to 365.
-pub type DateId = Int
-
-pub const days_per_year = 366
-
-// How many days of the season a date stands for.
-pub type DayCount = Int where 0 <= it <= days_per_year
 
 pub data Entry { totals: Totals, days: DayCount }
 

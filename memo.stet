@@ -1,5 +1,6 @@
 // What updates have worked out about each date, so that the next one only has to look at the beds
-// on the dates that have changed.
+// on the dates that have changed. Each change forgets only what it could have made untrue, since
+// whatever is forgotten costs the next update a look at every bed.
 
 part of shade
 
@@ -13,8 +14,19 @@ type Memo {
   told_dates: BitSet = BitSet.new(),
 }
 
-// Call this whenever a date, or any bed's timeline on it, has changed.
-fn Memo.forget(edit self, date: DateId) {
+// For a new bed. It has needs on every date, and the caller has been told none of its totals.
+fn Memo.forget_all(edit self) { self = Memo {} }
+
+// For a bed that's removed, shown or hidden. That changes the queues on every date, but it leaves
+// no totals to tell.
+fn Memo.forget_heads(edit self) { @heads.clear() }
+
+// For a date that stands for a new number of days. The ledgers have to weigh it again, but its
+// needs are the same.
+fn Memo.forget_told(edit self, date: DateId) { @told_dates.remove(date) }
+
+// For a date that's added or removed, or on which any bed's timeline has changed.
+fn Memo.forget_date(edit self, date: DateId) {
   claim forgets(old self, self, date)
 
   for is_visible in [true, false] {

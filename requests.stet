@@ -156,7 +156,7 @@ fn Director.start_request(edit self, choice: Choice, is_visible: Bool) -> Reques
   @next_request += 1
   if is_visible { @visible_requests += 1 }
   @lead = @lead.after(outcome, @batch)
-  @memo.forget(date)
+  @memo.forget_date(date)
 
   prove @dates.has(date)
   var beds = List<BedId>()
@@ -233,7 +233,7 @@ fn Director.withdraw_request(edit self, at: Size) -> RequestId {
   }
 
   request = @in_progress.remove(at)
-  @memo.forget(request.date)
+  @memo.forget_date(request.date)
   for index, bed_id in request.beds {
     invariant every done in request.beds[..index] { not @has(done, request.date, request.mark()) }
 

@@ -17,7 +17,8 @@ part terms/garden, terms/samples, terms/reaches, terms/requests
 part terms/order, terms/selection, terms/totals, terms/memo
 
 import bitset { BitSet }
-import ./ledger { DayCount, Entry, Ledger, days_per_year }
+import ./calendar { DayCount, days_per_year }
+import ./ledger { Entry, Ledger }
 import ./library_copy { LibraryCopy }
 import ./timeline {
   Batch, Day, DayLength, Light, Mark, Minute, Need, Positive, Priority, RequestId, Stage, Timeline,
@@ -27,7 +28,7 @@ import ./timeline {
 // The design program's own number for a planting bed.
 pub type BedId = Int
 
-pub type DateId = ledger.DateId
+pub type DateId = calendar.DateId
 
 // A new Director has this date, and a call that names no date means it.
 const default_date = 0
@@ -221,7 +222,7 @@ export fn Director.add_bed(edit self, id: BedId, is_visible: Bool) fails Problem
   @maker.check()
   if @beds.has(id) { fail :duplicate_bed }
   @beds[id] = Bed.new(@dates, is_visible)
-  @memo = Memo {}
+  @memo.forget_all()
 }
 
 // Stops studying a bed. A request that lists it still needs a light for it, which isn't counted.
@@ -234,7 +235,7 @@ export fn Director.remove_bed(edit self, id: BedId) fails Problem {
   @maker.check()
   _ = @beds.swap_remove(id) else fail :unknown_bed
   if @selected == id { @selected = none }
-  @memo.heads.clear()
+  @memo.forget_heads()
 }
 
 // Says whether the designer can see a bed. Its samples are kept either way.
@@ -247,7 +248,7 @@ export fn Director.set_visible(edit self, id: BedId, is_visible: Bool) fails Pro
   edit bed = @beds.get(id) else fail :unknown_bed
   if bed.is_visible == is_visible { return }
   bed.is_visible = is_visible
-  @memo.heads.clear()
+  @memo.forget_heads()
 }
 
 // Says which bed the designer is waiting for, in place of any that was selected. Its minutes go
@@ -297,7 +298,7 @@ export fn Director.add_date(edit self, id: DateId, day_length: Int, days: Int) f
 
   day = Day { length, coarse_step: @coarse_step }
   @dates[id] = Date { day, days: day_count }
-  @memo.forget(id)
+  @memo.forget_date(id)
   for _, edit bed in @beds {
     invariant keeps_last_reaches(old self, self)
     invariant every other: BedId {
@@ -340,7 +341,7 @@ export fn Director.remove_date(edit self, id: DateId) fails Problem {
   @maker.check()
   if id == @shown { fail :date_is_shown }
   _ = @dates.swap_remove(id) else fail :unknown_date
-  @memo.forget(id)
+  @memo.forget_date(id)
   for _, edit bed in @beds {
     invariant every other: BedId {
       if (old @beds).get(other) is some(was) {
@@ -368,7 +369,7 @@ export fn Director.set_days(edit self, id: DateId, days: Int) fails Problem {
   day_count = DayCount.of(days) else fail :bad_day_count
   edit date = @dates.get(id) else fail :unknown_date
   date.days = day_count
-  @memo.told_dates.remove(id)
+  @memo.forget_told(id)
 }
 
 // Says which date the designer is looking at, so that its work goes before the other dates'.
@@ -408,7 +409,7 @@ export fn Director.report_edit_on(edit self, date: DateId, reach: Reach) fails P
   edit bed = @beds.get(reach.bed) else fail :unknown_bed
   if not @dates.has(date) { fail :unknown_date }
   bed.forget(date, reach.first, reach.last, @batch)
-  @memo.forget(date)
+  @memo.forget_date(date)
   proof memo_stays_true(old self, @memo, @beds, @dates, date)
 }
 
@@ -460,7 +461,7 @@ export fn Director.report_render(edit self, id: RequestId, lights: [Light]) -> I
   if lights.size != @in_progress[at].beds.size { fail :wrong_light_count }
 
   request = @in_progress.remove(at)
-  @memo.forget(request.date)
+  @memo.forget_date(request.date)
   spec awaited = Mark { minute: request.minute, stage: :asked(id) }
   var counted = 0
   for index, bed_id in request.beds {
