@@ -23,7 +23,7 @@ fn Bed.new(dates: Map<DateId, Date>, is_visible: Bool) -> Bed {
     }
 
     invariant every _, timeline in timelines {
-      timeline.last_reaches.is_empty() and every mark in timeline.marks {
+      timeline.reach_batches.is_empty() and every mark in timeline.marks {
         mark.stage is :due and timeline.day.is_coarse(mark.minute)
       }
     }
@@ -36,7 +36,7 @@ fn Bed.new(dates: Map<DateId, Date>, is_visible: Bool) -> Bed {
 
 fn Bed.add_date(edit self, date: DateId, day: Day) {
   proved require @day(date) is none and not @ledger.entries.has(date)
-  claim every on: DateId { @last_reaches(on) == (old self).last_reaches(on) }
+  claim every on: DateId { @reach_batches(on) == (old self).reach_batches(on) }
   claim every on: DateId {
     every mark: Mark {
       if mark.stage is not :due { @has(on, mark) == (old self).has(on, mark) }
@@ -60,10 +60,10 @@ fn Bed.remove_date(edit self, date: DateId) {
 // Drops the samples and requests from minute `first` to `last`, where those are within the day.
 fn Bed.forget(edit self, date: DateId, first: Int, last: Int, batch: Batch) {
   proved require @day(date) is not none
-    and none_is_after(@last_reaches(date), batch)
+    and none_is_after(@reach_batches(date), batch)
     and never_reached < batch
   claim identical(self, Bed { ..old self, timelines: @timelines })
-  claim @day(date) == (old self).day(date) and none_is_after(@last_reaches(date), batch)
+  claim @day(date) == (old self).day(date) and none_is_after(@reach_batches(date), batch)
   claim every other: DateId { other == date or agree_on(old self, self, other) }
   claim every mark: Mark {
     if first <= mark.minute <= last {
@@ -80,11 +80,11 @@ fn Bed.forget(edit self, date: DateId, first: Int, last: Int, batch: Batch) {
   }
 
   claim every minute: Minute {
-    @last_reach(date, minute)
+    @left_alone_since(date, minute)
       == if first <= minute <= last and @day(date) is some(day) and minute < day.length {
         batch
       } else {
-        (old self).last_reach(date, minute)
+        (old self).left_alone_since(date, minute)
       }
   }
 
@@ -165,8 +165,8 @@ fn DatedNeed.outranks(self, rival: DatedNeed?, priority: Priority, shown: DateId
 
   other = rival else return true
   if @date == other.date { return @need.outranks(other.need, priority) }
-  if priority is :oldest_first and @need.last_reach != other.need.last_reach {
-    return @need.last_reach < other.need.last_reach
+  if priority is :oldest_first and @need.left_alone_since != other.need.left_alone_since {
+    return @need.left_alone_since < other.need.left_alone_since
   }
 
   if @date == shown or other.date == shown { return @date == shown }

@@ -75,7 +75,7 @@ fn Director.choose(self, usual: DatedNeed, is_visible: Bool) -> Choice {
   next = @selected_need(is_visible) else usual
   proof contest_is_decided(self, usual, next, is_visible)
   if @priority(is_visible) is :coarse_first { return Choice(next, :usual_turn) }
-  if next.need.last_reach <= usual.need.last_reach { return Choice(next, :uncontested) }
+  if next.need.left_alone_since <= usual.need.left_alone_since { return Choice(next, :uncontested) }
   if @is_selected_bed_dragged() { return Choice(usual, :selected_bed_gives_way) }
   Choice(next, :selected_bed_leads)
 }

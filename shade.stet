@@ -151,14 +151,14 @@ pub type Director {
   // **A minute is left alone until a reach covers it,** and a reach is newer than all those that
   // came before the last update.
   claim every method except [report_edit, report_edit_on, remove_bed, remove_date] {
-    keeps_last_reaches(old self, self)
+    keeps_reach_batches(old self, self)
   }
   claim every method except [update] { @batch == old @batch }
   claim never_reached < @batch
   claim every method except [update, request_for_visible_beds, start_request] { @lead == old @lead }
   claim if @lead is :since(began) { began <= @batch }
   claim every _, bed in @beds {
-    every date: DateId { none_is_after(bed.last_reaches(date), @batch) }
+    every date: DateId { none_is_after(bed.reach_batches(date), @batch) }
   }
   // Only an update changes what the caller was last told of a bed.
   claim every method except [update, collect_changed_totals, add_bed, remove_bed, remove_date] {
@@ -300,7 +300,7 @@ export fn Director.add_date(edit self, id: DateId, day_length: Int, days: Int) f
   @dates[id] = Date { day, days: day_count }
   @memo.forget_date(id)
   for _, edit bed in @beds {
-    invariant keeps_last_reaches(old self, self)
+    invariant keeps_reach_batches(old self, self)
     invariant every other: BedId {
       every date: DateId {
         every mark: Mark {

@@ -18,7 +18,7 @@ pub type RequestId = Int
 // The reports between two updates are one batch. Batches are numbered from 1.
 pub type Batch = Int
 
-// The last reach of a minute that none has covered.
+// The batch of a minute that no reach has covered, which is before every real one.
 pub const never_reached = 0
 
 // How a bed is lit at one time of day.
@@ -44,19 +44,19 @@ pub data Mark { minute: Minute, stage: Stage }
 pub type Timeline {
   pub readonly day: Day,
   pub readonly marks: List<Mark>,
-  // Each minute's last reach, or empty until there's been one. A mark can't hold this, since a
-  // minute may only get its mark long after the reach.
-  pub readonly last_reaches: List<Batch> = [],
+  // For each minute, the batch of the last reach that covered it. It's empty until there's been a
+  // reach. A mark can't hold this, since a minute may only get its mark long after the reach.
+  pub readonly reach_batches: List<Batch> = [],
   // The newest of those, so that a drag can be noticed without reading them all.
-  latest_reach: Batch = never_reached,
+  newest_batch: Batch = never_reached,
   // A slow drag can leave a mark on every minute. These follow from the marks, and are kept so that
   // no call has to read them all.
   due: BitSet,
   sunny: Int = 0,
   shaded: Int = 0,
 }
-  claim every batch in @last_reaches { batch <= @latest_reach }
-  claim @last_reaches.is_empty() or @last_reaches.has(@latest_reach)
+  claim every batch in @reach_batches { batch <= @newest_batch }
+  claim @reach_batches.is_empty() or @reach_batches.has(@newest_batch)
   claim lists_due(@due, @marks)
   claim counts_light(@sunny, @marks, :sun) and counts_light(@shaded, @marks, :shade)
   claim is_in_order(@marks)
@@ -71,8 +71,8 @@ pub type Timeline {
   }
   claim every method except [forget] { keeps_resolved(old self, self) }
   // However many reaches there are, they take the same room.
-  claim @last_reaches.is_empty() or @last_reaches.size == @day.length
-  claim every method except [forget] { @last_reaches == old @last_reaches }
+  claim @reach_batches.is_empty() or @reach_batches.size == @day.length
+  claim every method except [forget] { @reach_batches == old @reach_batches }
 
 spec fn is_in_order(marks: [Mark]) -> Bool {
   every later in 0..marks.size {
@@ -174,7 +174,7 @@ pub spec fn is_restaged(before: Timeline, after: Timeline, changed: Mark) -> Boo
 }
 
 pub fn Timeline.new(day: Day) -> Timeline {
-  claim result.day == day and result.last_reaches.is_empty()
+  claim result.day == day and result.reach_batches.is_empty()
   claim every mark in result.marks { mark.stage is :due and day.is_coarse(mark.minute) }
 
   var marks = List<Mark>(), due = BitSet.new()
@@ -194,14 +194,14 @@ pub fn Timeline.new(day: Day) -> Timeline {
 }
 
 // Returns the batch of the last reach that covered this minute.
-pub fn Timeline.last_reach(self, minute: Minute) -> Batch {
-  @last_reaches.get(minute) else never_reached
+pub fn Timeline.left_alone_since(self, minute: Minute) -> Batch {
+  @reach_batches.get(minute) else never_reached
 }
 
 pub fn Timeline.is_reached_since(self, since: Batch) -> Bool {
-  claim result == any batch in @last_reaches { batch >= since }
+  claim result == any batch in @reach_batches { batch >= since }
 
-  not @last_reaches.is_empty() and @latest_reach >= since
+  not @reach_batches.is_empty() and @newest_batch >= since
 }
 
 // Drops the samples and requests from `first` to `last`, and makes the coarse times there due
@@ -209,7 +209,7 @@ pub fn Timeline.is_reached_since(self, since: Batch) -> Bool {
 // never be looked for, and its minutes would still count as sunny.
 pub fn Timeline.forget(edit self, first: Minute, last: Minute, batch: Batch) {
   proved require first <= last < @day.length
-  proved require never_reached <= batch and every earlier in @last_reaches { earlier <= batch }
+  proved require never_reached <= batch and every earlier in @reach_batches { earlier <= batch }
   claim @day == old @day
   claim every mark in @marks {
     if first <= mark.minute <= last { mark.stage is :due }
@@ -229,8 +229,8 @@ pub fn Timeline.forget(edit self, first: Minute, last: Minute, batch: Batch) {
   }
 
   claim every minute: Minute {
-    @last_reach(minute)
-      == if first <= minute <= last { batch } else { (old self).last_reach(minute) }
+    @left_alone_since(minute)
+      == if first <= minute <= last { batch } else { (old self).left_alone_since(minute) }
   }
 
   middle = (first + last) / 2
@@ -263,10 +263,10 @@ pub fn Timeline.forget(edit self, first: Minute, last: Minute, batch: Batch) {
   proof reach_is_listed(old @marks, @marks, start, end, added, old @due, @due)
   proof reach_skips_no_coarse_time(old self, @marks, first, last, start, end, added)
 
-  @last_reaches.grow_to(@day.length, never_reached)
-  @last_reaches[first..last + 1].fill(batch)
-  @latest_reach = batch
-  prove @last_reaches[first] == batch
+  @reach_batches.grow_to(@day.length, never_reached)
+  @reach_batches[first..last + 1].fill(batch)
+  @newest_batch = batch
+  prove @reach_batches[first] == batch
 }
 
 // Takes the dropped marks' minutes out of the set, and puts the added ones' in.
@@ -304,7 +304,7 @@ fn Timeline.find(self, mark: Mark) -> Size? {
 
 // A minute that's due. `gap` is the distance between the marks on either side of it, and is 0 for a
 // coarse time.
-pub data Need { minute: Minute, is_coarse: Bool, gap: Int, last_reach: Batch }
+pub data Need { minute: Minute, is_coarse: Bool, gap: Int, left_alone_since: Batch }
 
 // The oldest need is the one whose minute has been left alone longest.
 pub type Priority = coarse_first | oldest_first
@@ -313,7 +313,7 @@ pub type Priority = coarse_first | oldest_first
 pub spec fn Timeline.needs_at(self, at: Int, need: Need) -> Bool {
   0 <= at < @marks.size
     and @marks[at] == Mark { minute: need.minute, stage: :due }
-    and need.last_reach == @last_reach(need.minute)
+    and need.left_alone_since == @left_alone_since(need.minute)
     and need.is_coarse == @day.is_coarse(need.minute)
     and if need.is_coarse {
       need.gap == 0
@@ -329,8 +329,8 @@ pub spec fn Timeline.needs(self, need: Need) -> Bool {
 pub spec fn Need.goes_before(self, other: Need, priority: Priority) -> Bool {
   match priority {
     :coarse_first => @is_coarser_than(other)
-    :oldest_first => @last_reach < other.last_reach
-      or (@last_reach == other.last_reach and @is_coarser_than(other))
+    :oldest_first => @left_alone_since < other.left_alone_since
+      or (@left_alone_since == other.left_alone_since and @is_coarser_than(other))
   }
 }
 
@@ -346,8 +346,8 @@ pub fn Need.outranks(self, rival: Need?, priority: Priority) -> Bool {
   claim result == if rival is some(other) { @goes_before(other, priority) } else { true }
 
   other = rival else return true
-  if priority is :oldest_first and @last_reach != other.last_reach {
-    return @last_reach < other.last_reach
+  if priority is :oldest_first and @left_alone_since != other.left_alone_since {
+    return @left_alone_since < other.left_alone_since
   }
 
   if @is_coarse != other.is_coarse { return @is_coarse }
@@ -383,20 +383,25 @@ pub fn Timeline.most_urgent_need(self, priority: Priority) -> Need? {
     }
 
     invariant if best is some(need) and need.is_coarse {
-      priority is :oldest_first and not @last_reaches.is_empty()
+      priority is :oldest_first and not @reach_batches.is_empty()
     }
 
     start = at + 1
     mark = @marks[at]
 
     // Later in the day, only an older need can outrank a coarse time.
-    last_reach = @last_reach(mark.minute)
-    if best is some(rival) and rival.is_coarse and rival.last_reach <= last_reach { continue }
+    left_alone_since = @left_alone_since(mark.minute)
+    if best is some(rival) and rival.is_coarse and rival.left_alone_since <= left_alone_since {
+      continue
+    }
 
     is_coarse = @day.is_coarse(mark.minute)
     gap = if is_coarse { 0 } else { @marks[at + 1].minute - @marks[at - 1].minute }
-    need = Need { minute: mark.minute, is_coarse, gap, last_reach }
-    if is_coarse and (priority is :coarse_first or @last_reaches.is_empty()) { return need }
+    need = Need { minute: mark.minute, is_coarse, gap, left_alone_since }
+
+    // If age doesn't count, or no reach has made one minute newer than another, then nothing
+    // outranks the first coarse time that's due. So the rest of the day needn't be read.
+    if is_coarse and (priority is :coarse_first or @reach_batches.is_empty()) { return need }
     if need.outranks(best, priority) { best = need }
   }
 

@@ -31,7 +31,9 @@ proof fn contest_is_decided(
   }
 
   claim director.is_contested()
-    == (is_visible and director.is_oldest_turn() and usual.need.last_reach < own.need.last_reach)
+    == (is_visible
+      and director.is_oldest_turn()
+      and usual.need.left_alone_since < own.need.left_alone_since)
   claim if director.is_contested() and director.is_dragged() {
     director.is_next_in_line(usual.date, usual.need.minute)
   } else {
@@ -42,7 +44,8 @@ proof fn contest_is_decided(
 proof fn next_is_oldest(director: Director, next: DatedNeed, other: DatedNeed) {
   require director.goes_next(next, is_visible: true) and director.needs(other, is_visible: true)
   require director.is_oldest_turn() and (director.is_dragged() or not director.is_contested())
-  claim director.needs(next, is_visible: true) and next.need.last_reach <= other.need.last_reach
+  claim director.needs(next, is_visible: true)
+    and next.need.left_alone_since <= other.need.left_alone_since
 }
 
 proof fn selected_is_next(director: Director, date: DateId, minute: Minute) {
@@ -53,7 +56,7 @@ proof fn selected_is_next(director: Director, date: DateId, minute: Minute) {
 }
 
 proof fn update_starts_no_drag(before: Director, after: Director) {
-  require keeps_last_reaches(before, after) and after.selected == before.selected
+  require keeps_reach_batches(before, after) and after.selected == before.selected
   require keeps_or_resets_lead(before, after) and after.batch == before.batch
   require before.has_empty_batch()
   claim if after.is_dragged() { before.is_dragged() }
@@ -71,7 +74,7 @@ proof fn turn_is_honored(
   require honors_turns(first, before, earlier) and gains_no_backlog(before, after)
   require first.visible_requests <= before.visible_requests
   require after.visible_requests == before.visible_requests + 1
-  require keeps_last_reaches(first, before) and first.selected == before.selected
+  require keeps_reach_batches(first, before) and first.selected == before.selected
   require first.batch == before.batch == after.batch
   require every id: BedId {
     before.beds.get(id)?.is_visible == first.beds.get(id)?.is_visible
@@ -110,7 +113,7 @@ proof fn turns_stay_honored(
 }
 
 proof fn reaches_are_kept(before: Director, after: Director) {
-  require keeps_last_reaches(before, after)
+  require keeps_reach_batches(before, after)
   claim every id: BedId {
     every since: Batch {
       if before.beds.get(id) is some(was) and after.beds.get(id) is some(now) {
@@ -141,7 +144,8 @@ proof fn oldest_is_next(director: Director, request: Request) {
           and (director.is_dragged() or not director.is_contested())
           and director.goes_next(next, is_visible: true)
           and director.needs(other, is_visible: true) {
-        director.needs(next, is_visible: true) and next.need.last_reach <= other.need.last_reach
+        director.needs(next, is_visible: true)
+          and next.need.left_alone_since <= other.need.left_alone_since
       }
     }
   } by {
@@ -151,7 +155,7 @@ proof fn oldest_is_next(director: Director, request: Request) {
   prove every since: Batch {
     if director.has_backlog(since) {
       director.has_waiting_bed(is_visible: true) and any dated: DatedNeed {
-        director.needs(dated, is_visible: true) and dated.need.last_reach <= since
+        director.needs(dated, is_visible: true) and dated.need.left_alone_since <= since
       }
     }
   } by {
@@ -163,7 +167,7 @@ proof fn oldest_is_next(director: Director, request: Request) {
       if dated.date == request.date
           and dated.need.minute == request.minute
           and director.needs(dated, is_visible: true)
-          and dated.need.last_reach <= since {
+          and dated.need.left_alone_since <= since {
         director.is_for_backlog(request, since)
       }
     }
@@ -177,14 +181,15 @@ proof fn request_is_as_old(director: Director, request: Request, dated: DatedNee
 
   require every id: BedId { request.beds.has(id) == director.has(id, request.date, due) }
   require dated.date == request.date and dated.need.minute == request.minute
-  require director.needs(dated, is_visible: true) and dated.need.last_reach <= since
+  require director.needs(dated, is_visible: true) and dated.need.left_alone_since <= since
 
   claim director.is_for_backlog(request, since)
 
   prove every id, bed in director.beds {
     if bed.needs(dated) {
       director.has(id, request.date, due)
-        and director.last_reach(id, request.date, request.minute) == dated.need.last_reach
+        and director.left_alone_since(id, request.date, request.minute)
+          == dated.need.left_alone_since
     }
   }
 }
@@ -193,7 +198,7 @@ proof fn backlog_is_needed(director: Director, since: Batch) {
   require director.has_backlog(since)
   claim director.has_waiting_bed(is_visible: true)
   claim any dated: DatedNeed {
-    director.needs(dated, is_visible: true) and dated.need.last_reach <= since
+    director.needs(dated, is_visible: true) and dated.need.left_alone_since <= since
   }
 
   prove every _, bed in director.beds {
@@ -201,7 +206,8 @@ proof fn backlog_is_needed(director: Director, since: Batch) {
       every mark: Mark {
         if mark.stage is :due and bed.has(date, mark) {
           any dated: DatedNeed {
-            bed.needs(dated) and dated.need.last_reach == bed.last_reach(date, mark.minute)
+            bed.needs(dated)
+              and dated.need.left_alone_since == bed.left_alone_since(date, mark.minute)
           }
         }
       }
@@ -214,7 +220,7 @@ proof fn backlog_is_needed(director: Director, since: Batch) {
 proof fn due_is_needed_on(bed: Bed, date: DateId, mark: Mark) {
   require mark.stage is :due and bed.has(date, mark)
   claim any dated: DatedNeed {
-    bed.needs(dated) and dated.need.last_reach == bed.last_reach(date, mark.minute)
+    bed.needs(dated) and dated.need.left_alone_since == bed.left_alone_since(date, mark.minute)
   }
 
   if bed.timelines[date].marks.find(mark) is some(at) {
@@ -227,7 +233,7 @@ proof fn due_is_needed_on(bed: Bed, date: DateId, mark: Mark) {
 }
 
 proof fn backlog_only_shrinks(before: Director, after: Director) {
-  require keeps_last_reaches(before, after)
+  require keeps_reach_batches(before, after)
   require every id: BedId {
     after.beds.get(id)?.is_visible == before.beds.get(id)?.is_visible
   }
@@ -330,7 +336,7 @@ proof fn bookkeeping_changes_no_work(before: Director, after: Director) {
 }
 
 proof fn ages_are_kept(before: Director, after: Director) {
-  require keeps_last_reaches(before, after)
+  require keeps_reach_batches(before, after)
   require every id: BedId {
     after.beds.get(id)?.is_visible == before.beds.get(id)?.is_visible
   }

@@ -297,7 +297,8 @@ proof fn counts_are_within_truth(timeline: Timeline, truth: [Light], end: Int) {
 pub proof fn due_is_needed(timeline: Timeline, at: Int) {
   require 0 <= at < timeline.marks.size and timeline.marks[at].stage is :due
   claim any need: Need {
-    timeline.needs(need) and need.last_reach == timeline.last_reach(timeline.marks[at].minute)
+    timeline.needs(need)
+      and need.left_alone_since == timeline.left_alone_since(timeline.marks[at].minute)
   }
 
   spec minute = timeline.marks[at].minute
@@ -312,6 +313,6 @@ pub proof fn due_is_needed(timeline: Timeline, at: Int) {
     minute,
     is_coarse,
     gap,
-    last_reach: timeline.last_reach(minute),
+    left_alone_since: timeline.left_alone_since(minute),
   })
 }

@@ -22,7 +22,7 @@ spec fn Bed.follows(self, dates: Map<DateId, Date>) -> Bool {
 
 // Only the coarse times are due. Nothing has been asked, seen, reached or told to the caller.
 spec fn Bed.is_new_on(self, date: DateId) -> Bool {
-  not @ledger.entries.has(date) and @last_reaches(date).is_empty() and every mark: Mark {
+  not @ledger.entries.has(date) and @reach_batches(date).is_empty() and every mark: Mark {
     if @has(date, mark) {
       mark.stage is :due and @day(date) is some(day) and day.is_coarse(mark.minute)
     }
@@ -46,12 +46,12 @@ spec fn drops_date(before: Bed, after: Bed, date: DateId) -> Bool {
       if on == date {
         not after.timelines.has(on)
           and after.day(on) is none
-          and after.last_reaches(on).is_empty()
+          and after.reach_batches(on).is_empty()
           and not after.ledger.entries.has(on)
           and every mark: Mark { not after.has(on, mark) }
       } else {
         after.day(on) == before.day(on)
-          and after.last_reaches(on) == before.last_reaches(on)
+          and after.reach_batches(on) == before.reach_batches(on)
           and after.ledger.entries.get(on) == before.ledger.entries.get(on)
           and every mark: Mark { after.has(on, mark) == before.has(on, mark) }
       }

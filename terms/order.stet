@@ -14,8 +14,8 @@ spec fn passes_oldest_turn(before: Director, after: Director) -> Bool {
 }
 
 spec fn DatedNeed.goes_before(self, other: DatedNeed, priority: Priority, shown: DateId) -> Bool {
-  if priority is :oldest_first and @need.last_reach != other.need.last_reach {
-    @need.last_reach < other.need.last_reach
+  if priority is :oldest_first and @need.left_alone_since != other.need.left_alone_since {
+    @need.left_alone_since < other.need.left_alone_since
   } else if @tier(shown) != other.tier(shown) {
     @tier(shown) < other.tier(shown)
   } else if @need.gap != other.need.gap {
@@ -61,7 +61,9 @@ spec fn Director.has_backlog(self, since: Batch) -> Bool {
   any _, bed in @beds {
     bed.is_visible and any date: DateId {
       any mark: Mark {
-        mark.stage is :due and bed.has(date, mark) and bed.last_reach(date, mark.minute) <= since
+        mark.stage is :due
+          and bed.has(date, mark)
+          and bed.left_alone_since(date, mark.minute) <= since
       }
     }
   }
@@ -71,7 +73,8 @@ spec fn Director.has_backlog(self, since: Batch) -> Bool {
 spec fn Director.is_for_backlog(self, request: Request, since: Batch) -> Bool {
   opaque
   any id in request.beds {
-    @beds.get(id)?.is_visible == true and @last_reach(id, request.date, request.minute) <= since
+    @beds.get(id)?.is_visible == true
+      and @left_alone_since(id, request.date, request.minute) <= since
   }
 }
 

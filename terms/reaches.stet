@@ -21,44 +21,44 @@ spec fn applies_reach(before: Director, after: Director, on: DateId, reach: Reac
         and every minute in 0..before.day_length(date) {
           if date == on and reach.touches(id, minute) {
             not after.is_resolved(id, date, minute)
-              and after.last_reach(id, date, minute) == before.batch
+              and after.left_alone_since(id, date, minute) == before.batch
           } else {
-            after.last_reach(id, date, minute) == before.last_reach(id, date, minute)
+            after.left_alone_since(id, date, minute) == before.left_alone_since(id, date, minute)
           }
         }
     }
   }
 }
 
-spec fn Bed.last_reaches(self, date: DateId) -> [Batch] {
+spec fn Bed.reach_batches(self, date: DateId) -> [Batch] {
   opaque
-  if @timelines.get(date) is some(timeline) { timeline.last_reaches } else { [] }
+  if @timelines.get(date) is some(timeline) { timeline.reach_batches } else { [] }
 }
 
-spec fn Director.last_reaches(self, id: BedId, date: DateId) -> [Batch] {
-  if @beds.get(id) is some(bed) { bed.last_reaches(date) } else { [] }
+spec fn Director.reach_batches(self, id: BedId, date: DateId) -> [Batch] {
+  if @beds.get(id) is some(bed) { bed.reach_batches(date) } else { [] }
 }
 
-spec fn Bed.last_reach(self, date: DateId, minute: Minute) -> Batch {
-  @last_reaches(date).get(minute) else never_reached
+spec fn Bed.left_alone_since(self, date: DateId, minute: Minute) -> Batch {
+  @reach_batches(date).get(minute) else never_reached
 }
 
-spec fn Director.last_reach(self, id: BedId, date: DateId, minute: Minute) -> Batch {
-  if @beds.get(id) is some(bed) { bed.last_reach(date, minute) } else { never_reached }
+spec fn Director.left_alone_since(self, id: BedId, date: DateId, minute: Minute) -> Batch {
+  if @beds.get(id) is some(bed) { bed.left_alone_since(date, minute) } else { never_reached }
 }
 
 // A reach in that batch or a later one has touched the bed, on any date.
 spec fn Bed.has_reach_since(self, since: Batch) -> Bool {
   opaque
   any date: DateId {
-    any batch in @last_reaches(date) { batch >= since }
+    any batch in @reach_batches(date) { batch >= since }
   }
 }
 
-spec fn keeps_last_reaches(before: Director, after: Director) -> Bool {
+spec fn keeps_reach_batches(before: Director, after: Director) -> Bool {
   every id: BedId {
     every date: DateId {
-      after.last_reaches(id, date) == before.last_reaches(id, date)
+      after.reach_batches(id, date) == before.reach_batches(id, date)
     }
   }
 }

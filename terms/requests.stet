@@ -58,7 +58,7 @@ spec fn asks_only_anew(before: Director, after: Director) -> Bool {
 // Requests may have been made or withdrawn, but all that's known of each bed is as it was.
 spec fn only_reschedules(before: Director, after: Director) -> Bool {
   keeps_resolved(before, after)
-    and keeps_last_reaches(before, after)
+    and keeps_reach_batches(before, after)
     and asks_only_anew(before, after)
     and gains_no_sample(before, after)
     and gains_no_sample(after, before)

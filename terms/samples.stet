@@ -70,7 +70,7 @@ spec fn restages(
 spec fn knows_as_much(before: Bed, after: Bed) -> Bool {
   identical(after, Bed { ..before, timelines: after.timelines })
     and (every date: DateId { after.day(date) == before.day(date) })
-    and (every date: DateId { after.last_reaches(date) == before.last_reaches(date) })
+    and (every date: DateId { after.reach_batches(date) == before.reach_batches(date) })
     and every date: DateId {
       every minute: Minute {
         every light: Light {

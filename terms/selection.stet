@@ -36,7 +36,9 @@ spec fn Director.is_contested(self) -> Bool {
   opaque
   @is_oldest_turn() and @is_selected_bed_waiting(is_visible: true) and any older: DatedNeed {
     @needs(older, is_visible: true) and every own: DatedNeed {
-      if @selected_bed_needs(own, is_visible: true) { older.need.last_reach < own.need.last_reach }
+      if @selected_bed_needs(own, is_visible: true) {
+        older.need.left_alone_since < own.need.left_alone_since
+      }
     }
   }
 }
