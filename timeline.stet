@@ -1,6 +1,6 @@
 // One bed's day: the minutes that have been sampled or have to be, and the totals that follow.
 
-part proofs/timeline
+part tally, proofs/timeline
 
 import bitset { BitSet }
 
@@ -49,16 +49,11 @@ pub type Timeline {
   pub readonly reach_batches: List<Batch> = [],
   // The newest of those, so that a drag can be noticed without reading them all.
   newest_batch: Batch = never_reached,
-  // A slow drag can leave a mark on every minute. These follow from the marks, and are kept so that
-  // no call has to read them all.
-  due: BitSet,
-  sunny: Int = 0,
-  shaded: Int = 0,
+  tally: Tally,
 }
   claim every batch in @reach_batches { batch <= @newest_batch }
   claim @reach_batches.is_empty() or @reach_batches.has(@newest_batch)
-  claim lists_due(@due, @marks)
-  claim counts_light(@sunny, @marks, :sun) and counts_light(@shaded, @marks, :shade)
+  claim @tally.agrees_with(@marks)
   claim is_in_order(@marks)
   claim every mark in @marks { mark.minute < @day.length }
   claim if @day.length > 0 {
@@ -78,27 +73,6 @@ spec fn is_in_order(marks: [Mark]) -> Bool {
   every later in 0..marks.size {
     every earlier in 0..later { marks[earlier].minute < marks[later].minute }
   }
-}
-
-// The set has just the minutes of the marks that are due.
-spec fn lists_due(due: BitSet, marks: [Mark]) -> Bool {
-  opaque
-  (every mark in marks {
-    if mark.stage is :due { due.has(mark.minute) }
-  })
-    and every minute: Int {
-      if due.has(minute) {
-        any mark in marks { mark.minute == minute and mark.stage is :due }
-      }
-    }
-}
-
-spec fn counts_light(minutes: Int, marks: [Mark], light: Light) -> Bool {
-  opaque
-
-  claim if result { minutes.abs() <= minutes_per_day * marks.size }
-
-  minutes == minutes_before(marks, marks.size, light)
 }
 
 spec fn hides_change(earlier: Mark, later: Mark) -> Bool {
@@ -190,7 +164,7 @@ pub fn Timeline.new(day: Day) -> Timeline {
 
   proof due_marks_count_nothing(marks, 0, marks.size, :sun)
   proof due_marks_count_nothing(marks, 0, marks.size, :shade)
-  Timeline { day, marks, due }
+  Timeline { day, marks, tally: Tally { due } }
 }
 
 // Returns the batch of the last reach that covered this minute.
@@ -247,43 +221,14 @@ pub fn Timeline.forget(edit self, first: Minute, last: Minute, batch: Batch) {
     if @day.is_coarse(minute) or minute == middle { fresh.push(Mark { minute, stage: :due }) }
   }
 
-  replace_due(edit @due, @marks[start..end], fresh)
-
-  // The mark before the reach is kept, but the minutes after it no longer count. The new marks are
-  // all due, so they add nothing.
-  previous = max(start - 1, 0)
-  @sunny -= minutes_in(@marks, previous, end, :sun)
-  @shaded -= minutes_in(@marks, previous, end, :shade)
   spec added = fresh
-  @marks.replace_range(start, end, fresh)
-  @sunny += minutes_in(@marks, previous, start, :sun)
-  @shaded += minutes_in(@marks, previous, start, :shade)
-  proof reach_is_counted(old @marks, @marks, start, end, added, :sun)
-  proof reach_is_counted(old @marks, @marks, start, end, added, :shade)
-  proof reach_is_listed(old @marks, @marks, start, end, added, old @due, @due)
+  replace_marks(edit @marks, edit @tally, start, end, fresh)
   proof reach_skips_no_coarse_time(old self, @marks, first, last, start, end, added)
 
   @reach_batches.grow_to(@day.length, never_reached)
   @reach_batches[first..last + 1].fill(batch)
   @newest_batch = batch
   prove @reach_batches[first] == batch
-}
-
-// Takes the dropped marks' minutes out of the set, and puts the added ones' in.
-fn replace_due(edit due: BitSet, dropped: [Mark], added: [Mark]) {
-  claim replaces_due(old due, due, dropped, added)
-
-  for at, mark in dropped {
-    invariant replaces_due(old due, due, dropped[..at], [])
-
-    due.remove(mark.minute)
-  }
-
-  for at, mark in added {
-    invariant replaces_due(old due, due, dropped, added[..at])
-
-    due.add(mark.minute)
-  }
 }
 
 // Returns where the mark for this minute is, or would go.
@@ -421,10 +366,10 @@ inline fn Timeline.next_due(self, start: Size) -> Size? {
 
   mark = try @marks.get(far)
   prove every later in @marks {
-    if later.stage is :due { @due.has(later.minute) }
+    if later.stage is :due { @tally.due.has(later.minute) }
   }
 
-  minute = try @due.first_from(mark.minute)
+  minute = try @tally.due.first_from(mark.minute)
   @position(minute)
 }
 
@@ -444,9 +389,7 @@ pub fn Timeline.ask(edit self, minute: Minute, request: RequestId) -> Bool {
   }
 
   at = @find(Mark { minute, stage: :due }) else return false
-  @marks[at].stage = :asked(request)
-  @due.remove(minute)
-  proof restaging_is_tracked(old self, @marks, @due, at)
+  set_unseen(edit @marks, edit @tally, at, :asked(request))
   true
 }
 
@@ -460,9 +403,7 @@ pub fn Timeline.withdraw(edit self, minute: Minute, request: RequestId) {
   }
 
   at = @find(Mark { minute, stage: :asked(request) }) else return
-  @marks[at].stage = :due
-  @due.add(minute)
-  proof restaging_is_tracked(old self, @marks, @due, at)
+  set_unseen(edit @marks, edit @tally, at, :due)
 }
 
 // Counts a sample, if this minute is waiting for that request. Returns whether it was.
@@ -497,26 +438,15 @@ pub fn Timeline.record(edit self, minute: Minute, request: RequestId, light: Lig
   }
 
   at = @find(Mark { minute, stage: :asked(request) }) else return false
-
-  // Only this minute and the gaps on either side of it can start to count.
-  previous = max(at - 1, 0)
-  counted = minutes_in(@marks, previous, at + 1, light)
-  @marks[at].stage = :seen(light)
-  gained = minutes_in(@marks, previous, at + 1, light) - counted
-  match light {
-    :sun => @sunny += gained
-    :shade => @shaded += gained
-  }
-
-  proof restaging_is_tracked(old self, @marks, @due, at)
+  set_seen(edit @marks, edit @tally, at, light)
 
   // The later side goes first, since an insertion moves the marks after it.
   if at + 1 < @marks.size and bisection(@marks[at], @marks[at + 1]) is some(mark) {
-    insert_due(edit @marks, edit @due, at + 1, mark)
+    insert_due(edit @marks, edit @tally, at + 1, mark)
   }
 
   if at > 0 and bisection(@marks[at - 1], @marks[at]) is some(mark) {
-    insert_due(edit @marks, edit @due, at, mark)
+    insert_due(edit @marks, edit @tally, at, mark)
   }
 
   prove every index in 1..@marks.size { not hides_change(@marks[index - 1], @marks[index]) }
@@ -525,24 +455,6 @@ pub fn Timeline.record(edit self, minute: Minute, request: RequestId, light: Lig
   }
 
   true
-}
-
-// Inserts a mark between two that disagree, which leaves the totals as they are.
-fn insert_due(edit marks: List<Mark>, edit due: BitSet, at: Size, mark: Mark) {
-  proved require 0 < at < marks.size and marks[at - 1].stage != marks[at].stage
-  proved require mark.stage is :due and lists_due(due, marks)
-  claim marks == (old marks)[..at] + [mark] + (old marks)[at..]
-  claim lists_due(due, marks)
-  claim every minutes: Int {
-    every light: Light {
-      if counts_light(minutes, old marks, light) { counts_light(minutes, marks, light) }
-    }
-  }
-
-  marks.insert(at, mark)
-  due.add(mark.minute)
-  proof bisection_counts_nothing(old marks, marks, at, mark, :sun)
-  proof bisection_counts_nothing(old marks, marks, at, mark, :shade)
 }
 
 // Returns the minute to sample next, if the light changes at an unknown time between two marks.
@@ -562,22 +474,8 @@ pub fn Timeline.totals(self) -> Totals {
   proof nothing_is_left(self)
   proof marks_count_minutes(self, @marks.size, :sun)
   proof marks_count_minutes(self, @marks.size, :shade)
-  Totals { sunny: @sunny, shaded: @shaded, unresolved: @day.length - @sunny - @shaded }
-}
-
-// Returns how many minutes count as this light, from the mark at `start` up to the one at `end`.
-fn minutes_in(marks: [Mark], start: Size, end: Size, light: Light) -> Int {
-  proved require start <= end <= marks.size
-  claim result == minutes_before(marks, end, light) - minutes_before(marks, start, light)
-
-  var minutes = 0
-  for at in start..end {
-    if marks[at].stage != :seen(light) { continue }
-    next_agrees = at + 1 < marks.size and marks[at + 1].stage == :seen(light)
-    minutes += if next_agrees { marks[at + 1].minute - marks[at].minute } else { 1 }
-  }
-
-  minutes
+  Tally { sunny, shaded, .. } = @tally
+  Totals { sunny, shaded, unresolved: @day.length - sunny - shaded }
 }
 
 // Any spell that begins and ends within the day lasts at least `length` minutes.

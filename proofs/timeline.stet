@@ -23,23 +23,6 @@ proof fn count_of_stretch(timeline: Timeline, at: Int, end: Int, light: Light) {
   if end - 1 > timeline.start_of(at) { count_of_stretch(timeline, at, end - 1, light) }
 }
 
-// How many minutes count as this light, from one mark up to the next.
-spec fn minutes_from(marks: [Mark], at: Int, light: Light) -> Int {
-  if not 0 <= at < marks.size or marks[at].stage != :seen(light) { return 0 }
-  if at + 1 == marks.size or marks[at + 1].stage != :seen(light) { return 1 }
-  marks[at + 1].minute - marks[at].minute
-}
-
-spec fn minutes_before(marks: [Mark], end: Int, light: Light) -> Int {
-  claim result.abs() <= minutes_per_day * max(end, 0)
-
-  if end <= 0 {
-    0
-  } else {
-    minutes_before(marks, end - 1, light) + minutes_from(marks, end - 1, light)
-  }
-}
-
 proof fn marks_count_minutes(timeline: Timeline, end: Int, light: Light) {
   require 0 <= end <= timeline.marks.size
   decreases end
@@ -123,14 +106,6 @@ proof fn reach_is_counted(
   due_marks_count_nothing(after, start, start + added.size, light)
 }
 
-spec fn replaces_due(before: BitSet, after: BitSet, dropped: [Mark], added: [Mark]) -> Bool {
-  every minute: Int {
-    after.has(minute)
-      == (added.any(mark => mark.minute == minute)
-        or (before.has(minute) and not dropped.any(mark => mark.minute == minute)))
-  }
-}
-
 proof fn reach_is_listed(
   before: [Mark],
   after: [Mark],
@@ -193,39 +168,6 @@ proof fn restaging_is_counted(before: [Mark], after: [Mark], at: Int, light: Lig
 
   // Only this mark and the one before it can count differently.
   change_is_local(before, after, at, at + 1, light)
-}
-
-// One mark that wasn't a sample has a new stage.
-proof fn restaging_is_tracked(before: Timeline, marks: [Mark], due: BitSet, at: Int) {
-  require 0 <= at < before.marks.size == marks.size and before.marks[at].stage is not :seen(_)
-  require marks == before.marks.with_item_at(at, marks[at])
-    and marks[at].minute == before.marks[at].minute
-  require every minute: Int {
-    if minute == marks[at].minute {
-      if marks[at].stage is :seen(_) and before.marks[at].stage is not :due {
-        due.has(minute) == before.due.has(minute)
-      } else {
-        due.has(minute) == (marks[at].stage is :due)
-      }
-    } else {
-      due.has(minute) == before.due.has(minute)
-    }
-  }
-
-  claim lists_due(due, marks)
-  claim counts_light(before.sunny + gain(before.marks, marks, at, :sun), marks, :sun)
-  claim counts_light(before.shaded + gain(before.marks, marks, at, :shade), marks, :shade)
-
-  restaging_is_counted(before.marks, marks, at, :sun)
-  restaging_is_counted(before.marks, marks, at, :shade)
-}
-
-spec fn gain(before: [Mark], after: [Mark], at: Int, light: Light) -> Int {
-  if not (after.get(at) is some(mark) and mark.stage == :seen(light)) { return 0 }
-  previous = max(at - 1, 0)
-  minutes_before(after, at + 1, light)
-    - minutes_before(after, previous, light)
-    - (minutes_before(before, at + 1, light) - minutes_before(before, previous, light))
 }
 
 proof fn bisection_counts_nothing(
