@@ -4,7 +4,7 @@ set -eu
 
 out=dist/selection
 stet build --lib c shade.stet -o $out
-c++ -std=c++17 -O2 -Wall -Wextra -Werror -isystem $out hosts/cpp/season_test.cpp $out/libshade.a \
-  -pthread -o $out/season_test
+c++ -std=c++17 -O2 -Wall -Wextra -Werror -isystem $out hosts/cpp/selection_test.cpp $out/libshade.a \
+  -pthread -o $out/selection_test
 
-$out/season_test select 8 60
+$out/selection_test

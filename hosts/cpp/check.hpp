@@ -1,9 +1,12 @@
-// An assertion for the C++ tests that doesn't depend on NDEBUG.
+// What the C++ tests check their answers with.
 #pragma once
 
 #include <cstdio>
 #include <cstdlib>
 
+#include "shade.hpp"
+
+// Unlike assert, this doesn't depend on NDEBUG.
 #define CHECK(...)                                                                   \
   do {                                                                               \
     if (!(__VA_ARGS__)) {                                                            \
@@ -11,3 +14,7 @@
       std::abort();                                                                  \
     }                                                                                \
   } while (false)
+
+inline bool same(shade::Totals a, shade::Totals b) {
+  return a.sunny == b.sunny && a.shaded == b.shaded && a.unresolved == b.unresolved;
+}

@@ -9,10 +9,6 @@ using shade::Light;
 constexpr shade::BedId rose = 7, herb = -8;
 constexpr shade::Settings short_day{121, 60, 3};
 
-static bool same(shade::Totals a, shade::Totals b) {
-  return a.sunny == b.sunny && a.shaded == b.shaded && a.unresolved == b.unresolved;
-}
-
 template <class Call>
 static bool is_refused(shade_Problem problem, Call call) {
   try {

@@ -22,10 +22,6 @@ struct PlugIn {
   const Module *module;
 };
 
-static bool same(shade::Totals a, shade::Totals b) {
-  return a.sunny == b.sunny && a.shaded == b.shaded && a.unresolved == b.unresolved;
-}
-
 static void each_module_studies_its_own_garden() {
   for (auto [beds, dates] : {std::pair{9, 1}, {60, 8}, {1, 9}, {4, 12}}) {
     for (const Module *module : {&this_module, first_library(), second_library()}) {

@@ -22,10 +22,6 @@ inline double median(std::vector<double> times) {
   return times.at(times.size() / 2);
 }
 
-inline bool same(shade::Totals a, shade::Totals b) {
-  return a.sunny == b.sunny && a.shaded == b.shaded && a.unresolved == b.unresolved;
-}
-
 // It has visible beds, a step of 30 and 16 renders at a time.
 struct TimedStudy {
   using IsShaded = std::function<bool(shade::DateId, shade::BedId, std::int64_t minute)>;
