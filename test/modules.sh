@@ -1,16 +1,12 @@
 #!/bin/sh
-# Calls the library from several modules of one program. It runs in the package's folder.
+# Calls the library from several modules of one program.
 set -eu
 
 out=dist/modules
-stet build --lib c shade.stet -o $out
-
-compile() {
-  c++ -std=c++17 -Wall -Wextra -Werror -isystem $out "$@" $out/libshade.a -pthread
-}
+. test/support/build.sh
 
 # The arguments are the flags for every module. They decide whose inline functions each one calls.
-run() {
+run_with_flags() {
   for name in first_library second_library; do
     compile "$@" -fPIC -shared -DNAME=$name hosts/cpp/module.cpp -o $out/$name.so
   done
@@ -19,6 +15,6 @@ run() {
   $out/modules_test $out/plug_in.so
 }
 
-run -O2
-run -O0 -rdynamic
-run -O2 -fvisibility=hidden
+run_with_flags -O2
+run_with_flags -O0 -rdynamic
+run_with_flags -O2 -fvisibility=hidden
