@@ -62,10 +62,11 @@ None.
 ### The selection
 - At first no bed is selected. Selecting another replaces the selected one, and hiding it leaves it
   selected. Selecting it again, or clearing when none is selected, does nothing.
-- The order above, with its turns, holds among the selected bed's minutes and among the other beds'.
-- A visible selected bed may take the oldest minute's turn although another visible bed is waiting for
-  an older minute than any of its own. It then has *a lead*, and it's *being dragged over* if a reach
-  has touched it since the lead began. Each of the oldest minute's turns goes like this:
+- The selected bed's minutes, on every date, go before those of the other beds that have its visibility.
+  The order above, with its turns, holds among its own minutes and among the others'.
+- So a visible selected bed may take the oldest minute's turn away from another visible bed's older
+  minute. The selection then has *a lead*. The selected bed is *being dragged over* if a reach has touched
+  it since the lead began. Each time that it's the oldest minute's turn, this happens:
 
   | Is another visible bed waiting for an older minute than the selected bed is? | The request goes to | The lead |
   |-|-|-|
