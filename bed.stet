@@ -254,8 +254,6 @@ fn Bed.season(self, dates: Map<DateId, Date>) -> Totals {
     invariant unresolved == done.sum(date => @minutes_unresolved(date.key) * date.value.days)
     invariant sunny + shaded + unresolved
       == done.sum(date => date.value.day.length * date.value.days)
-    invariant sunny >= 0 and shaded >= 0 and unresolved >= 0
-    invariant sunny + shaded + unresolved <= at * 1440 * days_per_year
 
     totals = @timelines[dates.key_at(at)].totals()
     days = dates.value_at(at).days

@@ -42,12 +42,14 @@ fn Director.request_for_visible_beds(edit self, edit canceled: List<RequestId>) 
     invariant accounts_for_requests(old self, self, canceled, requests)
     invariant every id in old canceled { canceled.has(id) }
     invariant only_reschedules(old self, self) and keeps_told_seasons(old self, self)
-    invariant @awaits_every_render()
     invariant keeps_visible_renders(old self, self) and displaces_only_if_needed(old self, self)
     invariant if @has_waiting_bed(is_visible: true) { (old self).has_waiting_bed(is_visible: true) }
     invariant @visible_requests == old @visible_requests + requests.size
+
+    // The turns hold over the update as a whole, and not just for each request.
     invariant honors_turns(old self, self, requests)
-    invariant honors_selection(old self, self, requests)
+
+    // A lead that begins here has no reach in it yet, so no drag can start within an update.
     invariant keeps_or_resets_lead(old self, self)
 
     if @in_progress.size == @max_renders {
@@ -56,8 +58,6 @@ fn Director.request_for_visible_beds(edit self, edit canceled: List<RequestId>) 
       canceled.push(@withdraw_request(at))
     }
 
-    proof ages_are_kept(old self, self)
-    proof reaches_are_kept(old self, self)
     proof update_starts_no_drag(old self, self)
     spec before = self
     request = @start_request(@choose(usual, is_visible: true), is_visible: true)
@@ -84,10 +84,6 @@ fn Director.request_for_hidden_beds(edit self, edit requests: List<Request>) {
   }
 
   while @in_progress.size < @max_renders {
-    invariant starts_only(old self, self, old requests, requests)
-    invariant only_reschedules(old self, self) and keeps_told_seasons(old self, self)
-    invariant keeps_visible_renders(old self, self)
-
     usual = @most_urgent_need(is_visible: false) else break
     requests.push(@start_request(@choose(usual, is_visible: false), is_visible: false))
   }

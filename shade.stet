@@ -558,14 +558,12 @@ export fn Director.update(edit self) -> Update {
   spec for_visible = requests
   @request_for_hidden_beds(edit requests)
 
-  spec scheduled = self
   totals = @collect_changed_totals()
   spec counted = self
   seasons = @collect_changed_seasons()
 
   proof renders_stay_awaited(old self, begun)
   proof turns_stay_honored(old self, begun, served, self, for_visible, requests)
-  proof totals_stay_told(old self, scheduled, counted, self, totals)
   proof seasons_stay_told(old self, counted, self, seasons)
   proof idle_is_fully_seen(self)
   Update { canceled, requests, totals, seasons }

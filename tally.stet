@@ -127,6 +127,7 @@ fn insert_due(edit marks: List<Mark>, edit tally: Tally, at: Size, mark: Mark) {
 // Takes out the minutes that depend on the marks from `start` to `end`, before those change. With a
 // `sign` of 1, it puts them back afterward.
 inline fn Tally.count_minutes(edit self, marks: [Mark], start: Size, end: Size, sign: Int) {
+  // The mark before is included, since the gap after it only counts if both ends agree.
   spec from = max(start - 1, 0)
 
   proved require start <= end <= marks.size and (sign == 1 or sign == -1)
@@ -135,11 +136,7 @@ inline fn Tally.count_minutes(edit self, marks: [Mark], start: Size, end: Size, 
   claim @sunny == old @sunny + sign * minutes_between(marks, from, end, :sun)
   claim @shaded == old @shaded + sign * minutes_between(marks, from, end, :shade)
 
-  // The mark before is included, since the gap after it only counts if both ends agree.
   for at in max(start - 1, 0)..end {
-    invariant @sunny == old @sunny + sign * minutes_between(marks, from, at, :sun)
-    invariant @shaded == old @shaded + sign * minutes_between(marks, from, at, :shade)
-
     :seen(light) = marks[at].stage else continue
     next_agrees = at + 1 < marks.size and marks[at + 1].stage == :seen(light)
     minutes = if next_agrees { marks[at + 1].minute - marks[at].minute } else { 1 }

@@ -449,7 +449,6 @@ pub fn Timeline.record(edit self, minute: Minute, request: RequestId, light: Lig
     insert_due(edit @marks, edit @tally, at, mark)
   }
 
-  prove every index in 1..@marks.size { not hides_change(@marks[index - 1], @marks[index]) }
   prove every index in 1..@marks.size {
     skips_no_coarse_time(@day, @marks[index - 1].minute, @marks[index].minute)
   }

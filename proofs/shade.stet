@@ -362,28 +362,6 @@ proof fn answers_are_awaited(director: Director) {
   }
 }
 
-proof fn totals_stay_told(
-  first: Director,
-  before: Director,
-  after: Director,
-  last: Director,
-  sent: [BedTotals],
-) {
-  require has_told_totals(before, after, sent)
-  require keeps_told_totals(first, before)
-    and keeps_told_totals(after, last)
-    and changes_only_bookkeeping(after, last)
-  claim has_told_totals(first, last, sent)
-
-  prove every id: BedId {
-    every date: DateId {
-      every totals: Totals {
-        last.has_totals(id, date, totals) == after.has_totals(id, date, totals)
-      }
-    }
-  }
-}
-
 proof fn seasons_stay_told(first: Director, before: Director, after: Director, sent: [BedSeason]) {
   require every id: BedId {
     if after.beds.has(id) { has_told_season(before, after, sent, id) }

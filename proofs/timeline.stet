@@ -80,7 +80,10 @@ proof fn change_is_local(before: [Mark], after: [Mark], start: Int, end: Int, li
   claim minutes_before(after, after.size, light) - minutes_before(after, end + shift, light)
     == minutes_before(before, before.size, light) - minutes_before(before, end, light)
 
+  // The marks before the change stay where they were.
   same_marks_count_alike(before, after, 0, previous, 0, light)
+
+  // Those after it only move.
   same_marks_count_alike(before, after, end, before.size, shift, light)
 }
 
@@ -101,8 +104,10 @@ proof fn reach_is_counted(
   claim minutes_before(after, after.size, light) - minutes_before(after, start, light)
     == minutes_before(before, before.size, light) - minutes_before(before, end, light)
 
-  // The marks outside the reach count what they did, and the new ones count nothing.
+  // The marks outside the reach count what they did.
   change_is_local(before, after, start, end, light)
+
+  // The new ones count nothing.
   due_marks_count_nothing(after, start, start + added.size, light)
 }
 
