@@ -154,9 +154,9 @@ lights on trust. They assume that each call is made in the copy of the library t
 - **The most urgent minute is next,** in the order that NOTES.md gives. A visible selected bed that's
   still waiting after an update shares each of that update's requests, unless it's being dragged over.
 - **A drag can't take every render.** While a visible bed waits to have a minute requested, at least
-  every second request is for a visible bed's minute that has been left alone as long or longer, or for
-  a selected bed that isn't being dragged over. Tracking a drag takes at most one number for each minute
-  of each bed and date.
+  every second request is for a visible bed's minute that has been left alone as long or longer. A
+  visible selected bed may take those turns too, but if it takes one and is then reached again, it can't
+  take the next. Tracking a drag takes at most one number for each minute of each bed and date.
 - **The right renders are canceled.** An update cancels each one that no bed can count, and never one
   that a visible bed is waiting for. A hidden bed only loses one if a visible bed was waiting for a
   request, and the update leaves no place free.
